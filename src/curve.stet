@@ -1,0 +1,105 @@
+// The outside of the bowl in section, from the edge of its foot up to its rim.
+import ./length { Length, max_length }
+
+// A radius is measured from the lathe's axis, and a height from the underside of the foot.
+pub data Point { radius: Length, height: Length }
+
+// A point that the turner gave. The curve passes through it smoothly unless it's a corner.
+pub data Knot { at: Point, is_corner: Bool = false }
+
+// A short piece of the bowl's outer surface, known only to lie somewhere in this box.
+pub data Piece { inner: Length, outer: Length, low: Length, high: Length }
+
+// How far apart the curve is sampled, in micrometers. Finer pieces waste less wood.
+const piece_length = 50.0
+
+// A rate of change of radius and of height, for each micrometer along the curve.
+data Direction { radius: F64, height: F64 }
+
+// Covers the whole outer surface with pieces: the flat underside, and then the curve.
+pub fn surface(knots: [Knot]) -> List<Piece> {
+  var pieces = List<Piece>(), previous = Point { radius: 0, height: 0 }
+  for point in trace(knots) {
+    pieces.push(piece_between(previous, point))
+    previous = point
+  }
+
+  pieces
+}
+
+fn piece_between(a: Point, b: Point) -> Piece {
+  Piece {
+    inner: min(a.radius, b.radius),
+    outer: max(a.radius, b.radius),
+    low: min(a.height, b.height),
+    high: max(a.height, b.height),
+  }
+}
+
+// Samples a monotone cubic spline through the knots. Between two knots it never turns back, so it
+// can't bulge past what the turner gave, and it stays in the box between each two samples.
+fn trace(knots: [Knot]) -> List<Point> {
+  first = knots.first() else return []
+  var points: List<Point> = [first.at]
+  for index in 1..knots.size {
+    from = knots[index - 1].at
+    to = knots[index].at
+    span = distance(from, to)
+    straight = direction(from, to)
+    leaving = tangent(knots, index - 1) else straight
+    arriving = tangent(knots, index) else straight
+    steps = (span / piece_length).ceil().to_int() else panic("a span has a finite length")
+    for step in 1..=steps {
+      t = F64(step) / F64(steps)
+      points.push(Point {
+        radius: cubic(from.radius, to.radius, leaving.radius * span, arriving.radius * span, t),
+        height: cubic(from.height, to.height, leaving.height * span, arriving.height * span, t),
+      })
+    }
+  }
+
+  points
+}
+
+fn distance(from: Point, to: Point) -> F64 {
+  F64(to.radius - from.radius).hypot(F64(to.height - from.height))
+}
+
+fn direction(from: Point, to: Point) -> Direction {
+  require from != to
+
+  span = distance(from, to)
+  Direction {
+    radius: F64(to.radius - from.radius) / span,
+    height: F64(to.height - from.height) / span,
+  }
+}
+
+// Returns none at a corner or an end, where the curve heads straight for the neighboring knot.
+fn tangent(knots: [Knot], index: Int) -> Direction? {
+  if index == 0 or index == knots.size - 1 or knots[index].is_corner { return none }
+
+  (previous, here, next) = (knots[index - 1].at, knots[index].at, knots[index + 1].at)
+  (before, after) = (direction(previous, here), direction(here, next))
+  share_before = distance(previous, here) / (distance(previous, here) + distance(here, next))
+  Direction {
+    radius: blend(before.radius, after.radius, share_before),
+    height: blend(before.height, after.height, share_before),
+  }
+}
+
+// The slope of a parabola through three knots, held to three times the gentler of the two chords'
+// slopes. Any steeper and the cubic would overshoot (Fritsch and Carlson, 1980).
+fn blend(before: F64, after: F64, share_before: F64) -> F64 {
+  if before * after <= 0.0 { return 0.0 }
+
+  steepest = 3.0 * min(before.abs(), after.abs())
+  (before * (1.0 - share_before) + after * share_before).clamp(-steepest, steepest)
+}
+
+// The cubic that runs from `from` to `to` as t goes from 0 to 1, with the given slope at each end.
+fn cubic(from: Length, to: Length, leaving: F64, arriving: F64, t: F64) -> Length {
+  rest = 1.0 - t
+  moved = F64(to - from) * t * t * (3.0 - 2.0 * t) + t * rest * (leaving * rest - arriving * t)
+  (F64(from) + moved).round().to_int(0, max_length) else panic("the curve never overshoots")
+}

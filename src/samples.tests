@@ -1,0 +1,27 @@
+// Bowls for the tests of several modules.
+import ./curve { Knot, Point }
+
+// A smooth knot, in whole millimeters.
+pub fn knot(radius: Int, height: Int) -> Knot {
+  Knot { at: Point { radius: radius * 1000, height: height * 1000 } }
+}
+
+pub fn corner(radius: Int, height: Int) -> Knot { Knot { ..knot(radius, height), is_corner: true } }
+
+// The next knot of a generated curve, in micrometers. Curves are small so that tests are quick.
+pub data Move { radius: SmallRadius, rise: SmallRise, is_corner: Bool }
+pub type SmallRadius = Int where 1 <= it <= 40_000
+pub type SmallRise = Int where 0 <= it <= 12_000
+pub type Moves = List<Move> where 1 <= it.size <= 5
+
+// A curve that may flare, close in, zigzag or have flat steps.
+pub fn knots_from(foot: SmallRadius, moves: Moves) -> List<Knot> {
+  var knots: List<Knot> = [Knot { at: Point { radius: foot, height: 0 } }]
+  for move in moves {
+    last = knots[knots.size - 1].at
+    at = Point { radius: move.radius, height: last.height + move.rise }
+    if at != last { knots.push(Knot { at, is_corner: move.is_corner }) }
+  }
+
+  knots
+}
