@@ -1,0 +1,79 @@
+import math { tau }
+import ./curve
+import ./samples { Moves, SmallRadius, corner, knot, knots_from }
+
+const usual_wall = Wall { thickness: 8000, margin: 3000 }
+
+test "a cylinder has a solid floor, and a margin on all four sides" {
+  expect stack(curve.surface([knot(50, 0), knot(50, 38)]), usual_wall, 20_000) == [
+    Slice { bottom: -3000, top: 17_000, inner: 0, outer: 53_000 },
+    Slice { bottom: 17_000, top: 37_000, inner: 39_000, outer: 53_000 },
+    Slice { bottom: 37_000, top: 57_000, inner: 39_000, outer: 53_000 },
+  ]
+}
+
+test "a floor or a rim that exactly fills a ring costs no more wood" {
+  expect stack(curve.surface([knot(50, 0), knot(50, 22)]), usual_wall, 14_000) == [
+    Slice { bottom: -3000, top: 11_000, inner: 0, outer: 53_000 },
+    Slice { bottom: 11_000, top: 25_000, inner: 39_000, outer: 53_000 },
+  ]
+}
+
+test "a floor that is thicker than a board takes two solid rings" {
+  slices = stack(curve.surface([knot(50, 0), knot(50, 30)]), usual_wall, 13_999)
+  expect slices.map(each => each.inner) == [0, 0, 39_000]
+}
+
+test "a sloping wall is measured square to its surface" {
+  // At 45 degrees the limits are 50 + 17 - 11 * sqrt(2) = 51.44 and 50 + 37 + 3 * sqrt(2) = 91.24.
+  slices = stack(curve.surface([knot(50, 0), knot(150, 100)]), usual_wall, 20_000)
+  expect slices[1] == Slice { bottom: 17_000, top: 37_000, inner: 51_400, outer: 91_300 }
+}
+
+test "a bulge or a waist in the middle of a ring counts" {
+  bulge = curve.surface([corner(50, 0), corner(50, 25), corner(70, 27), corner(50, 29)])
+  waist = curve.surface([corner(50, 0), corner(50, 25), corner(30, 27), corner(50, 29)])
+  expect stack(bulge, usual_wall, 20_000)[1].outer == 73_000
+  expect stack(waist, usual_wall, 20_000)[1].inner == 19_000
+}
+
+type SmallThickness = Int where 500 <= it <= 9000
+type SmallMargin = Int where 0 <= it <= 4000
+
+fn around(radius: F64, height: F64, distance: Int) -> List<(F64, F64)> {
+  List.filled_by(24, step => {
+    angle = tau * F64(step) / 24.0
+    (radius + F64(distance) * angle.cos(), height + F64(distance) * angle.sin())
+  })
+}
+
+// This works from the turner's own points, in floats, and not from the pieces.
+test "a disc rolled along straight sides stays in the wood" (
+  foot: SmallRadius,
+  moves: Moves,
+  thickness: SmallThickness,
+  margin: SmallMargin,
+  board: SmallThickness,
+) {
+  knots = knots_from(foot, moves).map(each => curve.Knot { ..each, is_corner: true })
+  slices = stack(curve.surface(knots), Wall { thickness, margin }, board)
+  for index in 1..knots.size {
+    (from, to) = (knots[index - 1].at, knots[index].at)
+    for step in 0..=10 {
+      radius = F64(from.radius) + F64((to.radius - from.radius) * step) / 10.0
+      height = F64(from.height) + F64((to.height - from.height) * step) / 10.0
+      for slice in slices {
+        // The curve's samples are rounded to a micrometer, so the discs are one smaller.
+        if margin > 0 {
+          for (r, z) in around(radius, height, margin - 1) {
+            if F64(slice.bottom) < z <= F64(slice.top) { expect r <= F64(slice.outer) }
+          }
+        }
+
+        for (r, z) in around(radius, height, thickness + margin - 1) {
+          if F64(slice.bottom) < z <= F64(slice.top) { expect F64(slice.inner) <= max(r, 0.0) }
+        }
+      }
+    }
+  }
+}
