@@ -1,0 +1,69 @@
+// Sizes the blocks that make up a ring, and the strip that they are sawn from.
+//
+// A block is a trapezoid, with its long edge outside. A ring of them is nearest to the axis in the
+// middle of a long edge, and its hole is widest at the joints, so those are what must clear the
+// ring's limits.
+import math { pi }
+import ./length { Length, shop_step }
+import ./slices { Radius }
+
+// With 360 blocks, the saw is only half a degree off square.
+pub type Count = Int where 3 <= it <= 360
+
+pub type Degrees = Decimal(4)
+
+// Tangents and cosines are counted in billionths.
+const one = 1_000_000_000
+type Ratio = Int where 0 < it <= 2 * one
+
+// The angle at each end of a block. Its tangent and cosine are seldom exact, so this keeps a bound
+// on each side that matters, and every size is worked out from the bound that gives more wood.
+pub type Miter { pub readonly count: Count, tan_low: Ratio, tan_high: Ratio, cos_low: Ratio }
+
+pub fn Miter.new(count: Count) -> Miter {
+  angle = pi / F64(count)
+  tan = billionths(angle.tan())
+  Miter { count, tan_low: tan - 1, tan_high: tan + 1, cos_low: billionths(angle.cos()) - 1 }
+}
+
+fn billionths(ratio: F64) -> Int {
+  (ratio * F64(one)).round().to_int(2, 2 * one - 1) else panic("a miter is 0.5 to 60 degrees")
+}
+
+// How far off square to set the saw.
+pub fn saw_angle(count: Count) -> Degrees { Degrees.units((2 * 1_800_000 + count) / (2 * count)) }
+
+// The turner measures `long_edge` and `width`, which are whole shop steps. The short edge then
+// follows from the saw's angle, and is 0 for the wedges of a solid ring.
+pub data Block { long_edge: Int, short_edge: Int, width: Int }
+
+// The smallest block whose ring holds all the wood from `inner` to `outer`.
+pub fn Miter.block(self, inner: Radius, outer: Radius) -> Block {
+  require inner <= outer
+
+  long_edge = (2 * outer * @tan_high).ceil_div(one).round_up(shop_step)
+
+  // Rounding the long edge up moves the whole block outward, by several millimeters if there are
+  // many blocks. So the width is measured from where the block really sits, and not from `outer`.
+  outer_face = (long_edge * one).ceil_div(2 * @tan_low)
+  inner_face = inner * @cos_low / one
+  width = (outer_face - inner_face).round_up(shop_step)
+  Block { long_edge, short_edge: max(long_edge - 2 * width * @tan_low / one, 0), width }
+}
+
+// The length of strip for one ring, if every other block is flipped so that neighbors share a cut.
+pub fn Miter.strip_length(self, block: Block, kerf: Length) -> Int {
+  pitch = (block.long_edge + block.short_edge).ceil_div(2)
+  whole_millimeters(block.long_edge + (@count - 1) * pitch + @sawdust(kerf))
+}
+
+// The same with every long edge on one side, which wastes a wedge between each two blocks.
+pub fn Miter.unflipped_length(self, block: Block, kerf: Length) -> Int {
+  whole_millimeters(@count * block.long_edge + @sawdust(kerf))
+}
+
+// The length lost to a cut at each end and one between each two blocks. A slanted cut takes more
+// of the strip than its own width.
+fn Miter.sawdust(self, kerf: Length) -> Int { (@count + 1) * (kerf * one).ceil_div(@cos_low) }
+
+fn whole_millimeters(micrometers: Int) -> Int { micrometers.round_up(1000) }
