@@ -1,0 +1,163 @@
+// What the turner asks for, and the file that he writes it in.
+import ./blocks { Count }
+import ./curve { Knot, Point }
+import ./length { Length, Thickness }
+import ./slices { Wall }
+
+// The name may be empty.
+pub data Board { width: Thickness, name: Text = "" }
+
+pub data Design {
+  knots: List<Knot>,
+  wall: Wall,
+  blocks_per_ring: Count,
+  board_thickness: Thickness,
+  boards: List<Board>,
+  kerf: Length,
+}
+
+const default_margin = 3000
+const default_kerf = 3000
+
+// The first word of a line.
+table Keyword | expects: Str {
+  wall        | "one length, from 0.1 to 10000 mm"
+  margin      | "one length, from 0 to 10000 mm"
+  blocks      | "one whole number, from 3 to 360"
+  thickness   | "one length, from 0.1 to 10000 mm"
+  kerf        | "one length, from 0 to 10000 mm"
+  board       | "a width from 0.1 to 10000 mm, and then a name if you like"
+  point       | "a radius and a height, each from 0 to 10000 mm"
+  corner      | "a radius and a height, each from 0 to 10000 mm"
+}
+
+pub type Problem =
+  | unknown_keyword
+  | bad_values(Keyword)
+  | repeated(Keyword)
+  | missing(Keyword)
+  | unprintable_name
+  | foot_off_the_ground
+  | curve_goes_down
+  | point_repeated
+  | point_on_the_axis
+  | no_height
+
+// A problem with the design as a whole has no line.
+pub data Invalid { line: Int?, problem: Problem }
+
+pub fn Invalid.message(self) -> Text {
+  reason: Text = match @problem {
+    :unknown_keyword => "a line starts with one of: {Keyword.all.map(word => word.name).join(", ")}"
+    :bad_values(keyword) => "{keyword.name} takes {keyword.expects}"
+    :repeated(keyword) => "{keyword.name} was already given"
+    :missing(keyword) => "the design needs a {keyword.name} line, with {keyword.expects}"
+    :unprintable_name => "the board's name has a character that can't be printed"
+    :foot_off_the_ground => "the curve starts at the edge of the foot, at height 0"
+    :curve_goes_down => "the curve runs from foot to rim, so it can't go down"
+    :point_repeated => "this point is the same as the one before"
+    :point_on_the_axis => "only the first point can have a radius of 0"
+    :no_height => "the curve needs a point at height 0, and at least one above it"
+  }
+
+  if @line is some(line) { "line {line}: {reason}" } else { reason }
+}
+
+// The lines that have been read so far.
+type Draft {
+  knots: List<Knot> = [],
+  boards: List<Board> = [],
+  wall: Thickness? = none,
+  margin: Length? = none,
+  blocks: Count? = none,
+  thickness: Thickness? = none,
+  kerf: Length? = none,
+}
+
+pub fn parse(text: Str) -> Design {
+  var draft = Draft {}
+  for index, line in text.trim_prefix("\u{feff}").lines() {
+    (content, _comment) = line.cut('#')
+    words = content.words().list()
+    if words.is_empty() { continue }
+    draft.add(words[0], words[1..]) catch problem { fail Invalid { line: index + 1, problem } }
+  }
+
+  draft.finish() catch problem { fail Invalid { line: none, problem } }
+}
+
+fn Draft.add(edit self, first_word: Str, values: [Str]) {
+  keyword = Keyword.from_name(first_word) else fail Problem.unknown_keyword
+  match keyword {
+    :wall => set_once(edit @wall, keyword, read_thickness(values))
+    :margin => set_once(edit @margin, keyword, read_length(values))
+    :blocks => set_once(edit @blocks, keyword, read_count(values))
+    :thickness => set_once(edit @thickness, keyword, read_thickness(values))
+    :kerf => set_once(edit @kerf, keyword, read_length(values))
+    :board => @boards.push(read_board(values))
+    :point | :corner => {
+      at = read_point(values) else fail Problem.bad_values(keyword)
+      @add_knot(Knot { at, is_corner: keyword is :corner })
+    }
+  }
+}
+
+fn set_once<T: Plain>(edit setting: T?, keyword: Keyword, value: T?) {
+  if setting is not none { fail Problem.repeated(keyword) }
+  if value is none { fail Problem.bad_values(keyword) }
+  setting = value
+}
+
+fn Draft.add_knot(edit self, knot: Knot) {
+  if @knots.last() is some(previous) {
+    if knot.at.height < previous.at.height { fail Problem.curve_goes_down }
+    if knot.at == previous.at { fail Problem.point_repeated }
+    if knot.at.radius == 0 { fail Problem.point_on_the_axis }
+  } else if knot.at.height != 0 {
+    fail Problem.foot_off_the_ground
+  }
+
+  @knots.push(knot)
+}
+
+fn Draft.finish(self) -> Design {
+  if not @knots.any(knot => knot.at.height > 0) { fail Problem.no_height }
+  if @boards.is_empty() { fail Problem.missing(:board) }
+
+  thickness = @wall else fail Problem.missing(:wall)
+  Design {
+    knots: @knots,
+    wall: Wall { thickness, margin: @margin else default_margin },
+    blocks_per_ring: @blocks else fail Problem.missing(:blocks),
+    board_thickness: @thickness else fail Problem.missing(:thickness),
+    boards: @boards,
+    kerf: @kerf else default_kerf,
+  }
+}
+
+fn read_length(values: [Str]) -> Length? {
+  [value] = values else return none
+  length.read(value)
+}
+
+fn read_thickness(values: [Str]) -> Thickness? { Thickness.of(try read_length(values)) }
+
+fn read_count(values: [Str]) -> Count? {
+  [value] = values else return none
+  Count.of(try value.to_int())
+}
+
+fn read_point(values: [Str]) -> Point? {
+  [radius, height] = values else return none
+  Point { radius: try length.read(radius), height: try length.read(height) }
+}
+
+fn read_board(values: [Str]) -> Board {
+  width = read_thickness(values.first_items(1)) else fail Problem.bad_values(:board)
+  name = values[1..].join(" ")
+  if name.char_list().any(c => is_unprintable(c)) { fail Problem.unprintable_name }
+  Board { width, name }
+}
+
+// A name is shown on a terminal, and in XML, which also forbids the last two.
+fn is_unprintable(c: Char) -> Bool { c.is_unsafe_to_print() or c is '\u{fffe}' | '\u{ffff}' }

@@ -1,0 +1,87 @@
+import ./samples { corner, knot }
+
+const shortest = "wall 8\nblocks 12\nthickness 19\nboard 60\npoint 40 0\npoint 60 50\n"
+
+test "every kind of line is read" {
+  text = """
+    # A comment, and then a blank line.
+
+    wall 6.5
+    margin 0
+    blocks 16   # to each ring
+    thickness 19.05
+    kerf 2.4
+    board 30
+    board 45 black  walnut
+    point 0 0
+    corner 40 0
+    point 60 50
+    """
+  expect parse(text) == Design {
+    knots: [knot(0, 0), corner(40, 0), knot(60, 50)],
+    wall: Wall { thickness: 6500, margin: 0 },
+    blocks_per_ring: 16,
+    board_thickness: 19_050,
+    boards: [Board { width: 30_000 }, Board { width: 45_000, name: "black walnut" }],
+    kerf: 2400,
+  }
+}
+
+test "the margin and the kerf are 3 mm unless they're given" {
+  expect parse(shortest).wall.margin == 3000 and parse(shortest).kerf == 3000
+}
+
+test "a file from Windows reads the same" {
+  expect parse("\u{feff}{shortest.replace("\n", "\r\n")}") == parse(shortest)
+}
+
+fn problem_in(text: Str) -> Invalid? {
+  _ = parse(text) catch invalid { return invalid }
+  none
+}
+
+test "a bad line is refused with its number" {
+  cases: List<(Text, Problem)> = [
+    ("walls 8", :unknown_keyword),
+    ("wall 8", :repeated(:wall)),
+    ("margin -1", :bad_values(:margin)),
+    ("margin 1 2", :bad_values(:margin)),
+    ("kerf", :bad_values(:kerf)),
+    ("board", :bad_values(:board)),
+    ("board 0 oak", :bad_values(:board)),
+    ("board 30 oak\u{1b}", :unprintable_name),
+    ("board 30 oak\u{ffff}", :unprintable_name),
+    ("point 70", :bad_values(:point)),
+    ("corner 70 10001", :bad_values(:corner)),
+    ("point 70 49.999", :curve_goes_down),
+    ("corner 60 50", :point_repeated),
+    ("point 0 60", :point_on_the_axis),
+  ]
+  for (line, problem) in cases {
+    expect problem_in("{shortest}{line}") == Invalid { line: 7, problem }
+  }
+
+  expect problem_in("point 40 1") == Invalid { line: 1, problem: :foot_off_the_ground }
+  expect problem_in("wall 0") == Invalid { line: 1, problem: :bad_values(:wall) }
+}
+
+test "a ring has a whole number of blocks, from 3 to 360" {
+  expect problem_in("blocks {each("2", "361", "12.5", "-12")}")
+    == Invalid { line: 1, problem: :bad_values(:blocks) }
+}
+
+test "a line that's needed can't be left out" {
+  keyword = each(Keyword.wall, :blocks, :thickness, :board)
+  expect problem_in(shortest.replace(keyword.name, "#"))
+    == Invalid { line: none, problem: :missing(keyword) }
+}
+
+test "a bowl has some height" {
+  expect problem_in(each("", "point 40 0", "point 40 0\npoint 50 0"))
+    == Invalid { line: none, problem: :no_height }
+}
+
+test "damaged text is read or refused, and never crashes" (position: u16, inserted: Text) {
+  at = Int(position) % shortest.size
+  _ = problem_in("{shortest[..at]}{inserted}{shortest[at..]}")
+}
