@@ -1,0 +1,24 @@
+// The rings of this cylinder need strips 53.2, 15.6 and 15.6 mm wide.
+fn cylinder(boards: Str) -> Plan {
+  make(design.parse("wall 8\nblocks 12\nthickness 20\npoint 50 0\npoint 50 38\n{boards}"))
+}
+
+test "each ring takes the narrowest board that is wide enough, in whatever order they're listed" {
+  rings = cylinder("board 100\nboard 15.599\nboard 53.2\nboard 20\nboard 15.6").rings
+  expect rings.map(ring => ring.block.width) == [53_200, 15_600, 15_600]
+  expect rings.map(ring => ring.board.width) == [53_200, 15_600, 15_600]
+}
+
+test "of two boards of one width, the first is used" {
+  rings = cylinder("board 60 oak\nboard 20 ash\nboard 20 elm\nboard 60 yew").rings
+  expect rings.map(ring => copy ring.board.name) == ["oak", "ash", "ash"]
+}
+
+test "there's no plan if a ring has no board" {
+  expect cylinder("board 53.199") fails NoBoard { ring: 1, width: 53_200 }
+}
+
+test "the refusal names the widest ring, even if a lower one has no board either" {
+  flared = "wall 8\nblocks 12\nthickness 20\npoint 20 0\ncorner 20 25\npoint 120 30\nboard 10"
+  expect make(design.parse(flared)) fails NoBoard { ring: 2, width: 114_500 }
+}
