@@ -1,0 +1,18 @@
+# A salad bowl, 240 mm across and 100 mm high. Lengths are in millimeters.
+wall 8
+margin 3
+blocks 12
+kerf 3
+
+thickness 19
+board 30 cherry
+board 40 maple
+board 50 walnut
+board 90 walnut
+
+# The outside, from the edge of the foot to the rim: radius, then height.
+point 45 0
+corner 46 5
+point 82 25
+point 108 58
+point 120 100

@@ -1,0 +1,89 @@
+// The plan as text, to take to the saw.
+import unicode
+import ./blocks { Count }
+import ./design { Board }
+import ./length { mm, shop_step }
+import ./plan { Plan, Ring }
+import ./slices
+
+const instructions = """
+  Heights are from the foot, and Inner and Outer are radii. Rip each strip to its Width, cut to
+  the Long edge, and flip the strip after every cut. Add to each Strip what you need to hold it.
+  """
+
+pub fn text(plan: Plan) -> Text {
+  "{summary(plan)}\n\n{ring_table(plan)}\n{instructions}\n\n{board_table(plan)}\n{saving(plan)}\n"
+}
+
+fn summary(plan: Plan) -> Text {
+  design = plan.design
+  widest = plan.surface.max_by(piece => piece.outer) else panic("a bowl has a surface")
+  across = mm(2 * widest.outer)
+  high = mm(slices.rim_height(plan.surface))
+  rings = plan.rings.size.with_noun("ring", "rings")
+  """
+    Bowl   {across} mm across, {high} high, wall {mm(design.wall.thickness)}, margin {mm(design.wall.margin)}
+    Blank  {rings} of {design.blocks_per_ring} blocks, {mm(design.board_thickness)} thick
+    Saw    {angle_text(design.blocks_per_ring)} off square at both ends, kerf {mm(design.kerf)}
+    """
+}
+
+// A rounded angle wouldn't quite close the circle, so the exact one is given beside it.
+pub fn angle_text(count: Count) -> Text {
+  angle = blocks.saw_angle(count)
+  digits = angle.text().without_trailing_zeros()
+  if angle * count == 180 { "{digits}°" } else { "{digits}° (exactly 180°/{count})" }
+}
+
+fn ring_table(plan: Plan) -> Text {
+  var rows: List<List<Text>> = [
+    ["Ring", "From", "To", "Inner", "Outer", "Width", "Long edge", "Short edge", "Strip", "Board"],
+  ]
+  for index, ring in plan.rings { rows.push(ring_row(index + 1, ring)) }
+  unicode.format_table(rows, List.filled(rows[0].size - 1, unicode.Align.right))
+}
+
+fn ring_row(number: Int, ring: Ring) -> List<Text> {
+  [
+    "{number}",
+    mm(ring.limits.bottom),
+    mm(ring.limits.top),
+    if ring.limits.inner == 0 { "solid" } else { mm(ring.limits.inner) },
+    mm(ring.limits.outer),
+    mm(ring.block.width),
+    mm(ring.block.long_edge),
+    mm((ring.block.short_edge + shop_step / 2) / shop_step * shop_step),
+    whole_mm(ring.strip_length),
+    board_text(ring.board),
+  ]
+}
+
+pub fn board_text(board: Board) -> Text {
+  if board.name.is_empty() { mm(board.width) } else { "{mm(board.width)} {board.name}" }
+}
+
+// How much of each board the plan uses, from the narrowest up.
+fn board_table(plan: Plan) -> Text {
+  var totals = Map<Text, Int>()
+  for ring in plan.rings.sorted_by(ring => ring.board.width) {
+    totals.get_or_insert(board_text(ring.board), 0) += ring.strip_length
+  }
+
+  var rows: List<List<Text>> = [["Board", "Length"]]
+  for board, total in totals { rows.push([board, whole_mm(total)]) }
+  unicode.format_table(rows, [:left, :right])
+}
+
+fn saving(plan: Plan) -> Text {
+  flipped = plan.rings.sum(ring => ring.strip_length)
+  saved = plan.rings.sum(ring => ring.unflipped_length) - flipped
+  "That is {whole_mm(flipped)} mm of strip in all. Flipping saves {whole_mm(saved)} mm."
+}
+
+fn whole_mm(micrometers: Int) -> Text { mm(micrometers).without_trailing_zeros() }
+
+expect angle_text(12) == "15°"
+expect angle_text(18) == "10°"
+expect angle_text(32) == "5.625°"
+expect angle_text(7) == "25.7143° (exactly 180°/7)"
+expect whole_mm(600_000) == "600"
