@@ -5,13 +5,15 @@ import system
 import ./cutting_table
 import ./design
 import ./plan
+import ./section
 
 // Plans the rings of a segmented bowl, and prints the cutting table.
 data Options {
   design: cli.FileOrDash,  // the design file, or - for standard input
+  out: cli.File?,          // also save the table and the drawings in this folder
 }
 
-Options is cli.Cli { design as "DESIGN" }
+Options is cli.Cli { design as "DESIGN", out as "-o --out FOLDER" }
 
 // Each way that a run can fail holds the message for the user.
 type Failure = no_plan(Text) | bad_input(Text) | write_failed(Text)
@@ -22,10 +24,36 @@ fn read_design(source: cli.FileOrDash) -> design.Design {
   design.parse(text) catch e { fail Failure.bad_input(e.message()) }
 }
 
+data File { name: Text, contents: Text }
+
+fn save(files: [File], folder: Path, design_path: Path?) {
+  if design_path is some(source) {
+    for file in files {
+      if io.is_same_file(source, "{folder}/{file.name}") {
+        fail Failure.bad_input("saving {file.name} would overwrite the design")
+      }
+    }
+  }
+
+  io.make_folders(folder)
+  for file in files { io.save("{folder}/{file.name}", file.contents) }
+}
+
 fn run(options: Options) {
   wanted = read_design(options.design)
   made = plan.make(wanted) catch e { fail Failure.no_plan(e.message()) }
-  io.with_stdout(add => add(cutting_table.text(made))) catch e {
+  table = cutting_table.text(made)
+  if options.out is some(folder) {
+    files: List<File> = [
+      File { name: "section.svg", contents: section.svg(made) },
+      File { name: "table.txt", contents: table },
+    ]
+    save(files, folder.path(), options.design.path()) catch io.Error(e) {
+      fail Failure.write_failed("the plan wasn't saved in full, so don't cut from that folder: {e}")
+    }
+  }
+
+  io.with_stdout(add => add(table)) catch e {
     fail Failure.write_failed("the table is incomplete: {e}")
   }
 }

@@ -1,5 +1,5 @@
 // These tests run the real main on a simulated machine.
-import server/scenarios { CommandResult, run_command, write_file }
+import server/scenarios { CommandResult, read_file, run_command, write_file }
 
 const cup = """
   wall 8
@@ -63,5 +63,39 @@ test "a design that can't be read is refused" with scenarios {
       == refusal(2, "line 2: blocks takes one whole number, from 3 to 360")
     expect run_command("-", input: cup.replace("wall", "#"))
       == refusal(2, "the design needs a wall line, with one length, from 0.1 to 10000 mm")
+  })
+}
+
+test "--out saves the plan in a folder, in place of an earlier one" with scenarios {
+  with_tool(() => {
+    expect run_command("- --out plans/cup", input: cup.replace("38", "70")).exit_code == 0
+    expect run_command("cup --out plans/cup") == CommandResult { stdout: cup_table }
+    made = plan.make(design.parse(cup))
+    expect read_file("plans/cup/table.txt") == cup_table
+    expect read_file("plans/cup/section.svg") == section.svg(made)
+  })
+}
+
+test "nothing is saved if there's no plan" with scenarios {
+  with_tool(() => {
+    expect run_command("- --out plan", input: cup.replace("60 oak", "53 oak")).exit_code == 1
+    expect read_file("plan/table.txt") is none and read_file("plan/section.svg") is none
+  })
+}
+
+test "the design is never overwritten" with scenarios {
+  with_tool(() => {
+    write_file("table.txt", cup)
+    expect run_command("table.txt --out .")
+      == refusal(2, "saving table.txt would overwrite the design")
+    expect read_file("table.txt") == cup and read_file("section.svg") is none
+  })
+}
+
+test "a plan that can't be saved is reported" with scenarios {
+  with_tool(() => {
+    outcome = run_command("cup --out cup")
+    expect outcome.exit_code == 3 and outcome.stdout == ""
+    expect outcome.stderr.starts_with("bowlplan: the plan wasn't saved in full")
   })
 }

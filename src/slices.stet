@@ -8,7 +8,7 @@ pub data Wall { thickness: Thickness, margin: Length }
 
 // Wide enough for the widest curve with the widest margin, and the tallest with a ring above it.
 pub type Radius = Int where 0 <= it <= 2 * max_length
-pub type Height = Int where -max_length <= it <= 3 * max_length
+pub type Height = Int where -2 * max_length <= it <= 3 * max_length
 type Reach = Int where 0 <= it <= 2 * max_length
 
 // Above `bottom` and up to `top`, there has to be wood all the way from `inner` to `outer`.
