@@ -12,7 +12,6 @@ board 90 walnut
 
 # The outside, from the edge of the foot to the rim: radius, then height.
 point 45 0
-corner 46 5
-point 82 25
-point 108 58
+point 80 20
+point 107 56
 point 120 100

@@ -45,9 +45,7 @@ fn trace(knots: [Knot]) -> List<Point> {
     from = knots[index - 1].at
     to = knots[index].at
     span = distance(from, to)
-    straight = direction(from, to)
-    leaving = tangent(knots, index - 1) else straight
-    arriving = tangent(knots, index) else straight
+    (leaving, arriving) = end_directions(knots, index)
     steps = (span / piece_length).ceil().to_int() else panic("a span has a finite length")
     for step in 1..=steps {
       t = F64(step) / F64(steps)
@@ -75,7 +73,26 @@ fn direction(from: Point, to: Point) -> Direction {
   }
 }
 
-// Returns none at a corner or an end, where the curve heads straight for the neighboring knot.
+// The directions in which the curve leaves the knot before `index`, and arrives at that one.
+fn end_directions(knots: [Knot], index: Int) -> (Direction, Direction) {
+  chord = direction(knots[index - 1].at, knots[index].at)
+  match (tangent(knots, index - 1), tangent(knots, index)) {
+    (some(leaving), some(arriving)) => (leaving, arriving)
+    (some(leaving), none) => (leaving, free_end(chord, leaving))
+    (none, some(arriving)) => (free_end(chord, arriving), arriving)
+    (none, none) => (chord, chord)
+  }
+}
+
+// At a corner or an end, the curve keeps bending the way it was, like a parabola.
+fn free_end(chord: Direction, other_end: Direction) -> Direction {
+  Direction {
+    radius: limited(2.0 * chord.radius - other_end.radius, chord.radius),
+    height: limited(2.0 * chord.height - other_end.height, chord.height),
+  }
+}
+
+// Returns none at a corner or an end.
 fn tangent(knots: [Knot], index: Int) -> Direction? {
   if index == 0 or index == knots.size - 1 or knots[index].is_corner { return none }
 
@@ -88,13 +105,15 @@ fn tangent(knots: [Knot], index: Int) -> Direction? {
   }
 }
 
-// The slope of a parabola through three knots, held to three times the gentler of the two chords'
-// slopes. Any steeper and the cubic would overshoot (Fritsch and Carlson, 1980).
+// The slope of a parabola through three knots, limited to suit the spans on both sides.
 fn blend(before: F64, after: F64, share_before: F64) -> F64 {
-  if before * after <= 0.0 { return 0.0 }
+  limited(limited(before * (1.0 - share_before) + after * share_before, before), after)
+}
 
-  steepest = 3.0 * min(before.abs(), after.abs())
-  (before * (1.0 - share_before) + after * share_before).clamp(-steepest, steepest)
+// A cubic never turns back if its slope at each end is from 0 to 3 times its chord's (Fritsch and
+// Carlson, 1980).
+fn limited(slope: F64, chord: F64) -> F64 {
+  slope.clamp(min(3.0 * chord, 0.0), max(3.0 * chord, 0.0))
 }
 
 // The cubic that runs from `from` to `to` as t goes from 0 to 1, with the given slope at each end.

@@ -16,7 +16,7 @@ test "corners are joined by straight lines" {
 test "a few points on a circle give a curve close to that circle" {
   // The circle has a radius of 65 mm, and its center is on the axis, 60 mm up.
   for point in trace([knot(25, 0), knot(39, 8), knot(52, 21), knot(63, 44), knot(65, 60)]) {
-    expect (F64(point.radius).hypot(F64(point.height - 60_000)) - 65_000.0).abs() < 400.0
+    expect (F64(point.radius).hypot(F64(point.height - 60_000)) - 65_000.0).abs() < 100.0
   }
 }
 
