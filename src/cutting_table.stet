@@ -2,7 +2,7 @@
 import unicode
 import ./blocks { Count }
 import ./design { Board }
-import ./length { mm, shop_step }
+import ./length { mm, rounded_mm }
 import ./plan { Plan, Ring }
 import ./slices
 
@@ -52,7 +52,7 @@ fn ring_row(number: Int, ring: Ring) -> List<Text> {
     mm(ring.limits.outer),
     mm(ring.block.width),
     mm(ring.block.long_edge),
-    mm((ring.block.short_edge + shop_step / 2) / shop_step * shop_step),
+    rounded_mm(ring.block.short_edge),
     whole_mm(ring.strip_length),
     board_text(ring.board),
   ]

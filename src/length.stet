@@ -23,11 +23,17 @@ pub fn mm(micrometers: Int) -> Text {
   if text.has('.') { text } else { "{text}.0" }
 }
 
+// The same to the nearest shop step, for a length that is only there to check the work against.
+pub fn rounded_mm(micrometers: Int) -> Text {
+  mm((micrometers + shop_step / 2).floor_div(shop_step) * shop_step)
+}
+
 expect read("19.05") == 19_050
 expect read("10000") == max_length
 expect mm(19_050) == "19.05"
 expect mm(100_000) == "100.0"
 expect mm(-500) == "-0.5"
+expect rounded_mm(19_049) == "19.0" and rounded_mm(19_050) == "19.1"
 
 test "what isn't a length is refused" {
   expect read(each("", "-1", "10000.001", "1.0005", "3/4", "8mm", "nan", "1e300")) is none

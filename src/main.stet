@@ -2,6 +2,7 @@
 import cli
 import io
 import system
+import ./circles
 import ./cutting_table
 import ./design
 import ./plan
@@ -46,6 +47,7 @@ fn run(options: Options) {
   if options.out is some(folder) {
     files: List<File> = [
       File { name: "section.svg", contents: section.svg(made) },
+      File { name: "circles.svg", contents: circles.svg(made) },
       File { name: "table.txt", contents: table },
     ]
     save(files, folder.path(), options.design.path()) catch io.Error(e) {

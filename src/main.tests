@@ -73,6 +73,7 @@ test "--out saves the plan in a folder, in place of an earlier one" with scenari
     made = plan.make(design.parse(cup))
     expect read_file("plans/cup/table.txt") == cup_table
     expect read_file("plans/cup/section.svg") == section.svg(made)
+    expect read_file("plans/cup/circles.svg") == circles.svg(made)
   })
 }
 

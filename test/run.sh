@@ -20,8 +20,11 @@ expect_text() {
   grep -qF -- "$2" "$1" || { echo "expected '$2' in $1, but got: $(cat "$1")"; exit 1; }
 }
 
-expect_exit 0 "$PROGRAM" "$salad"
+expect_exit 0 "$PROGRAM" "$salad" --out plan
 expect_text out '6 rings of 12 blocks'
+diff out plan/table.txt
+expect_text plan/section.svg '</svg>'
+expect_text plan/circles.svg 'Ring 6'
 
 grep -v 'board 90' "$salad" > narrow.bowl
 expect_exit 1 "$PROGRAM" narrow.bowl

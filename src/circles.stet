@@ -1,0 +1,92 @@
+// A full-size template for each ring, seen from above, to lay its blocks on while gluing.
+import markup
+import math { pi }
+import ./blocks { Block, Count }
+import ./cutting_table { angle_text, board_text }
+import ./drawing { Area }
+import ./length { mm, rounded_mm }
+import ./plan { Plan, Ring }
+
+const key = "Glue each ring with its corners on the blue circle. Dashed red: its limits."
+const gap = 10_000
+const caption_height = 12_000
+
+// How far a ring's joints start and end from its center.
+data Joint { inner: Int, outer: Int }
+
+pub fn svg(plan: Plan) -> Text {
+  count = plan.design.blocks_per_ring
+  diameter = 2
+    * (plan.rings.map(ring => joint(ring.block, count).outer).max() else panic("a plan has a ring"))
+  widest_caption = plan.rings.map(ring => drawing.text_width(sizes_text(ring, count))).max()
+    else panic("a plan has a ring")
+  cell_width = max(diameter, widest_caption) + gap
+  cell_height = diameter + caption_height + gap
+  columns = (plan.rings.size - 1).isqrt() + 1
+
+  var templates = List<Html>()
+  for index, _ in plan.rings {
+    x = index % columns * cell_width + cell_width / 2
+    y = index / columns * cell_height + (diameter + gap) / 2
+    templates.push("""
+      <g transform="translate({mm(x)} {mm(y)})">
+      {template(plan, index)}
+      </g>
+
+      """)
+  }
+
+  rows = plan.rings.size.ceil_div(columns)
+  area = Area { left: 0, top: 0, width: columns * cell_width, height: rows * cell_height }
+  drawing.sheet("Gluing circles", key, area, "{templates}")
+}
+
+// Draws a ring around the origin. Every other ring is turned by half a block, as it is in the
+// stack, so that the joints are staggered like bricks.
+fn template(plan: Plan, index: Int) -> Html {
+  ring = plan.rings[index]
+  count = plan.design.blocks_per_ring
+  radii = joint(ring.block, count)
+  """
+    <path d="{block_outlines(radii, count, index % 2)}" fill="{drawing.wood_color(plan, ring)}" stroke="#4a2c17" stroke-linejoin="round"/>
+    <g fill="none" stroke="#d8402f" stroke-width="0.3" stroke-dasharray="2 1.5"><circle r="{mm(ring.limits.inner)}"/><circle r="{mm(ring.limits.outer)}"/></g>
+    <circle class="gluing" r="{mm(radii.outer)}" fill="none" stroke="#1f5fa8" stroke-width="0.4"/>
+    <path d="M-4 0H4M0 -4V4" stroke="black"/>
+    <text y="{mm(radii.outer + 6000)}" text-anchor="middle" font-weight="bold">Ring {index + 1}, circle {rounded_mm(2 * radii.outer)} across</text>
+    <text y="{mm(radii.outer + 11_000)}" text-anchor="middle">{sizes_text(ring, count)}</text>
+    """
+}
+
+fn sizes_text(ring: Ring, count: Count) -> Text {
+  size = "{mm(ring.block.long_edge)} × {mm(ring.block.width)}"
+  "{count} blocks, {size}, at {angle_text(count)}, board {board_text(ring.board)}"
+}
+
+// This starts from the block as it's cut, so that the real ring matches its template.
+fn joint(block: Block, count: Count) -> Joint {
+  angle = pi / F64(count)
+  outer = F64(block.long_edge) / 2.0 / angle.sin()
+  inner = max(outer - F64(block.width) / angle.cos(), 0.0)  // Wedges end at the center.
+  Joint { inner: nearest(inner), outer: nearest(outer) }
+}
+
+// A path with a closed outline for each block. The first starts `offset` half blocks around.
+fn block_outlines(radii: Joint, count: Count, offset: Int) -> Text {
+  var path = ""
+  for index in 0..count {
+    from = pi * F64(2 * index + offset) / F64(count)
+    to = pi * F64(2 * index + offset + 2) / F64(count)
+    path.add("M{polar(radii.inner, from)} {polar(radii.outer, from)} ")
+    path.add("{polar(radii.outer, to)} {polar(radii.inner, to)}Z")
+  }
+
+  path
+}
+
+fn polar(radius: Int, angle: F64) -> Text {
+  "{mm(nearest(F64(radius) * angle.cos()))},{mm(nearest(F64(radius) * angle.sin()))}"
+}
+
+fn nearest(micrometers: F64) -> Int {
+  micrometers.round().to_int() else panic("a ring has a finite size")
+}
