@@ -9,6 +9,7 @@ pub data Knot { at: Point, is_corner: Bool = false }
 
 // A short piece of the bowl's outer surface, known only to lie somewhere in this box.
 pub data Piece { inner: Length, outer: Length, low: Length, high: Length }
+  where inner <= outer, low <= high
 
 // How far apart the curve is sampled, in micrometers. Finer pieces waste less wood.
 const piece_length = 50.0

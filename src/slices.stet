@@ -1,6 +1,7 @@
 // Cuts the bowl into level slices, and finds how far in and out each one's wood has to reach.
 import ./curve { Piece }
 import ./length { Length, Thickness, max_length, shop_step }
+import ./safety { Spot, holds_wall, is_behind, is_in_wall, is_near, is_within }
 
 // The finished wall is all of the bowl that lies within `thickness` of its outer surface, so it's
 // measured square to the surface. The margin surrounds it in every direction.
@@ -16,9 +17,24 @@ pub data Slice { bottom: Height, top: Height, inner: Radius, outer: Radius } whe
 
 // Stacks slices from a margin below the foot until they are at least a margin above the rim.
 pub fn stack(surface: [Piece], wall: Wall, thickness: Thickness) -> List<Slice> {
+  claim every each in result { holds_wall(surface, wall, each) }
+  claim every index, each in result {
+    each.bottom == index * thickness - wall.margin and each.top == each.bottom + thickness
+  }
+
+  claim every piece in surface {
+    piece.high + wall.margin <= result.size * thickness - wall.margin
+  }
+
   rim = rim_height(surface)
   var slices = List<Slice>(), bottom: Height = -wall.margin
   while bottom < rim + wall.margin {
+    invariant bottom == slices.size * thickness - wall.margin
+    invariant every each in slices { holds_wall(surface, wall, each) }
+    invariant every index, each in slices {
+      each.bottom == index * thickness - wall.margin and each.top == each.bottom + thickness
+    }
+
     slices.push(rounded_outward(slice(surface, wall, bottom, bottom + thickness)))
     bottom += thickness
   }
@@ -27,6 +43,8 @@ pub fn stack(surface: [Piece], wall: Wall, thickness: Thickness) -> List<Slice> 
 }
 
 pub fn rim_height(surface: [Piece]) -> Length {
+  claim every piece in surface { piece.high <= result }
+
   var rim: Length = 0
   for piece in surface { rim = max(rim, piece.high) }
   rim
@@ -34,26 +52,97 @@ pub fn rim_height(surface: [Piece]) -> Length {
 
 // The limits of the wall and its margin between two heights.
 pub fn slice(surface: [Piece], wall: Wall, bottom: Height, top: Height) -> Slice {
+  claim result.bottom == bottom and result.top == top
+  claim holds_wall(surface, wall, result)
+
   var outer: Radius = 0
-  for piece in surface {
+  for done, piece in surface {
+    invariant every each in surface[..done] {
+      is_clear_outside(each, wall.margin, bottom, top, outer)
+    }
+
     if sideways_reach(piece, wall.margin, bottom, top) is some(sideways) {
       outer = max(outer, piece.outer + sideways)
     }
   }
 
   var inner: Radius = outer
-  for piece in surface {
+  for done, piece in surface {
+    invariant inner <= outer
+    invariant every each in surface[..done] {
+      is_clear_inside(each, wall.thickness + wall.margin, bottom, top, inner)
+    }
+
     if sideways_reach(piece, wall.thickness + wall.margin, bottom, top) is some(sideways) {
       inner = min(inner, max(piece.inner - sideways, 0))  // At 0, the ring is solid.
     }
   }
 
-  Slice { bottom, top, inner, outer }
+  limits = Slice { bottom, top, inner, outer }
+  proof clear_limits_hold_wall(surface, wall, limits)
+  limits
+}
+
+spec fn is_clear_outside(piece: Piece, reach: Int, bottom: Int, top: Int, outer: Int) -> Bool {
+  every spot: Spot {
+    if bottom < spot.height <= top and is_near(piece, spot, reach) { spot.radius <= outer }
+  }
+}
+
+spec fn is_clear_inside(piece: Piece, reach: Int, bottom: Int, top: Int, inner: Int) -> Bool {
+  every spot: Spot {
+    if bottom < spot.height <= top and is_near(piece, spot, reach) { inner <= max(spot.radius, 0) }
+  }
+}
+
+proof fn clear_limits_hold_wall(surface: [Piece], wall: Wall, limits: Slice) {
+  require every piece in surface {
+    is_clear_outside(piece, wall.margin, limits.bottom, limits.top, limits.outer)
+  }
+
+  require every piece in surface {
+    is_clear_inside(piece, wall.thickness + wall.margin, limits.bottom, limits.top, limits.inner)
+  }
+
+  claim holds_wall(surface, wall, limits)
+
+  prove every wood: Spot, spot: Spot {
+    if is_in_wall(surface, wall.thickness, wood)
+        and is_within(wood, spot, wall.margin)
+        and spot.radius >= 0
+        and limits.bottom < spot.height <= limits.top {
+      limits.inner <= spot.radius <= limits.outer
+    }
+  } by {
+    if surface.first_where(piece => is_near(piece, wood, wall.thickness)) is some(near) {
+      safety.distances_add(near, wood, spot, wall.thickness, wall.margin)
+      prove limits.inner <= spot.radius
+    }
+
+    // Slide both spots outward until the wood is on the surface.
+    if surface.first_where(piece => is_behind(piece, wood)) is some(level) {
+      spec slide = level.outer - wood.radius
+      safety.distances_add(
+        level,
+        Spot { radius: level.outer, height: wood.height },
+        Spot { radius: spot.radius + slide, height: spot.height },
+        0,
+        wall.margin,
+      )
+      prove spot.radius <= limits.outer
+    }
+  }
 }
 
 // How far to the side of a piece you can get by going `reach` from it, if you must end up above
 // `bottom` and no higher than `top`. Returns none if those heights are out of reach.
 fn sideways_reach(piece: Piece, reach: Reach, bottom: Height, top: Height) -> Reach? {
+  claim every spot: Spot {
+    if bottom < spot.height <= top and is_near(piece, spot, reach) {
+      result is some(sideways) and piece.inner - sideways <= spot.radius <= piece.outer + sideways
+    }
+  }
+
   if piece.high + reach <= bottom or piece.low - reach > top { return none }
 
   climb = max(max(bottom - piece.high, piece.low - top), 0)
@@ -63,6 +152,9 @@ fn sideways_reach(piece: Piece, reach: Reach, bottom: Height, top: Height) -> Re
 }
 
 fn rounded_outward(exact: Slice) -> Slice {
+  claim result.bottom == exact.bottom and result.top == exact.top
+  claim result.inner <= exact.inner and exact.outer <= result.outer
+
   Slice {
     ..exact,
     inner: exact.inner - exact.inner % shop_step,

@@ -1,0 +1,99 @@
+// What it means for the wall to lie inside the wood. Only claims use this module.
+import ./curve { Piece }
+import ./slices { Slice, Wall }
+
+// Any place in the section, to the micrometer.
+pub spec data Spot { radius: Int, height: Int }
+
+// The finished wall is whatever is within its thickness of the surface, and isn't outside the bowl.
+pub spec fn is_in_wall(surface: [Piece], thickness: Int, spot: Spot) -> Bool {
+  (any piece in surface { is_near(piece, spot, thickness) })
+    and (any piece in surface { is_behind(piece, spot) })
+}
+
+// No spot of the wall or of its margin that is level with this slice is outside the slice's limits.
+pub spec fn holds_wall(surface: [Piece], wall: Wall, slice: Slice) -> Bool {
+  every wood: Spot, spot: Spot {
+    if is_in_wall(surface, wall.thickness, wood)
+        and is_within(wood, spot, wall.margin)
+        and spot.radius >= 0
+        and slice.bottom < spot.height <= slice.top {
+      slice.inner <= spot.radius <= slice.outer
+    }
+  }
+}
+
+// The spot is level with the piece, and no farther from the axis.
+pub spec fn is_behind(piece: Piece, spot: Spot) -> Bool {
+  piece.low <= spot.height <= piece.high and spot.radius <= piece.outer
+}
+
+pub spec fn is_within(a: Spot, b: Spot, distance: Int) -> Bool {
+  fits(a.radius - b.radius, a.height - b.height, distance)
+}
+
+pub spec fn is_near(piece: Piece, spot: Spot, distance: Int) -> Bool {
+  fits(
+    beyond(piece.inner, piece.outer, spot.radius),
+    beyond(piece.low, piece.high, spot.height),
+    distance,
+  )
+}
+
+// How far a value is outside a range.
+pub spec fn beyond(low: Int, high: Int, value: Int) -> Int {
+  max(max(low - value, value - high), 0)
+}
+
+// A move this far across and this far up is no longer than `distance`.
+pub spec fn fits(across: Int, up: Int, distance: Int) -> Bool {
+  across * across + up * up <= distance * distance
+}
+
+// The triangle inequality: the margin of a wall is within thickness + margin of the surface.
+pub proof fn distances_add(piece: Piece, wood: Spot, spot: Spot, thickness: Int, margin: Int) {
+  require thickness >= 0, margin >= 0
+  require is_near(piece, wood, thickness), is_within(wood, spot, margin)
+  claim is_near(piece, spot, thickness + margin)
+
+  spec a = beyond(piece.inner, piece.outer, wood.radius)
+  spec b = beyond(piece.low, piece.high, wood.height)
+  spec c = max(wood.radius - spot.radius, spot.radius - wood.radius)
+  spec d = max(wood.height - spot.height, spot.height - wood.height)
+  prove fits(c, d, margin)
+  moves_add(a, b, thickness, c, d, margin)
+  shorter_fits(
+    beyond(piece.inner, piece.outer, spot.radius),
+    beyond(piece.low, piece.high, spot.height),
+    a + c,
+    b + d,
+    thickness + margin,
+  )
+}
+
+proof fn moves_add(a: Int, b: Int, first: Int, c: Int, d: Int, second: Int) {
+  require first >= 0, second >= 0, fits(a, b, first), fits(c, d, second)
+  claim fits(a + c, b + d, first + second)
+
+  // This is the Cauchy-Schwarz inequality.
+  spec (dot, cross) = (a * c + b * d, a * d - b * c)
+  prove dot * dot + cross * cross == (a * a + b * b) * (c * c + d * d)
+  products_grow(a * a + b * b, c * c + d * d, first * first, second * second)
+  prove fits(dot, cross, first * second)
+  side_is_shorter(dot, cross, first * second)
+}
+
+proof fn products_grow(a: Int, b: Int, larger_a: Int, larger_b: Int) {
+  require 0 <= a <= larger_a, 0 <= b <= larger_b
+  claim a * b <= larger_a * larger_b
+}
+
+proof fn side_is_shorter(across: Int, up: Int, distance: Int) {
+  require distance >= 0, fits(across, up, distance)
+  claim across <= distance
+}
+
+proof fn shorter_fits(a: Int, b: Int, across: Int, up: Int, distance: Int) {
+  require 0 <= a <= across, 0 <= b <= up, fits(across, up, distance)
+  claim fits(a, b, distance)
+}
