@@ -31,15 +31,30 @@ fn billionths(ratio: F64) -> Int {
 }
 
 // How far off square to set the saw.
-pub fn saw_angle(count: Count) -> Degrees { Degrees.units((2 * 1_800_000 + count) / (2 * count)) }
+pub fn saw_angle(count: Count) -> Degrees {
+  // The blocks' 2 * count ends add up to 360 degrees, to within half of each one's last digit.
+  claim -count <= 2 * count * result.units - 3_600_000 <= count
+
+  Degrees.units((2 * 1_800_000 + count) / (2 * count))
+}
 
 // The turner measures `long_edge` and `width`, which are whole shop steps. The short edge then
 // follows from the saw's angle, and is 0 for the wedges of a solid ring.
 pub data Block { long_edge: Int, short_edge: Int, width: Int }
 
+// Whatever the angle's tangent and cosine are within their bounds, the outer face, which is
+// long_edge / (2 tan) from the axis, is at or beyond `outer`. The inner corners, which are
+// (that - width) / cos from the axis, are at or within `inner`.
+pub spec fn Miter.covers(self, block: Block, inner: Int, outer: Int) -> Bool {
+  block.long_edge * one >= 2 * @tan_high * outer
+    and block.long_edge * one * one <= 2 * @tan_low * (block.width * one + inner * @cos_low)
+}
+
 // The smallest block whose ring holds all the wood from `inner` to `outer`.
 pub fn Miter.block(self, inner: Radius, outer: Radius) -> Block {
   require inner <= outer
+  claim @covers(result, inner, outer)
+  claim result.long_edge % shop_step == 0 and result.width % shop_step == 0
 
   long_edge = (2 * outer * @tan_high).ceil_div(one).round_up(shop_step)
 

@@ -3,6 +3,7 @@ import ./blocks { Block, Miter }
 import ./curve { Piece }
 import ./design { Board, Design }
 import ./length { mm }
+import ./safety { holds_wall }
 import ./slices { Slice }
 
 pub data Ring {
@@ -24,11 +25,36 @@ pub fn NoBoard.message(self) -> Text {
 }
 
 pub fn make(design: Design) -> Plan {
+  // The rings are stacked with no gaps, from a margin under the foot to a margin over the rim.
+  claim if succeeds {
+    every index, ring in result.rings {
+      ring.limits.bottom == index * design.board_thickness - design.wall.margin
+        and ring.limits.top == ring.limits.bottom + design.board_thickness
+    }
+  }
+
+  claim if succeeds {
+    every piece in result.surface {
+      piece.high + design.wall.margin
+        <= result.rings.size * design.board_thickness - design.wall.margin
+    }
+  }
+
+  claim if succeeds { result.surface == curve.surface(design.knots) }
+  claim if succeeds {
+    every ring in result.rings { is_sound(ring, design, result.surface) }
+  }
+
   surface = curve.surface(design.knots)
   miter = Miter(design.blocks_per_ring)
   stack = slices.stack(surface, design.wall, design.board_thickness)
   var rings = List<Ring>()
-  for limits in stack {
+  for done, limits in stack {
+    invariant rings.size == done
+    invariant every index, ring in rings {
+      ring.limits == stack[index] and is_sound(ring, design, surface)
+    }
+
     block = miter.block(limits.inner, limits.outer)
     board = narrowest_board(design.boards, block.width) else fail widest_need(stack, miter)
     rings.push(Ring {
@@ -43,8 +69,24 @@ pub fn make(design: Design) -> Plan {
   Plan { design, surface, rings }
 }
 
+// The wall is inside the ring's limits, its blocks cover those limits, and its board suits them.
+spec fn is_sound(ring: Ring, design: Design, surface: [Piece]) -> Bool {
+  holds_wall(surface, design.wall, ring.limits)
+    and Miter(design.blocks_per_ring).covers(ring.block, ring.limits.inner, ring.limits.outer)
+    and is_narrowest(ring.board, design.boards, ring.block.width)
+}
+
+spec fn is_narrowest(chosen: Board, boards: [Board], width: Int) -> Bool {
+  boards.has(chosen)
+    and chosen.width >= width
+    and every board in boards { board.width < width or board.width >= chosen.width }
+}
+
 // Of boards that are equally narrow, this takes the first.
 fn narrowest_board(boards: [Board], width: Int) -> Board? {
+  claim (result is none) == every board in boards { board.width < width }
+  claim if result is some(chosen) { is_narrowest(chosen, boards, width) }
+
   boards.filter(board => board.width >= width).min_by(board => board.width)
 }
 
