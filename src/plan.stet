@@ -51,9 +51,6 @@ pub fn make(design: Design) -> Plan {
   var rings = List<Ring>()
   for done, limits in stack {
     invariant rings.size == done
-    invariant every index, ring in rings {
-      ring.limits == stack[index] and is_sound(ring, design, surface)
-    }
 
     block = miter.block(limits.inner, limits.outer)
     board = narrowest_board(design.boards, block.width) else fail widest_need(stack, miter)

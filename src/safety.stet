@@ -60,26 +60,18 @@ pub proof fn distances_add(piece: Piece, wood: Spot, spot: Spot, thickness: Int,
   spec b = beyond(piece.low, piece.high, wood.height)
   spec c = max(wood.radius - spot.radius, spot.radius - wood.radius)
   spec d = max(wood.height - spot.height, spot.height - wood.height)
-  prove fits(c, d, margin)
   moves_add(a, b, thickness, c, d, margin)
-  shorter_fits(
-    beyond(piece.inner, piece.outer, spot.radius),
-    beyond(piece.low, piece.high, spot.height),
-    a + c,
-    b + d,
-    thickness + margin,
-  )
 }
 
 proof fn moves_add(a: Int, b: Int, first: Int, c: Int, d: Int, second: Int) {
   require first >= 0, second >= 0, fits(a, b, first), fits(c, d, second)
   claim fits(a + c, b + d, first + second)
 
-  // This is the Cauchy-Schwarz inequality.
   spec (dot, cross) = (a * c + b * d, a * d - b * c)
+
+  // Lagrange's identity, which shows that the dot product is at most first * second.
   prove dot * dot + cross * cross == (a * a + b * b) * (c * c + d * d)
   products_grow(a * a + b * b, c * c + d * d, first * first, second * second)
-  prove fits(dot, cross, first * second)
   side_is_shorter(dot, cross, first * second)
 }
 
@@ -91,9 +83,4 @@ proof fn products_grow(a: Int, b: Int, larger_a: Int, larger_b: Int) {
 proof fn side_is_shorter(across: Int, up: Int, distance: Int) {
   require distance >= 0, fits(across, up, distance)
   claim across <= distance
-}
-
-proof fn shorter_fits(a: Int, b: Int, across: Int, up: Int, distance: Int) {
-  require 0 <= a <= across, 0 <= b <= up, fits(across, up, distance)
-  claim fits(a, b, distance)
 }

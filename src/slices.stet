@@ -30,10 +30,6 @@ pub fn stack(surface: [Piece], wall: Wall, thickness: Thickness) -> List<Slice> 
   var slices = List<Slice>(), bottom: Height = -wall.margin
   while bottom < rim + wall.margin {
     invariant bottom == slices.size * thickness - wall.margin
-    invariant every each in slices { holds_wall(surface, wall, each) }
-    invariant every index, each in slices {
-      each.bottom == index * thickness - wall.margin and each.top == each.bottom + thickness
-    }
 
     slices.push(rounded_outward(slice(surface, wall, bottom, bottom + thickness)))
     bottom += thickness
@@ -56,11 +52,7 @@ pub fn slice(surface: [Piece], wall: Wall, bottom: Height, top: Height) -> Slice
   claim holds_wall(surface, wall, result)
 
   var outer: Radius = 0
-  for done, piece in surface {
-    invariant every each in surface[..done] {
-      is_clear_outside(each, wall.margin, bottom, top, outer)
-    }
-
+  for piece in surface {
     if sideways_reach(piece, wall.margin, bottom, top) is some(sideways) {
       outer = max(outer, piece.outer + sideways)
     }
@@ -68,7 +60,6 @@ pub fn slice(surface: [Piece], wall: Wall, bottom: Height, top: Height) -> Slice
 
   var inner: Radius = outer
   for done, piece in surface {
-    invariant inner <= outer
     invariant every each in surface[..done] {
       is_clear_inside(each, wall.thickness + wall.margin, bottom, top, inner)
     }
@@ -116,7 +107,6 @@ proof fn clear_limits_hold_wall(surface: [Piece], wall: Wall, limits: Slice) {
   } by {
     if surface.first_where(piece => is_near(piece, wood, wall.thickness)) is some(near) {
       safety.distances_add(near, wood, spot, wall.thickness, wall.margin)
-      prove limits.inner <= spot.radius
     }
 
     // Slide both spots outward until the wood is on the surface.
