@@ -17,10 +17,16 @@ pub spec fn holds_wall(surface: [Piece], wall: Wall, slice: Slice) -> Bool {
     if is_in_wall(surface, wall.thickness, wood)
         and is_within(wood, spot, wall.margin)
         and spot.radius >= 0
-        and slice.bottom < spot.height <= slice.top {
+        and is_level(spot, slice.bottom, slice.top) {
       slice.inner <= spot.radius <= slice.outer
     }
   }
+}
+
+// A glue line belongs to the ring below it. The blank's underside has none, so from the foot down,
+// a ring also has the spots on its own bottom face.
+pub spec fn is_level(spot: Spot, bottom: Int, top: Int) -> Bool {
+  (bottom < spot.height or (bottom == spot.height and bottom <= 0)) and spot.height <= top
 }
 
 // The spot is level with the piece, and no farther from the axis.

@@ -12,6 +12,8 @@ pub fn corner(radius: Int, height: Int) -> Knot { Knot { ..knot(radius, height),
 pub data Move { radius: SmallRadius, rise: SmallRise, is_corner: Bool }
 pub type SmallRadius = Int where 1 <= it <= 40_000
 pub type SmallRise = Int where 0 <= it <= 12_000
+pub type SmallThickness = Int where 500 <= it <= 9000
+pub type SmallMargin = Int where 0 <= it <= 4000
 pub type Moves = List<Move> where 1 <= it.size <= 5
 
 // A curve that may flare, close in, zigzag or have flat steps.

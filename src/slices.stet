@@ -1,7 +1,7 @@
 // Cuts the bowl into level slices, and finds how far in and out each one's wood has to reach.
 import ./curve { Piece }
 import ./length { Length, Thickness, max_length, shop_step }
-import ./safety { Spot, holds_wall, is_behind, is_in_wall, is_near, is_within }
+import ./safety { Spot, holds_wall, is_behind, is_in_wall, is_level, is_near, is_within }
 
 // The finished wall is all of the bowl that lies within `thickness` of its outer surface, so it's
 // measured square to the surface. The margin surrounds it in every direction.
@@ -12,7 +12,7 @@ pub type Radius = Int where 0 <= it <= 2 * max_length
 pub type Height = Int where -2 * max_length <= it <= 3 * max_length
 type Reach = Int where 0 <= it <= 2 * max_length
 
-// Above `bottom` and up to `top`, there has to be wood all the way from `inner` to `outer`.
+// From `bottom` to `top`, there has to be wood all the way from `inner` to `outer`.
 pub data Slice { bottom: Height, top: Height, inner: Radius, outer: Radius } where inner <= outer
 
 // Stacks slices from a margin below the foot until they are at least a margin above the rim.
@@ -76,13 +76,13 @@ pub fn slice(surface: [Piece], wall: Wall, bottom: Height, top: Height) -> Slice
 
 spec fn is_clear_outside(piece: Piece, reach: Int, bottom: Int, top: Int, outer: Int) -> Bool {
   every spot: Spot {
-    if bottom < spot.height <= top and is_near(piece, spot, reach) { spot.radius <= outer }
+    if is_level(spot, bottom, top) and is_near(piece, spot, reach) { spot.radius <= outer }
   }
 }
 
 spec fn is_clear_inside(piece: Piece, reach: Int, bottom: Int, top: Int, inner: Int) -> Bool {
   every spot: Spot {
-    if bottom < spot.height <= top and is_near(piece, spot, reach) { inner <= max(spot.radius, 0) }
+    if is_level(spot, bottom, top) and is_near(piece, spot, reach) { inner <= max(spot.radius, 0) }
   }
 }
 
@@ -101,7 +101,7 @@ proof fn clear_limits_hold_wall(surface: [Piece], wall: Wall, limits: Slice) {
     if is_in_wall(surface, wall.thickness, wood)
         and is_within(wood, spot, wall.margin)
         and spot.radius >= 0
-        and limits.bottom < spot.height <= limits.top {
+        and is_level(spot, limits.bottom, limits.top) {
       limits.inner <= spot.radius <= limits.outer
     }
   } by {
@@ -124,16 +124,19 @@ proof fn clear_limits_hold_wall(surface: [Piece], wall: Wall, limits: Slice) {
   }
 }
 
-// How far to the side of a piece you can get by going `reach` from it, if you must end up above
-// `bottom` and no higher than `top`. Returns none if those heights are out of reach.
+// How far to the side of a piece you can get by going `reach` from it, if you must end up between
+// `bottom` and `top`. Returns none if those heights are out of reach.
 fn sideways_reach(piece: Piece, reach: Reach, bottom: Height, top: Height) -> Reach? {
   claim every spot: Spot {
-    if bottom < spot.height <= top and is_near(piece, spot, reach) {
+    if is_level(spot, bottom, top) and is_near(piece, spot, reach) {
       result is some(sideways) and piece.inner - sideways <= spot.radius <= piece.outer + sideways
     }
   }
 
-  if piece.high + reach <= bottom or piece.low - reach > top { return none }
+  // What only touches a glue line is left to the ring below, so that a floor which exactly fills
+  // one ring doesn't make the next one solid too.
+  is_below = piece.high + reach <= bottom and bottom > 0
+  if is_below or piece.low - reach > top { return none }
 
   climb = max(max(bottom - piece.high, piece.low - top), 0)
   squared = reach * reach - climb * climb

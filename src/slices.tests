@@ -1,6 +1,6 @@
 import math { tau }
 import ./curve
-import ./samples { Moves, SmallRadius, corner, knot, knots_from }
+import ./samples { Moves, SmallMargin, SmallRadius, SmallThickness, corner, knot, knots_from }
 
 const usual_wall = Wall { thickness: 8000, margin: 3000 }
 
@@ -36,9 +36,6 @@ test "a bulge or a waist in the middle of a ring counts" {
   expect stack(bulge, usual_wall, 20_000)[1].outer == 73_000
   expect stack(waist, usual_wall, 20_000)[1].inner == 19_000
 }
-
-type SmallThickness = Int where 500 <= it <= 9000
-type SmallMargin = Int where 0 <= it <= 4000
 
 fn around(radius: F64, height: F64, distance: Int) -> List<(F64, F64)> {
   List.filled_by(24, step => {
@@ -76,4 +73,9 @@ test "a disc rolled along straight sides stays in the wood" (
       }
     }
   }
+}
+
+test "with no margin, the lowest ring still reaches the edge of the foot" {
+  undercut = curve.surface([corner(60, 0), corner(40, 0), corner(40, 10)])
+  expect stack(undercut, Wall { thickness: 8000, margin: 0 }, 20_000)[0].outer == 60_000
 }
