@@ -1,0 +1,20 @@
+#!/bin/sh
+# Plans and draws designs at the ends of the ranges that a design file allows.
+set -eu
+
+# Takes what the table should say, and then the lines of a design.
+expect_plan() {
+  expected=$1
+  shift
+  printf '%s\n' "$@" 'board 10000' | "$PROGRAM" - --out plan > out
+  grep -qF -- "$expected" out || { echo "expected '$expected', but got: $(head -3 out)"; exit 1; }
+  grep -q '</svg>' plan/section.svg
+  grep -q '</svg>' plan/circles.svg
+}
+
+expect_plan '527 rings of 360 blocks' \
+  'wall 8' 'blocks 360' 'thickness 19' 'point 100 0' 'point 9000 5000' 'point 10000 10000'
+expect_plan '3 rings of 3 blocks' \
+  'wall 10000' 'margin 9000' 'kerf 10000' 'blocks 3' 'thickness 10000' 'point 0 0' 'point 900 2001'
+expect_plan '1 ring of 360 blocks' \
+  'wall 0.1' 'margin 0' 'kerf 0' 'blocks 360' 'thickness 0.1' 'point 0 0' 'point 0.001 0.001'
