@@ -16,3 +16,19 @@
    and get no plan.
 5. A strip of the length in the table yields all of its ring's blocks, saw cuts included.
 6. The drawings are full size: a millimeter on the paper is a millimeter of wood.
+
+## Other rules
+- The inside of the bowl follows the outside at the wall's thickness, even down into a foot. The rim
+  is cut off level.
+- The curve never bulges past the points on either side, so the widest place has to be a point.
+- The first point is at height 0, and only it may have a radius of 0. The underside is flat.
+- A wall, a board and its thickness are at least 0.1 mm.
+- Limits, long edges and widths are rounded to 0.1 mm, and strips to 1 mm, always toward more wood.
+- A board is wide enough if it's at least the ring's Width, to which it is then ripped. Of two
+  boards of one width, the first listed is used. Boards are taken to be as long as needed.
+- A strip's length counts a saw cut at each end and between blocks, and nothing to hold it by.
+- If boards are too narrow, the message names the ring that needs the widest, and nothing is saved.
+- The gluing circle passes through a ring's outer corners. Even rings are drawn turned by half a
+  block, to stagger the joints.
+- The design file is never overwritten. Each output file is saved whole, but a run that is stopped
+  or fails while saving can leave some from the earlier plan.
