@@ -3,6 +3,8 @@
 // A block is a trapezoid, with its long edge outside. A ring of them is nearest to the axis in the
 // middle of a long edge, and its hole is widest at the joints, so those are what must clear the
 // ring's limits.
+part proofs/blocks
+
 import math { pi }
 import ./length { Length, shop_step }
 import ./slices { Radius }
@@ -19,8 +21,11 @@ type Ratio = Int where 0 < it <= 2 * one
 // The angle at each end of a block. Its tangent and cosine are seldom exact, so this keeps a bound
 // on each side that matters, and every size is worked out from the bound that gives more wood.
 pub type Miter { pub readonly count: Count, tan_low: Ratio, tan_high: Ratio, cos_low: Ratio }
+  where tan_low < tan_high, cos_low < one
 
 pub fn Miter.new(count: Count) -> Miter {
+  claim result.count == count
+
   angle = pi / F64(count)
   tan = billionths(angle.tan())
   Miter { count, tan_low: tan - 1, tan_high: tan + 1, cos_low: billionths(angle.cos()) - 1 }
@@ -50,11 +55,31 @@ pub spec fn Miter.covers(self, block: Block, inner: Int, outer: Int) -> Bool {
     and block.long_edge * one * one <= 2 * @tan_low * (block.width * one + inner * @cos_low)
 }
 
+// How much shorter a block is along its short edge than its long one, at the least, times `one`.
+// Each end slants by width * tan, unless the two meet first.
+spec fn Miter.taper(self, block: Block) -> Int {
+  min(2 * block.width * @tan_low, block.long_edge * one)
+}
+
+// The short edge is what the saw leaves of the long one, rounded up to a micrometer.
+pub spec fn Miter.leaves_short_edge(self, block: Block) -> Bool {
+  0 <= (block.short_edge - block.long_edge) * one + @taper(block) < one
+}
+
+// Whether a ring's blocks can be sawn from a strip, flipping it after each cut. Two neighbors then
+// overlap by the slant of the cut between them, and every cut takes kerf / cos of the strip.
+pub spec fn Miter.yields(self, strip: Int, block: Block, kerf: Int) -> Bool {
+  (joints, cuts) = (@count - 1, @count + 1)
+  twice_spare = 2 * (strip - @count * block.long_edge) * one + joints * @taper(block)
+  twice_spare * @cos_low >= 2 * cuts * kerf * one * one
+}
+
 // The smallest block whose ring holds all the wood from `inner` to `outer`.
 pub fn Miter.block(self, inner: Radius, outer: Radius) -> Block {
   require inner <= outer
   claim @covers(result, inner, outer)
   claim result.long_edge % shop_step == 0 and result.width % shop_step == 0
+  claim @leaves_short_edge(result)
 
   long_edge = (2 * outer * @tan_high).ceil_div(one).round_up(shop_step)
 
@@ -62,14 +87,26 @@ pub fn Miter.block(self, inner: Radius, outer: Radius) -> Block {
   // many blocks. So the width is measured from where the block really sits, and not from `outer`.
   outer_face = (long_edge * one).ceil_div(2 * @tan_low)
   inner_face = inner * @cos_low / one
+  prove long_edge * one >= 2 * outer * @tan_high
+  prove long_edge * one >= 2 * outer * @tan_low
+  prove inner_face <= outer <= outer_face
   width = (outer_face - inner_face).round_up(shop_step)
   Block { long_edge, short_edge: max(long_edge - 2 * width * @tan_low / one, 0), width }
 }
 
 // The length of strip for one ring, if every other block is flipped so that neighbors share a cut.
 pub fn Miter.strip_length(self, block: Block, kerf: Length) -> Int {
+  proved require @leaves_short_edge(block)
+  claim @yields(result, block, kerf)
+  claim not @yields(result - 2000, block, kerf)
+
   pitch = (block.long_edge + block.short_edge).ceil_div(2)
-  whole_millimeters(block.long_edge + (@count - 1) * pitch + @sawdust(kerf))
+  needed = block.long_edge + (@count - 1) * pitch + @sawdust(kerf)
+  strip = whole_millimeters(needed)
+  spec cut = (kerf * one).ceil_div(@cos_low)
+  proof rounding_is_small(self, block, kerf, pitch, cut, strip)
+  proof rounding_is_small(self, block, kerf, pitch, cut, strip - 2000)
+  strip
 }
 
 // The same with every long edge on one side, which wastes a wedge between each two blocks.

@@ -45,6 +45,10 @@ pub fn make(design: Design) -> Plan {
     every ring in result.rings { is_sound(ring, design, result.surface) }
   }
 
+  claim if succeeds {
+    every ring in result.rings { has_right_strip(ring, design) }
+  }
+
   surface = curve.surface(design.knots)
   miter = Miter(design.blocks_per_ring)
   stack = slices.stack(surface, design.wall, design.board_thickness)
@@ -71,6 +75,14 @@ spec fn is_sound(ring: Ring, design: Design, surface: [Piece]) -> Bool {
   holds_wall(surface, design.wall, ring.limits)
     and Miter(design.blocks_per_ring).covers(ring.block, ring.limits.inner, ring.limits.outer)
     and is_narrowest(ring.board, design.boards, ring.block.width)
+}
+
+// With the turner's saw, the strip yields the ring's blocks, and has less than 2 mm to spare.
+spec fn has_right_strip(ring: Ring, design: Design) -> Bool {
+  miter = Miter(design.blocks_per_ring)
+  miter.leaves_short_edge(ring.block)
+    and miter.yields(ring.strip_length, ring.block, design.kerf)
+    and not miter.yields(ring.strip_length - 2000, ring.block, design.kerf)
 }
 
 spec fn is_narrowest(chosen: Board, boards: [Board], width: Int) -> Bool {

@@ -22,3 +22,11 @@ test "the refusal names the widest ring, even if a lower one has no board either
   flared = "wall 8\nblocks 12\nthickness 20\npoint 20 0\ncorner 20 25\npoint 120 30\nboard 10"
   expect make(design.parse(flared)) fails NoBoard { ring: 2, width: 114_500 }
 }
+
+test "strips allow for the design's kerf" {
+  // The upper rings' blocks take 28.5 + 11 * 24.32 = 296.02 mm, or 12 * 28.5 unflipped, and their
+  // cuts take 13 * kerf / cos 15.
+  (kerf, flipped, unflipped) = each((0, 297, 342), (1, 310, 356), (8, 404, 450))
+  ring = cylinder("board 60\nkerf {kerf}").rings[1]
+  expect ring.strip_length == flipped * 1000 and ring.unflipped_length == unflipped * 1000
+}

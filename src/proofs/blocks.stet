@@ -1,0 +1,37 @@
+// The arithmetic behind the claims in blocks.stet.
+part of blocks
+
+// A pitch and a cut that are rounded up make a strip that is long enough, by at most 2 micrometers
+// for each block.
+proof fn rounding_is_small(
+  miter: Miter,
+  block: Block,
+  kerf: Int,
+  pitch: Int,
+  cut: Int,
+  strip: Int,
+) {
+  require 0 <= 2 * (pitch - block.long_edge) * one + miter.taper(block) < 2 * one
+  require 0 <= cut * miter.cos_low - kerf * one < miter.cos_low
+
+  spec needed = block.long_edge + (miter.count - 1) * pitch + (miter.count + 1) * cut
+  claim if strip >= needed { miter.yields(strip, block, kerf) }
+  claim if strip <= needed - 2 * miter.count { not miter.yields(strip, block, kerf) }
+
+  spec (joints, cuts) = (miter.count - 1, miter.count + 1)
+  spec twice_spare = 2 * (strip - miter.count * block.long_edge) * one + joints * miter.taper(block)
+  spec extra = 2 * (pitch - block.long_edge) * one + miter.taper(block)
+  prove 0 <= joints * extra <= joints * 2 * one
+  prove twice_spare == 2 * (strip - needed + cuts * cut) * one + joints * extra
+  prove cuts * cut * miter.cos_low >= cuts * kerf * one
+  prove cuts * (cut - 1) * miter.cos_low < cuts * kerf * one
+  if strip >= needed {
+    prove twice_spare >= 2 * cuts * cut * one
+    prove twice_spare * miter.cos_low >= 2 * cuts * cut * one * miter.cos_low
+  }
+
+  if strip <= needed - 2 * miter.count {
+    prove twice_spare <= 2 * cuts * (cut - 1) * one
+    prove twice_spare * miter.cos_low <= 2 * cuts * (cut - 1) * one * miter.cos_low
+  }
+}
