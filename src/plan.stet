@@ -25,6 +25,18 @@ pub fn NoBoard.message(self) -> Text {
 }
 
 pub fn make(design: Design) -> Plan {
+  // A design is refused exactly when some ring is wider than every board.
+  spec widths = widths_needed(design)
+  claim fails == any width in widths { has_no_board(design.boards, width) }
+  claim if succeeds {
+    result.rings.size == widths.size
+      and every index, ring in result.rings { ring.block.width == widths[index] }
+  }
+
+  claim if fails NoBoard { ring, width } {
+    widths.get(ring - 1) == width and every other in widths { other <= width }
+  }
+
   // The rings are stacked with no gaps, from a margin under the foot to a margin over the rim.
   claim if succeeds {
     every index, ring in result.rings {
@@ -70,6 +82,18 @@ pub fn make(design: Design) -> Plan {
   Plan { design, surface, rings }
 }
 
+// How wide each ring's blocks are, whatever boards there are. Only claims use this, so that
+// they don't share a slip with `make`.
+fn widths_needed(design: Design) -> List<Int> {
+  miter = Miter(design.blocks_per_ring)
+  slices.stack(curve.surface(design.knots), design.wall, design.board_thickness)
+    .map(limits => miter.block(limits.inner, limits.outer).width)
+}
+
+spec fn has_no_board(boards: [Board], width: Int) -> Bool {
+  every board in boards { board.width < width }
+}
+
 // The wall is inside the ring's limits, its blocks cover those limits, and its board suits them.
 spec fn is_sound(ring: Ring, design: Design, surface: [Piece]) -> Bool {
   holds_wall(surface, design.wall, ring.limits)
@@ -93,7 +117,7 @@ spec fn is_narrowest(chosen: Board, boards: [Board], width: Int) -> Bool {
 
 // Of boards that are equally narrow, this takes the first.
 fn narrowest_board(boards: [Board], width: Int) -> Board? {
-  claim (result is none) == every board in boards { board.width < width }
+  claim (result is none) == has_no_board(boards, width)
   claim if result is some(chosen) { is_narrowest(chosen, boards, width) }
 
   boards.filter(board => board.width >= width).min_by(board => board.width)

@@ -30,3 +30,9 @@ test "strips allow for the design's kerf" {
   ring = cylinder("board 60\nkerf {kerf}").rings[1]
   expect ring.strip_length == flipped * 1000 and ring.unflipped_length == unflipped * 1000
 }
+
+test "a board of the width that a refusal asks for is enough, and a narrower one isn't" {
+  expect cylinder("board 15") fails NoBoard { ring: 1, width: 53_200 }
+  expect cylinder("board 15\nboard 53.199") fails NoBoard { ring: 1, width: 53_200 }
+  expect cylinder("board 15\nboard 53.2").rings.all(ring => ring.board.width == 53_200)
+}
