@@ -47,12 +47,26 @@ pub fn saw_angle(count: Count) -> Degrees {
 // follows from the saw's angle, and is 0 for the wedges of a solid ring.
 pub data Block { long_edge: Int, short_edge: Int, width: Int }
 
-// Whatever the angle's tangent and cosine are within their bounds, the outer face, which is
-// long_edge / (2 tan) from the axis, is at or beyond `outer`. The inner corners, which are
-// (that - width) / cos from the axis, are at or within `inner`.
+// The ring has wood from `inner` to `outer` all the way around, whatever the angle's tangent and
+// cosine are within their bounds.
 pub spec fn Miter.covers(self, block: Block, inner: Int, outer: Int) -> Bool {
-  block.long_edge * one >= 2 * @tan_high * outer
-    and block.long_edge * one * one <= 2 * @tan_low * (block.width * one + inner * @cos_low)
+  @reaches_out(block.long_edge, outer) and @reaches_in(block.long_edge, block.width, inner)
+}
+
+// A block that was a shop step shorter, or just over a step narrower, wouldn't cover the ring.
+pub spec fn Miter.is_smallest(self, block: Block, inner: Int, outer: Int) -> Bool {
+  not @reaches_out(block.long_edge - shop_step, outer)
+    and not @reaches_in(block.long_edge, block.width - shop_step - 1, inner)
+}
+
+// The outer face, which is long_edge / (2 tan) from the axis, is at or beyond `outer`.
+spec fn Miter.reaches_out(self, long_edge: Int, outer: Int) -> Bool {
+  long_edge * one >= 2 * @tan_high * outer
+}
+
+// The inner corners, which are (outer face - width) / cos from the axis, are at or within `inner`.
+spec fn Miter.reaches_in(self, long_edge: Int, width: Int, inner: Int) -> Bool {
+  long_edge * one * one <= 2 * @tan_low * (width * one + inner * @cos_low)
 }
 
 // How much shorter a block is along its short edge than its long one, at the least, times `one`.
@@ -78,6 +92,7 @@ pub spec fn Miter.yields(self, strip: Int, block: Block, kerf: Int) -> Bool {
 pub fn Miter.block(self, inner: Radius, outer: Radius) -> Block {
   require inner <= outer
   claim @covers(result, inner, outer)
+  claim @is_smallest(result, inner, outer)
   claim result.long_edge % shop_step == 0 and result.width % shop_step == 0
   claim @leaves_short_edge(result)
 
@@ -91,6 +106,8 @@ pub fn Miter.block(self, inner: Radius, outer: Radius) -> Block {
   prove long_edge * one >= 2 * outer * @tan_low
   prove inner_face <= outer <= outer_face
   width = (outer_face - inner_face).round_up(shop_step)
+  proof faces_are_close(self, long_edge, inner, outer_face, inner_face, width)
+  proof faces_are_close(self, long_edge, inner, outer_face, inner_face, width - shop_step - 1)
   Block { long_edge, short_edge: max(long_edge - 2 * width * @tan_low / one, 0), width }
 }
 

@@ -2,8 +2,8 @@
 import ./blocks { Block, Miter }
 import ./curve { Piece }
 import ./design { Board, Design }
-import ./length { mm }
-import ./safety { holds_wall }
+import ./length { mm, shop_step }
+import ./safety { holds_wall, is_snug }
 import ./slices { Slice }
 
 pub data Ring {
@@ -61,6 +61,10 @@ pub fn make(design: Design) -> Plan {
     every ring in result.rings { has_right_strip(ring, design) }
   }
 
+  claim if succeeds {
+    every ring in result.rings { is_lean(ring, design, result.surface) }
+  }
+
   surface = curve.surface(design.knots)
   miter = Miter(design.blocks_per_ring)
   stack = slices.stack(surface, design.wall, design.board_thickness)
@@ -99,6 +103,13 @@ spec fn is_sound(ring: Ring, design: Design, surface: [Piece]) -> Bool {
   holds_wall(surface, design.wall, ring.limits)
     and Miter(design.blocks_per_ring).covers(ring.block, ring.limits.inner, ring.limits.outer)
     and is_narrowest(ring.board, design.boards, ring.block.width)
+}
+
+// The ring asks for no more wood than its wall needs, so it doesn't pass over a board that would
+// do.
+spec fn is_lean(ring: Ring, design: Design, surface: [Piece]) -> Bool {
+  is_snug(surface, design.wall, ring.limits, shop_step)
+    and Miter(design.blocks_per_ring).is_smallest(ring.block, ring.limits.inner, ring.limits.outer)
 }
 
 // With the turner's saw, the strip yields the ring's blocks, and has less than 2 mm to spare.

@@ -23,6 +23,32 @@ pub spec fn holds_wall(surface: [Piece], wall: Wall, slice: Slice) -> Bool {
   }
 }
 
+// Neither limit has more than `slack` to spare: at the slice's heights, the margin comes that close
+// to the outer one, and the wall and its margin to the inner one.
+pub spec fn is_snug(surface: [Piece], wall: Wall, slice: Slice, slack: Int) -> Bool {
+  Slice { bottom, top, inner, outer } = slice
+  if outer == 0 { return true }
+
+  depth = wall.thickness + wall.margin
+  (any piece in surface { reaches_out(piece, wall.margin, bottom, top, outer - slack) })
+    and (any piece in surface { reaches_in(piece, depth, bottom, top, inner + slack) })
+}
+
+// Some spot from `bottom` to `top` is within `reach` of the piece, and is at `radius` or outside
+// it.
+pub spec fn reaches_out(piece: Piece, reach: Int, bottom: Int, top: Int, radius: Int) -> Bool {
+  fits(max(radius - piece.outer, 0), height_apart(piece, bottom, top), reach)
+}
+
+// The same, at `radius` or inside it.
+pub spec fn reaches_in(piece: Piece, reach: Int, bottom: Int, top: Int, radius: Int) -> Bool {
+  fits(max(piece.inner - radius, 0), height_apart(piece, bottom, top), reach)
+}
+
+spec fn height_apart(piece: Piece, bottom: Int, top: Int) -> Int {
+  max(max(bottom - piece.high, piece.low - top), 0)
+}
+
 // A glue line belongs to the ring below it. The blank's underside has none, so from the foot down,
 // a ring also has the spots on its own bottom face.
 pub spec fn is_level(spot: Spot, bottom: Int, top: Int) -> Bool {
@@ -54,6 +80,27 @@ pub spec fn beyond(low: Int, high: Int, value: Int) -> Int {
 // A move this far across and this far up is no longer than `distance`.
 pub spec fn fits(across: Int, up: Int, distance: Int) -> Bool {
   across * across + up * up <= distance * distance
+}
+
+// Moving exact limits by less than `step` leaves at most that much to spare.
+pub proof fn stays_snug(surface: [Piece], wall: Wall, exact: Slice, rounded: Slice, step: Int) {
+  require is_snug(surface, wall, exact, 1), rounded.bottom == exact.bottom, rounded.top == exact.top
+  require exact.inner - rounded.inner < step, rounded.outer - exact.outer < step
+  require exact.outer > 0 or rounded.outer == 0
+  claim is_snug(surface, wall, rounded, step)
+
+  spec (bottom, top, depth) = (exact.bottom, exact.top, wall.thickness + wall.margin)
+  prove every piece in surface {
+    if reaches_out(piece, wall.margin, bottom, top, exact.outer - 1) {
+      reaches_out(piece, wall.margin, bottom, top, rounded.outer - step)
+    }
+  }
+
+  prove every piece in surface {
+    if reaches_in(piece, depth, bottom, top, exact.inner + 1) {
+      reaches_in(piece, depth, bottom, top, rounded.inner + step)
+    }
+  }
 }
 
 // The triangle inequality: the margin of a wall is within thickness + margin of the surface.

@@ -1,7 +1,10 @@
 // Cuts the bowl into level slices, and finds how far in and out each one's wood has to reach.
 import ./curve { Piece }
 import ./length { Length, Thickness, max_length, shop_step }
-import ./safety { Spot, holds_wall, is_behind, is_in_wall, is_level, is_near, is_within }
+import ./safety {
+  Spot, holds_wall, is_behind, is_in_wall, is_level, is_near, is_snug, is_within, reaches_in,
+  reaches_out,
+}
 
 // The finished wall is all of the bowl that lies within `thickness` of its outer surface, so it's
 // measured square to the surface. The margin surrounds it in every direction.
@@ -18,6 +21,7 @@ pub data Slice { bottom: Height, top: Height, inner: Radius, outer: Radius } whe
 // Stacks slices from a margin below the foot until they are at least a margin above the rim.
 pub fn stack(surface: [Piece], wall: Wall, thickness: Thickness) -> List<Slice> {
   claim every each in result { holds_wall(surface, wall, each) }
+  claim every each in result { is_snug(surface, wall, each, shop_step) }
   claim every index, each in result {
     each.bottom == index * thickness - wall.margin and each.top == each.bottom + thickness
   }
@@ -30,8 +34,12 @@ pub fn stack(surface: [Piece], wall: Wall, thickness: Thickness) -> List<Slice> 
   var slices = List<Slice>(), bottom: Height = -wall.margin
   while bottom < rim + wall.margin {
     invariant bottom == slices.size * thickness - wall.margin
+    invariant every each in slices { is_snug(surface, wall, each, shop_step) }
 
-    slices.push(rounded_outward(slice(surface, wall, bottom, bottom + thickness)))
+    exact = slice(surface, wall, bottom, bottom + thickness)
+    rounded = rounded_outward(exact)
+    proof safety.stays_snug(surface, wall, exact, rounded, shop_step)
+    slices.push(rounded)
     bottom += thickness
   }
 
@@ -50,9 +58,16 @@ pub fn rim_height(surface: [Piece]) -> Length {
 pub fn slice(surface: [Piece], wall: Wall, bottom: Height, top: Height) -> Slice {
   claim result.bottom == bottom and result.top == top
   claim holds_wall(surface, wall, result)
+  claim is_snug(surface, wall, result, 1)
 
   var outer: Radius = 0
   for piece in surface {
+    invariant outer == 0
+      or any each in surface { reaches_out(each, wall.margin, bottom, top, outer - 1) }
+    invariant outer == 0 or any each in surface {
+      reaches_in(each, wall.thickness + wall.margin, bottom, top, outer + 1)
+    }
+
     if sideways_reach(piece, wall.margin, bottom, top) is some(sideways) {
       outer = max(outer, piece.outer + sideways)
     }
@@ -62,6 +77,10 @@ pub fn slice(surface: [Piece], wall: Wall, bottom: Height, top: Height) -> Slice
   for done, piece in surface {
     invariant every each in surface[..done] {
       is_clear_inside(each, wall.thickness + wall.margin, bottom, top, inner)
+    }
+
+    invariant outer == 0 or any each in surface {
+      reaches_in(each, wall.thickness + wall.margin, bottom, top, inner + 1)
     }
 
     if sideways_reach(piece, wall.thickness + wall.margin, bottom, top) is some(sideways) {
@@ -133,6 +152,11 @@ fn sideways_reach(piece: Piece, reach: Reach, bottom: Height, top: Height) -> Re
     }
   }
 
+  claim if result is some(sideways) {
+    reaches_out(piece, reach, bottom, top, piece.outer + sideways - 1)
+      and reaches_in(piece, reach, bottom, top, piece.inner - sideways + 1)
+  }
+
   // What only touches a glue line is left to the ring below, so that a floor which exactly fills
   // one ring doesn't make the next one solid too.
   is_below = piece.high + reach <= bottom and bottom > 0
@@ -147,6 +171,8 @@ fn sideways_reach(piece: Piece, reach: Reach, bottom: Height, top: Height) -> Re
 fn rounded_outward(exact: Slice) -> Slice {
   claim result.bottom == exact.bottom and result.top == exact.top
   claim result.inner <= exact.inner and exact.outer <= result.outer
+  claim exact.inner - result.inner < shop_step and result.outer - exact.outer < shop_step
+  claim result.inner % shop_step == 0 and result.outer % shop_step == 0
 
   Slice {
     ..exact,

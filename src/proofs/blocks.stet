@@ -35,3 +35,18 @@ proof fn rounding_is_small(
     prove twice_spare * miter.cos_low <= 2 * cuts * (cut - 1) * one * miter.cos_low
   }
 }
+
+// Faces that are rounded apart make a block that is wide enough, by less than 2 micrometers.
+proof fn faces_are_close(
+  miter: Miter,
+  long_edge: Int,
+  inner: Int,
+  outer_face: Int,
+  inner_face: Int,
+  width: Int,
+) {
+  require 2 * miter.tan_low * (outer_face - 1) < long_edge * one <= 2 * miter.tan_low * outer_face
+  require inner_face * one <= inner * miter.cos_low < (inner_face + 1) * one
+  claim if width >= outer_face - inner_face { miter.reaches_in(long_edge, width, inner) }
+  claim if width <= outer_face - inner_face - 2 { not miter.reaches_in(long_edge, width, inner) }
+}
