@@ -1,4 +1,6 @@
 // The outside of the bowl in section, from the edge of its foot up to its rim.
+part proofs/curve
+
 import ./length { Length, max_length }
 
 // A radius is measured from the lathe's axis, and a height from the underside of the foot.
@@ -17,14 +19,58 @@ const piece_length = 50.0
 // A rate of change of radius and of height, for each micrometer along the curve.
 data Direction { radius: F64, height: F64 }
 
+pub spec fn Piece.has(self, radius: Int, height: Int) -> Bool {
+  @inner <= radius <= @outer and @low <= height <= @high
+}
+
+pub spec fn Piece.touches(self, other: Piece) -> Bool {
+  @inner <= other.outer and other.inner <= @outer and @low <= other.high and other.low <= @high
+}
+
+// The pieces run with no break from the middle of the underside, through each knot in turn, and
+// stop at the last one.
+pub spec fn follows(pieces: [Piece], knots: [Knot]) -> Bool {
+  rim = knots.last() else return pieces.size == 0
+  pieces.size > 0
+    and pieces[0].has(0, 0)
+    and is_unbroken(pieces)
+    and visits(pieces, knots)
+    and pieces[pieces.size - 1].has(rim.at.radius, rim.at.height)
+}
+
+pub spec fn is_unbroken(pieces: [Piece]) -> Bool {
+  every index in 1..pieces.size { pieces[index - 1].touches(pieces[index]) }
+}
+
+// Each knot is in some piece, which comes after the piece of the knot before it.
+pub spec fn visits(pieces: [Piece], knots: [Knot]) -> Bool {
+  knot = knots.last() else return true
+  piece = pieces.last() else return false
+  earlier = pieces[..pieces.size - 1]
+  visits(earlier, knots)
+    or (piece.has(knot.at.radius, knot.at.height) and visits(earlier, knots[..knots.size - 1]))
+}
+
 // Covers the whole outer surface with pieces: the flat underside, and then the curve.
 pub fn surface(knots: [Knot]) -> List<Piece> {
+  claim follows(result, knots)
+
+  points = trace(knots)
   var pieces = List<Piece>(), previous = Point { radius: 0, height: 0 }
-  for point in trace(knots) {
+  for done, point in points {
+    invariant pieces.size == done and is_unbroken(pieces)
+    invariant every index, piece in pieces { piece.has(points[index].radius, points[index].height) }
+    invariant if done == 0 {
+      previous == Point { radius: 0, height: 0 }
+    } else {
+      previous == points[done - 1] and pieces[0].has(0, 0)
+    }
+
     pieces.push(piece_between(previous, point))
     previous = point
   }
 
+  proof pieces_visit_knots(pieces, points, knots)
   pieces
 }
 
@@ -40,21 +86,30 @@ fn piece_between(a: Point, b: Point) -> Piece {
 // Samples a monotone cubic spline through the knots. Between two knots it never turns back, so it
 // can't bulge past what the turner gave, and it stays in the box between each two samples.
 fn trace(knots: [Knot]) -> List<Point> {
+  claim has_in_order(result, knots)
+  claim result.last() == knots.last()?.at
+
   first = knots.first() else return []
   var points: List<Point> = [first.at]
   for index in 1..knots.size {
+    invariant has_in_order(points, knots[..index]) and points.last() == knots[index - 1].at
+
     from = knots[index - 1].at
     to = knots[index].at
     span = distance(from, to)
     (leaving, arriving) = end_directions(knots, index)
     steps = (span / piece_length).ceil().to_int() else panic("a span has a finite length")
-    for step in 1..=steps {
+    for step in 1..steps {
+      invariant has_in_order(points, knots[..index])
+
       t = F64(step) / F64(steps)
       points.push(Point {
         radius: cubic(from.radius, to.radius, leaving.radius * span, arriving.radius * span, t),
         height: cubic(from.height, to.height, leaving.height * span, arriving.height * span, t),
       })
     }
+
+    points.push(to)
   }
 
   points

@@ -41,3 +41,25 @@ test "the curve meets every knot, and never turns back between two" (
 
   expect reached == knots.size - 1
 }
+
+// The claims would also hold of a few huge pieces, which would waste wood.
+test "above the underside, no piece is over 0.15 mm wide or high" (
+  foot: SmallRadius,
+  moves: Moves,
+) {
+  pieces = surface(knots_from(foot, moves))
+  expect pieces[0] == Piece { inner: 0, outer: foot, low: 0, high: 0 }
+  for piece in pieces[1..] {
+    expect piece.outer - piece.inner <= 150 and piece.high - piece.low <= 150
+  }
+}
+
+test "a bend, worked by hand" {
+  // The spans are 50 and 25 long, heading (0.8, 0.6) and (0.28, 0.96). The shorter counts double at
+  // the knot between them, which gives (0.4533, 0.84). Each span is then a parabola, whose middle
+  // is off its chord by a quarter of its length times the difference in heading.
+  points = trace([knot(10, 0), knot(50, 30), knot(57, 54)])
+  expect points.size == 1501
+  expect points[500] == Point { radius: 34_333, height: 12_000 }
+  expect points[1250] == Point { radius: 54_583, height: 41_250 }
+}

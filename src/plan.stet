@@ -53,6 +53,7 @@ pub fn make(design: Design) -> Plan {
   }
 
   claim if succeeds { result.surface == curve.surface(design.knots) }
+  claim if succeeds { curve.follows(result.surface, design.knots) }
   claim if succeeds {
     every ring in result.rings { is_sound(ring, design, result.surface) }
   }
@@ -81,6 +82,11 @@ pub fn make(design: Design) -> Plan {
       strip_length: miter.strip_length(block, design.kerf),
       unflipped_length: miter.unflipped_length(block, design.kerf),
     })
+  }
+
+  // This makes the proof about refusals much quicker.
+  prove every index, width in widths {
+    design.boards.has(rings[index].board) and rings[index].board.width >= width
   }
 
   Plan { design, surface, rings }
