@@ -7,6 +7,7 @@ import ./slices { Wall }
 // The name may be empty.
 pub data Board { width: Thickness, name: Text = "" }
 
+// A curve with no height could get no rings at all.
 pub data Design {
   knots: List<Knot>,
   wall: Wall,
@@ -14,7 +15,7 @@ pub data Design {
   board_thickness: Thickness,
   boards: List<Board>,
   kerf: Length,
-}
+} where knots.any(knot => knot.at.height > 0)
 
 const default_margin = 3000
 const default_kerf = 3000

@@ -1,0 +1,82 @@
+// What a turner can count on, said of the whole blank and not of one ring at a time. These follow
+// from the claims of `plan.make`, and show that those leave no height out.
+import ./curve { Knot, Piece }
+import ./design { Design }
+import ./plan { Ring }
+import ./safety { Spot, is_behind, is_in_wall, is_level, is_near, is_within }
+
+pub spec fn is_in_wood(rings: [Ring], spot: Spot) -> Bool {
+  any ring in rings {
+    ring.limits.bottom <= spot.height <= ring.limits.top
+      and ring.limits.inner <= spot.radius <= ring.limits.outer
+  }
+}
+
+// Wherever the tool strays from the wall by no more than the margin, it's still in some ring.
+pub proof fn never_turns_through(design: Design, wood: Spot, spot: Spot) {
+  require is_within(wood, spot, design.wall.margin), spot.radius >= 0
+  claim if plan.make(design) returns made {
+    if is_in_wall(made.surface, design.wall.thickness, wood) { is_in_wood(made.rings, spot) }
+  }
+
+  if plan.make(design) returns made and is_in_wall(made.surface, design.wall.thickness, wood) {
+    spec (margin, thickness) = (design.wall.margin, design.board_thickness)
+    if design.knots.first_where(knot => knot.at.height > 0) is some(raised) {
+      each_knot_has_a_piece(made.surface, design.knots, raised)
+    }
+
+    prove made.rings.size > 0
+    prove -margin <= spot.height - wood.height <= margin
+    prove 0 <= spot.height + margin <= made.rings.size * thickness
+    spec index = max(spot.height + margin - 1, 0) / thickness
+    prove index < made.rings.size
+    prove is_level(spot, made.rings[index].limits.bottom, made.rings[index].limits.top)
+  }
+}
+
+// The wall is there at every point that the turner gave, from that point to a wall's thickness in.
+pub proof fn wall_is_at_every_point(design: Design, knot: Knot, spot: Spot) {
+  require design.knots.has(knot), spot.height == knot.at.height
+  require knot.at.radius - design.wall.thickness <= spot.radius <= knot.at.radius
+  claim if plan.make(design) returns made { is_in_wall(made.surface, design.wall.thickness, spot) }
+
+  if plan.make(design) returns made {
+    each_knot_has_a_piece(made.surface, design.knots, knot)
+    prove every piece in made.surface {
+      if piece.has(knot.at.radius, knot.at.height) {
+        is_near(piece, spot, design.wall.thickness) and is_behind(piece, spot)
+      }
+    }
+  }
+}
+
+// The surface skips no height from the foot to the rim.
+pub proof fn surface_is_at_every_height(design: Design, height: Int) {
+  require design.knots.last() is some(rim) and 0 <= height <= rim.at.height
+  claim if plan.make(design) returns made {
+    any piece in made.surface { piece.low <= height <= piece.high }
+  }
+
+  if plan.make(design) returns made { no_height_is_skipped(made.surface, height) }
+}
+
+proof fn each_knot_has_a_piece(pieces: [Piece], knots: [Knot], knot: Knot) {
+  claim if curve.visits(pieces, knots) and knots.has(knot) {
+    any piece in pieces { piece.has(knot.at.radius, knot.at.height) }
+  }
+
+  if pieces.size > 0 and knots.size > 0 {
+    each_knot_has_a_piece(pieces[..pieces.size - 1], knots, knot)
+    each_knot_has_a_piece(pieces[..pieces.size - 1], knots[..knots.size - 1], knot)
+  }
+}
+
+proof fn no_height_is_skipped(pieces: [Piece], height: Int) {
+  require pieces.size > 0, curve.is_unbroken(pieces)
+  require pieces[0].low <= height <= pieces[pieces.size - 1].high
+  claim any piece in pieces { piece.low <= height <= piece.high }
+
+  if height < pieces[pieces.size - 1].low {
+    no_height_is_skipped(pieces[..pieces.size - 1], height)
+  }
+}
