@@ -1,6 +1,6 @@
 import math { pi, tau }
 import ./design { Design }
-import ./samples { Moves, SmallMargin, SmallRadius, SmallThickness, knots_from }
+import ./samples { Bowl, Moves, SmallMargin, SmallRadius, SmallThickness, design_from, knots_from }
 
 // The wood that a turner gets by following a row of the table, in micrometers.
 data GluedRing { bottom: F64, top: F64, hole: F64, outer_face: F64 }
@@ -61,5 +61,93 @@ test "the curve and its margin are inside a blank that is glued up from the prin
         expect is_in_wood(rings, radius.abs(), F64(knot.at.height) + F64(margin) * angle.sin())
       }
     }
+  }
+}
+
+// A row of the table as a turner reads it, in micrometers.
+data Row {
+  limits: slices.Slice,
+  width: Int,
+  long_edge: Int,
+  short_edge: Int,
+  strip: Int,
+  board: Int,
+}
+
+fn exact(cell: Str) -> Int {
+  micrometers(cell).round().to_int() else panic("{cell} isn't a length")
+}
+
+fn read_rows(printed: Str) -> List<Row> {
+  printed.split_text("\n\n").list()[1].lines()[1..].map(line => {
+    cells = line.replace("solid", "0").words().map(cell => exact(cell))
+    Row {
+      limits: slices.Slice { bottom: cells[1], top: cells[2], inner: cells[3], outer: cells[4] },
+      width: cells[5],
+      long_edge: cells[6],
+      short_edge: cells[7],
+      strip: cells[8],
+      board: cells[9],
+    }
+  })
+}
+
+test "the table has every ring, with the numbers that were proved" (bowl: Bowl) {
+  made = plan.make(design_from(bowl))
+  rows = read_rows(text(made))
+  expect rows.size == made.rings.size
+  for index, row in rows {
+    ring = made.rings[index]
+    expect row.limits == ring.limits and row.strip == ring.strip_length
+    expect row.width == ring.block.width and row.long_edge == ring.block.long_edge
+    expect row.short_edge % 100 == 0 and (row.short_edge - ring.block.short_edge).abs() <= 50
+    expect row.limits.inner % 100 == 0 and row.limits.outer % 100 == 0 and row.strip % 1000 == 0
+    expect row.board == (bowl.board_widths.filter(width => width >= row.width).min() else 100_000)
+  }
+}
+
+test "each printed strip can be sawn into its ring's blocks" (bowl: Bowl) {
+  printed = text(plan.make(design_from(bowl)))
+  expect printed.contains(" of {bowl.count} blocks, {mm(bowl.board_thickness)} thick\n")
+  expect printed.contains(", wall {mm(bowl.wall)}, margin {mm(bowl.margin)}\n")
+  expect printed.contains(
+    " {angle_text(bowl.count)} off square at both ends, kerf {mm(bowl.kerf)}\n"
+  )
+
+  angle = pi / F64(bowl.count)
+  cut = F64(bowl.kerf) / angle.cos()
+  for row in read_rows(printed) {
+    // After a flip, the next long edge starts back at the heel of the last cut.
+    slant = min(F64(row.width) * angle.tan(), F64(row.long_edge) / 2.0)
+    var left = F64(row.strip) - cut - slant
+    for _ in 0..bowl.count { left += slant - F64(row.long_edge) - cut }
+    expect 0.0 <= left < 2000.0
+  }
+}
+
+test "each board's length is that of its rings' strips" (bowl: Bowl) {
+  printed = text(plan.make(design_from(bowl)))
+  rows = read_rows(printed)
+  boards = Set.of(rows.map(row => row.board)).keys().sorted()
+  listed = printed.split_text("\n\n")
+    .list()[3]
+    .lines()[1..]
+    .map(line => line.words().map(cell => exact(cell)))
+  expect listed.map(cells => cells[0]) == boards
+  for cells in listed {
+    expect cells[1] == rows.filter(row => row.board == cells[0]).sum(row => row.strip)
+  }
+
+  expect printed.contains("That is {rows.sum(row => row.strip) / 1000} mm of strip in all.")
+}
+
+test "for every count, the printed angle closes the circle, or the exact one is beside it" {
+  for count in 3..=360 {
+    printed = angle_text(count)
+    (digits, some(rest)) = printed.cut_text("°") else panic("an angle is in degrees")
+    degrees = digits.to_float() else panic("{digits} isn't a number")
+    off = (degrees - 180.0 / F64(count)).abs()
+    expect off <= 0.00005 + 1e-12
+    expect rest == if off < 1e-12 { "" } else { " (exactly 180°/{count})" }
   }
 }

@@ -1,5 +1,8 @@
 // Bowls for the tests of several modules.
+import ./blocks { Count }
 import ./curve { Knot, Point }
+import ./design { Board, Design }
+import ./slices { Wall }
 
 // A smooth knot, in whole millimeters.
 pub fn knot(radius: Int, height: Int) -> Knot {
@@ -26,4 +29,33 @@ pub fn knots_from(foot: SmallRadius, moves: Moves) -> List<Knot> {
   }
 
   knots
+}
+
+// A whole design to generate, in which no two settings need be alike.
+pub data Bowl {
+  foot: SmallRadius,
+  moves: Moves,
+  wall: SmallThickness,
+  margin: SmallMargin,
+  count: Count,
+  board_thickness: SmallThickness,
+  board_widths: BoardWidths,
+  kerf: SmallMargin,
+}
+
+pub type BoardWidth = Int where 100 <= it <= 50_000
+pub type BoardWidths = List<BoardWidth> where it.size <= 6
+
+// The curve always rises, and the last board suits any ring, so there is always a plan.
+pub fn design_from(bowl: Bowl) -> Design {
+  var moves = copy bowl.moves
+  if moves.all(move => move.rise == 0) { moves[0].rise = 1 }
+  Design {
+    knots: knots_from(bowl.foot, moves),
+    wall: Wall { thickness: bowl.wall, margin: bowl.margin },
+    blocks_per_ring: bowl.count,
+    board_thickness: bowl.board_thickness,
+    boards: bowl.board_widths.map(width => Board { width }) + [Board { width: 100_000 }],
+    kerf: bowl.kerf,
+  }
 }
