@@ -1,4 +1,6 @@
 import ./design
+import ./paper { Place, Shape }
+import ./samples { Bowl, design_from }
 import ./slices { Radius }
 
 test "each ring has a circle through the corners of its blocks" {
@@ -44,4 +46,77 @@ test "the drawn blocks are the table's size, and each meets the next all the way
     expect micrometers_between(corners[2], next[1]) < 1.5
     expect micrometers_between(corners[3], next[0]) < 1.5
   }
+}
+
+// The blocks stand around `center` at the table's size, the first one `turned` half blocks around.
+fn expect_blocks(outlines: [Shape], center: Place, block: Block, turned: Int) {
+  half = pi / F64(outlines.size)
+  outer_face = F64(block.long_edge) / 2.0 / half.tan()
+  inner_face = max(outer_face - F64(block.width), 0.0)
+  for index, outline in outlines {
+    middle = half * F64(2 * index + turned + 1)
+    expect outline.points.size == 4
+    for corner, (face, side) in [
+      (inner_face, -1.0),
+      (outer_face, -1.0),
+      (outer_face, 1.0),
+      (inner_face, 1.0),
+    ] {
+      along = side * face * half.tan()
+      wanted = Place {
+        x: center.x + face * middle.cos() - along * middle.sin(),
+        y: center.y + face * middle.sin() + along * middle.cos(),
+      }
+
+      expect outline.points[corner].distance(wanted) < 1.5
+    }
+  }
+}
+
+fn expect_full_size_templates(made: Plan) {
+  count = made.design.blocks_per_ring
+  printed = paper.print(svg(made))
+  expect printed.holds_everything() and printed.has_ruler()
+
+  (circles, outlines, texts) = (printed.all(:circle), printed.all(:outline), printed.all(:text))
+  expect circles.size == 3 * made.rings.size and outlines.size == count * made.rings.size
+
+  var earlier = List<(Place, F64)>()
+  for index, ring in made.rings {
+    number = index + 1
+    (inner, outer, gluing) = (circles[3 * index], circles[3 * index + 1], circles[3 * index + 2])
+    center = gluing.points[0]
+    radius = F64(ring.block.long_edge) / 2.0 / (pi / F64(count)).sin()
+    expect inner.is_circle(center, F64(ring.limits.inner)) and inner.stroke == "#d8402f"
+    expect outer.is_circle(center, F64(ring.limits.outer)) and outer.stroke == "#d8402f"
+    expect gluing.is_circle(center, radius) and gluing.stroke == "#1f5fa8"
+    turned = if number % 2 == 0 { 1 } else { 0 }
+    expect_blocks(outlines[index * count..number * count], center, ring.block, turned)
+
+    // The sheet's title and key come first, and then two lines under each template.
+    (caption, sizes) = (texts[2 * number], texts[2 * number + 1])
+    across = caption.words.trim_prefix("Ring {number}, circle ").trim_suffix(" across").to_float()
+    expect across is some(millimeters) and (1000.0 * millimeters - 2.0 * radius).abs() < 51.1
+    expect sizes.words == sizes_text(ring, count)
+    expect [caption, sizes].all(line => line.points[0].distance(gluing.points[2]) < 12_000.0)
+
+    expect texts.all(line => line.points[0].distance(center) > radius)
+    expect earlier.all(((other, its_radius)) => center.distance(other) > radius + its_radius)
+    earlier.push((center, radius))
+  }
+}
+
+// Thin boards would make thousands of blocks, and a slow test.
+type FewRings = Bowl where it.board_thickness >= 3000
+
+test "on paper, every template is full size, whole and clear of the others" (bowl: FewRings) {
+  expect_full_size_templates(plan.make(design_from(bowl)))
+}
+
+test "the sheet holds every template, however full its last row is" {
+  rings = each(1..=10)
+  cone = "wall 8\nblocks 7\nthickness 20\npoint 40 0\npoint 150 {20 * rings - 6}\nboard 200"
+  made = plan.make(design.parse(cone))
+  expect made.rings.size == rings
+  expect_full_size_templates(made)
 }
