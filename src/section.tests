@@ -1,4 +1,6 @@
 import ./design
+import ./paper { Paper, Place }
+import ./samples { Bowl, design_from }
 
 fn cup_section(board_name: Str) -> Text {
   cup = "wall 8\nblocks 12\nthickness 20\npoint 50 0\npoint 50 38\nboard 60 {board_name}"
@@ -40,4 +42,74 @@ test "the wall is drawn with its floor, and the margin around it" {
 
 test "a board's name can't break the file" {
   expect cup_section("<oak> & ash").contains("&lt;oak&gt; &amp; ash")
+}
+
+// Where the axis meets the underside of the foot. The axis is the first line, and is drawn 3 mm
+// past the blank.
+fn foot_center(printed: Paper, margin: Int) -> Place {
+  axis = printed.all(:line)[0].points
+  expect axis[0].x == axis[1].x
+  axis[1].moved(0, -margin - 3000)
+}
+
+test "on paper, each ring is full size on both sides of the axis, beside its label" (bowl: Bowl) {
+  made = plan.make(design_from(bowl))
+  printed = paper.print(svg(made))
+  expect printed.holds_everything() and printed.has_ruler()
+
+  foot = foot_center(printed, bowl.margin)
+  (boxes, texts) = (printed.all(:rect), printed.all(:text))
+  expect boxes.size == 2 * made.rings.size
+  for index, ring in made.rings {
+    limits = ring.limits
+    for half, side in [1, -1] {
+      corners = boxes[half * made.rings.size + index].points
+      expect corners[0].is_at(foot.moved(side * limits.inner, -limits.top))
+      expect corners[1].is_at(foot.moved(side * limits.outer, -limits.bottom))
+    }
+
+    caption = texts[2 + index]  // The sheet's title and key come first.
+    expect caption.words
+      == "{index + 1}: {mm(limits.inner)} to {mm(limits.outer)}, board {mm(ring.board.width)}"
+    expect F64(limits.bottom) < foot.y - caption.points[0].y < F64(limits.top)
+    expect boxes.all(each => each.points[1].x < caption.points[0].x)
+  }
+
+  // The wall and its margin are inside the boxes, and the left half mirrors the right.
+  polygons = printed.all(:polygon)
+  expect polygons.map(each => copy each.class) == ["margin", "wall", "margin", "wall"]
+  for which, right in polygons[..2] {
+    for index, point in right.points {
+      expect polygons[2 + which].points[index].is_at(Place {
+        x: 2.0 * foot.x - point.x,
+        y: point.y,
+      })
+
+      expect boxes.any(each => is_between(each.points[0], point, each.points[1]))
+    }
+  }
+}
+
+fn is_between(first: Place, point: Place, last: Place) -> Bool {
+  first.x - 0.01 <= point.x <= last.x + 0.01 and first.y - 0.01 <= point.y <= last.y + 0.01
+}
+
+test "on paper, a sloping wall and its margin are as thick as in the design" {
+  cone = "wall 6\nmargin 2\nblocks 12\nthickness 20\npoint 30 0\npoint 60 40\nboard 90"
+  printed = paper.print(svg(plan.make(design.parse(cone))))
+  foot = foot_center(printed, 2000)
+  for which, margin in [2000.0, 0.0] {
+    points = printed.all(:polygon)[which].points
+    expect (points[0].y - foot.y - margin).abs() < 0.01
+    expect (foot.y - points[points.size / 2].y - 40_000.0 - margin).abs() < 0.01
+    for index, point in points {
+      (radius, height) = (point.x - foot.x, foot.y - point.y)
+      if index > 0 { expect (point.y - points[index - 1].y).abs() < 100.01 }
+      if height < 9000.0 or height > 38_000.0 { continue }  // That's the floor or the rim.
+
+      outside_surface = 0.8 * (radius - 30_000.0) - 0.6 * height
+      wanted = if index < points.size / 2 { margin } else { -6000.0 - margin }
+      expect (outside_surface - wanted).abs() < 30.0
+    }
+  }
 }
