@@ -19,20 +19,33 @@ Options is cli.Cli { design as "DESIGN", out as "-o --out FOLDER" }
 // Each way that a run can fail holds the message for the user.
 type Failure = no_plan(Text) | bad_input(Text) | write_failed(Text)
 
-fn read_design(source: cli.FileOrDash) -> design.Design {
-  bytes = io.reader_or_stdin(source.path()).read_all() catch e { fail Failure.bad_input("{e}") }
-  text = bytes.utf8() else fail Failure.bad_input("the design isn't UTF-8 text")
+// The design as it was given. It has no path if it came by standard input.
+data Source { path: Path?, bytes: List<u8> }
+
+fn read_source(path: Path?) -> Source {
+  bytes = io.reader_or_stdin(path).read_all() catch e { fail Failure.bad_input("{e}") }
+  Source { path, bytes }
+}
+
+fn Source.parse(self) -> design.Design {
+  text = @bytes.utf8() else fail Failure.bad_input("the design isn't UTF-8 text")
   design.parse(text) catch e { fail Failure.bad_input(e.message()) }
+}
+
+// A pipe doesn't say which file fed it, so there the design is known only by what it holds.
+fn Source.is_at(self, place: Path) -> Bool {
+  if @path is some(path) { return io.is_same_file(path, place) }
+
+  found = io.stat(place) else return false
+  found.kind is :file and found.size == @bytes.size and io.read(place) == @bytes
 }
 
 data File { name: Text, contents: Text }
 
-fn save(files: [File], folder: Path, design_path: Path?) {
-  if design_path is some(source) {
-    for file in files {
-      if io.is_same_file(source, "{folder}/{file.name}") {
-        fail Failure.bad_input("saving {file.name} would overwrite the design")
-      }
+fn save(files: [File], folder: Path, source: Source) {
+  for file in files {
+    if source.is_at("{folder}/{file.name}") {
+      fail Failure.bad_input("saving {file.name} would overwrite the design")
     }
   }
 
@@ -41,7 +54,8 @@ fn save(files: [File], folder: Path, design_path: Path?) {
 }
 
 fn run(options: Options) {
-  wanted = read_design(options.design)
+  source = read_source(options.design.path())
+  wanted = source.parse()
   made = plan.make(wanted) catch e { fail Failure.no_plan(e.message()) }
   table = cutting_table.text(made)
   if options.out is some(folder) {
@@ -50,7 +64,7 @@ fn run(options: Options) {
       File { name: "circles.svg", contents: circles.svg(made) },
       File { name: "table.txt", contents: table },
     ]
-    save(files, folder.path(), options.design.path()) catch io.Error(e) {
+    save(files, folder.path(), source) catch io.Error(e) {
       fail Failure.write_failed("the plan wasn't saved in full, so don't cut from that folder: {e}")
     }
   }

@@ -93,6 +93,20 @@ test "the design is never overwritten" with scenarios {
   })
 }
 
+test "a design that came by standard input isn't overwritten either" with scenarios {
+  name = each("table.txt", "section.svg", "circles.svg")
+  with_tool(() => {
+    write_file(name, cup)
+    expect run_command("- --out .", input: cup)
+      == refusal(2, "saving {name} would overwrite the design")
+    expect read_file(name) == cup
+
+    // Any other file is replaced, even one of the same size.
+    write_file(name, "x".repeat(cup.size))
+    expect run_command("- --out .", input: cup) == CommandResult { stdout: cup_table }
+  })
+}
+
 test "a plan that can't be saved is reported" with scenarios {
   with_tool(() => {
     outcome = run_command("cup --out cup")

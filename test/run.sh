@@ -26,6 +26,11 @@ diff out plan/table.txt
 expect_text plan/section.svg '</svg>'
 expect_text plan/circles.svg 'Ring 6'
 
+cp "$salad" table.txt
+expect_exit 2 "$PROGRAM" - --out . < table.txt
+expect_text err 'would overwrite the design'
+diff "$salad" table.txt
+
 grep -v 'board 90' "$salad" > narrow.bowl
 expect_exit 1 "$PROGRAM" narrow.bowl
 expect_text err 'no board is wide enough'
