@@ -8,6 +8,12 @@ import ./design
 import ./plan
 import ./section
 
+// A design that is refused leaves nothing to cut from.
+claim before io.save(_, _, _) { plan.make returned _ }
+claim before io.with_stdout(_) { plan.make returned _ }
+claim never uses files except [files.read, io.make_folders, io.save]
+claim never uses Stdout except [io.with_stdout, cli.read, cli.report]  // cli prints --help.
+
 // Plans the rings of a segmented bowl, and prints the cutting table.
 data Options {
   design: cli.FileOrDash,  // the design file, or - for standard input

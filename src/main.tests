@@ -114,3 +114,25 @@ test "a plan that can't be saved is reported" with scenarios {
     expect outcome.stderr.starts_with("bowlplan: the plan wasn't saved in full")
   })
 }
+
+fn saved_files() -> List<Text?> {
+  ["table.txt", "section.svg", "circles.svg"].map(name => read_file("plan/{name}"))
+}
+
+test "whatever fails, each file is whole, and a run that succeeds has saved them all"
+    with scenarios {
+  dish = cup.replace("38", "1")
+  with_tool(() => {
+    expect run_command("- --out plan", input: dish).exit_code == 0
+    later = saved_files()
+    expect run_command("- --out plan", input: dish.replace("50", "40")).exit_code == 0
+    earlier = saved_files()
+
+    outcome = simulate(() => run_command("- --out plan", input: dish))
+    if outcome.exit_code == 0 { expect saved_files() == later }
+    for index, saved in saved_files() {
+      expect earlier[index] != later[index]
+      expect saved == earlier[index] or saved == later[index]
+    }
+  })
+}
