@@ -98,6 +98,7 @@ fn expect_full_size_templates(made: Plan) {
     across = caption.words.trim_prefix("Ring {number}, circle ").trim_suffix(" across").to_float()
     expect across is some(millimeters) and (1000.0 * millimeters - 2.0 * radius).abs() < 51.1
     expect sizes.words == sizes_text(ring, count)
+    expect sizes.text_length() / 2.0 < min(center.x, printed.width - center.x)
     expect [caption, sizes].all(line => line.points[0].distance(gluing.points[2]) < 12_000.0)
 
     expect texts.all(line => line.points[0].distance(center) > radius)

@@ -29,6 +29,7 @@ test "every kind of line is read" {
 
 test "the margin and the kerf are 3 mm unless they're given" {
   expect parse(shortest).wall.margin == 3000 and parse(shortest).kerf == 3000
+  expect parse("{shortest}margin 1").kerf == 3000 and parse("{shortest}kerf 1").wall.margin == 3000
 }
 
 test "a file from Windows reads the same" {

@@ -22,6 +22,9 @@ pub fn Shape.is_circle(self, center: Place, radius: F64) -> Bool {
     and @points[1..].all(point => (point.distance(center) - radius).abs() < 0.51)
 }
 
+// How long a line of text is in a usual font, whose letters average about half of its 3.5 mm size.
+pub fn Shape.text_length(self) -> F64 { 1900.0 * F64(@words.char_count()) }
+
 pub data Paper { width: F64, height: F64, shapes: List<Shape> }
 
 pub fn Paper.all(self, kind: Kind) -> List<Shape> { @shapes.filter(shape => shape.kind == kind) }

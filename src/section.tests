@@ -73,6 +73,7 @@ test "on paper, each ring is full size on both sides of the axis, beside its lab
       == "{index + 1}: {mm(limits.inner)} to {mm(limits.outer)}, board {mm(ring.board.width)}"
     expect F64(limits.bottom) < foot.y - caption.points[0].y < F64(limits.top)
     expect boxes.all(each => each.points[1].x < caption.points[0].x)
+    expect caption.points[0].x + caption.text_length() < printed.width
   }
 
   // The wall and its margin are inside the boxes, and the left half mirrors the right.
