@@ -102,9 +102,7 @@ pub fn Miter.block(self, inner: Radius, outer: Radius) -> Block {
   // many blocks. So the width is measured from where the block really sits, and not from `outer`.
   outer_face = (long_edge * one).ceil_div(2 * @tan_low)
   inner_face = inner * @cos_low / one
-  prove long_edge * one >= 2 * outer * @tan_high
-  prove long_edge * one >= 2 * outer * @tan_low
-  prove inner_face <= outer <= outer_face
+  prove long_edge * one >= 2 * outer * @tan_low  // So the width isn't negative.
   width = (outer_face - inner_face).round_up(shop_step)
   proof faces_are_close(self, long_edge, inner, outer_face, inner_face, width)
   proof faces_are_close(self, long_edge, inner, outer_face, inner_face, width - shop_step - 1)

@@ -92,6 +92,7 @@ fn trace(knots: [Knot]) -> List<Point> {
   first = knots.first() else return []
   var points: List<Point> = [first.at]
   for index in 1..knots.size {
+    // Each span starts on the knot where the last one ended.
     invariant has_in_order(points, knots[..index]) and points.last() == knots[index - 1].at
 
     from = knots[index - 1].at

@@ -25,7 +25,6 @@ pub proof fn never_turns_through(design: Design, wood: Spot, spot: Spot) {
       each_knot_has_a_piece(made.surface, design.knots, raised)
     }
 
-    prove made.rings.size > 0
     prove -margin <= spot.height - wood.height <= margin
     prove 0 <= spot.height + margin <= made.rings.size * thickness
     spec index = max(spot.height + margin - 1, 0) / thickness

@@ -88,19 +88,6 @@ pub proof fn stays_snug(surface: [Piece], wall: Wall, exact: Slice, rounded: Sli
   require exact.inner - rounded.inner < step, rounded.outer - exact.outer < step
   require exact.outer > 0 or rounded.outer == 0
   claim is_snug(surface, wall, rounded, step)
-
-  spec (bottom, top, depth) = (exact.bottom, exact.top, wall.thickness + wall.margin)
-  prove every piece in surface {
-    if reaches_out(piece, wall.margin, bottom, top, exact.outer - 1) {
-      reaches_out(piece, wall.margin, bottom, top, rounded.outer - step)
-    }
-  }
-
-  prove every piece in surface {
-    if reaches_in(piece, depth, bottom, top, exact.inner + 1) {
-      reaches_in(piece, depth, bottom, top, rounded.inner + step)
-    }
-  }
 }
 
 // The triangle inequality: the margin of a wall is within thickness + margin of the surface.

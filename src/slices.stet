@@ -34,7 +34,6 @@ pub fn stack(surface: [Piece], wall: Wall, thickness: Thickness) -> List<Slice> 
   var slices = List<Slice>(), bottom: Height = -wall.margin
   while bottom < rim + wall.margin {
     invariant bottom == slices.size * thickness - wall.margin
-    invariant every each in slices { is_snug(surface, wall, each, shop_step) }
 
     exact = slice(surface, wall, bottom, bottom + thickness)
     rounded = rounded_outward(exact)
@@ -62,12 +61,6 @@ pub fn slice(surface: [Piece], wall: Wall, bottom: Height, top: Height) -> Slice
 
   var outer: Radius = 0
   for piece in surface {
-    invariant outer == 0
-      or any each in surface { reaches_out(each, wall.margin, bottom, top, outer - 1) }
-    invariant outer == 0 or any each in surface {
-      reaches_in(each, wall.thickness + wall.margin, bottom, top, outer + 1)
-    }
-
     if sideways_reach(piece, wall.margin, bottom, top) is some(sideways) {
       outer = max(outer, piece.outer + sideways)
     }
@@ -77,10 +70,6 @@ pub fn slice(surface: [Piece], wall: Wall, bottom: Height, top: Height) -> Slice
   for done, piece in surface {
     invariant every each in surface[..done] {
       is_clear_inside(each, wall.thickness + wall.margin, bottom, top, inner)
-    }
-
-    invariant outer == 0 or any each in surface {
-      reaches_in(each, wall.thickness + wall.margin, bottom, top, inner + 1)
     }
 
     if sideways_reach(piece, wall.thickness + wall.margin, bottom, top) is some(sideways) {

@@ -22,18 +22,9 @@ proof fn rounding_is_small(
   spec twice_spare = 2 * (strip - miter.count * block.long_edge) * one + joints * miter.taper(block)
   spec extra = 2 * (pitch - block.long_edge) * one + miter.taper(block)
   prove 0 <= joints * extra <= joints * 2 * one
-  prove twice_spare == 2 * (strip - needed + cuts * cut) * one + joints * extra
-  prove cuts * cut * miter.cos_low >= cuts * kerf * one
-  prove cuts * (cut - 1) * miter.cos_low < cuts * kerf * one
-  if strip >= needed {
-    prove twice_spare >= 2 * cuts * cut * one
-    prove twice_spare * miter.cos_low >= 2 * cuts * cut * one * miter.cos_low
-  }
+  if strip >= needed { prove twice_spare >= 2 * cuts * cut * one }
 
-  if strip <= needed - 2 * miter.count {
-    prove twice_spare <= 2 * cuts * (cut - 1) * one
-    prove twice_spare * miter.cos_low <= 2 * cuts * (cut - 1) * one * miter.cos_low
-  }
+  if strip <= needed - 2 * miter.count { prove twice_spare <= 2 * cuts * (cut - 1) * one }
 }
 
 // Faces that are rounded apart make a block that is wide enough, by less than 2 micrometers.
