@@ -114,3 +114,8 @@ test "on paper, a sloping wall and its margin are as thick as in the design" {
     }
   }
 }
+
+test "the sheet widens to hold a long label" {
+  printed = paper.print(cup_section("quartersawn white oak from the rack by the door"))
+  expect printed.all(:text).all(line => line.points[0].x + line.text_length() < printed.width)
+}
