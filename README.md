@@ -35,15 +35,36 @@ length times the number of rings: an instant for a real bowl, and a few seconds 
 
 ## What's proved, and what's only tested
 
+The proofs start from the design once it has been read, and stop at the plan's numbers. Reading the
+file, printing the table and drawing are only tested, and so is that a run ends without crashing.
+
 Proved, for every plan that is made:
+- The traced surface runs unbroken from the axis, through each of your points in turn, to the rim.
+  Its shape between two points is only tested: that it's smooth, finely traced and never bulges.
 - The rings are stacked with no gaps, from a margin under the foot to at least a margin over the rim.
-- Every spot of the wall and its margin, to the micrometer, is within the limits of the ring at its
-  height. This starts from the traced curve. That the tracing follows your points is only tested.
-- Blocks with the rounded long edge and width cover those limits all the way around. This relies on
-  bounds for the angle's tangent and cosine, which are tested for every number of blocks.
+- Every spot of the traced wall and its margin, to the micrometer, is within the limits of some ring.
+  No limit has more than 0.1 mm to spare.
+- Blocks with the rounded long edge and width cover those limits all the way around. Blocks that
+  were 0.1 mm shorter, or 0.101 mm narrower, couldn't be sure to.
 - Each ring's board is the narrowest listed one that is as wide as its blocks.
+- Each strip yields all of its ring's blocks, with your kerf at every cut, and has less than 2 mm to
+  spare. What flipping saves, and the total for each board, are only tested.
+
+What's proved of blocks and strips relies on bounds for the angle's tangent and cosine, which are
+tested for every number of blocks.
+
+Also proved:
+- A design that has been read is refused a plan exactly when some ring is wider than every board,
+  and the refusal names a ring that needs the widest. No table is then printed, and no file saved.
 - The saw angle closes the circle, to the four decimals that it's worked out to.
 
-Only tested: that rings are no larger than they need be, that a design is refused only when it has
-to be, the short edges and strip lengths, reading the design, and printing the table and drawings.
-One test glues up generated bowls from the printed numbers, and looks for their curves in the wood.
+Checked on every run: that the design's values are in range, that its curve rises and never goes
+down, and that no output would overwrite the design.
+
+Only tested:
+- The table has the plan's numbers. Tests read them back for generated bowls, saw up the strips,
+  glue up the rings, and look for the curve in the wood.
+- The drawings are full size. Tests measure each template, both halves of the section and the ruler
+  as they would lie on paper, and check that none is cut off. Text is measured by a usual font's
+  width, so a very wide font could still run off the sheet.
+- Each saved file is whole, even if the run is killed, the power fails or the disk fills.
