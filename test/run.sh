@@ -31,6 +31,10 @@ expect_exit 2 "$PROGRAM" - --out . < table.txt
 expect_text err 'would overwrite the design'
 diff "$salad" table.txt
 
+cat table.txt | expect_exit 2 "$PROGRAM" /dev/stdin --out .
+expect_text err 'would overwrite the design'
+diff "$salad" table.txt
+
 grep -v 'board 90' "$salad" > narrow.bowl
 expect_exit 1 "$PROGRAM" narrow.bowl
 expect_text err 'no board is wide enough'
