@@ -93,17 +93,18 @@ test "the design is never overwritten" with scenarios {
   })
 }
 
-test "a design that came by standard input isn't overwritten either" with scenarios {
+test "no file that holds the design is overwritten, however the design arrived" with scenarios {
   name = each("table.txt", "section.svg", "circles.svg")
+  given = each("-", "cup")  // Like a pipe's name, neither leads to the file that is at risk.
   with_tool(() => {
     write_file(name, cup)
-    expect run_command("- --out .", input: cup)
+    expect run_command("{given} --out .", input: cup)
       == refusal(2, "saving {name} would overwrite the design")
     expect read_file(name) == cup
 
     // Any other file is replaced, even one of the same size.
     write_file(name, "x".repeat(cup.size))
-    expect run_command("- --out .", input: cup) == CommandResult { stdout: cup_table }
+    expect run_command("{given} --out .", input: cup) == CommandResult { stdout: cup_table }
   })
 }
 
