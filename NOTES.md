@@ -30,7 +30,7 @@
 - If boards are too narrow, the message names the ring that needs the widest, and nothing is saved.
 - The gluing circle passes through a ring's outer corners. Even rings are drawn turned by half a
   block, to stagger the joints.
-- The design file is never overwritten. If the design comes by standard input, any file that holds
-  exactly the same bytes counts as the design file.
+- The design file is never overwritten. Any file that holds exactly the same bytes counts as the
+  design file, since the design may have come through a pipe.
 - Each output file is saved whole, but a run that is stopped or fails while saving can leave some
   from the earlier plan.

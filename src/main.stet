@@ -38,9 +38,10 @@ fn Source.parse(self) -> design.Design {
   design.parse(text) catch e { fail Failure.bad_input(e.message()) }
 }
 
-// A pipe doesn't say which file fed it, so there the design is known only by what it holds.
+// A pipe doesn't say which file fed it, even if it has a path, such as /dev/stdin. So the design is
+// also known by what it holds.
 fn Source.is_at(self, place: Path) -> Bool {
-  if @path is some(path) { return io.is_same_file(path, place) }
+  if @path is some(path) and io.is_same_file(path, place) { return true }
 
   found = io.stat(place) else return false
   found.kind is :file and found.size == @bytes.size and io.read(place) == @bytes
