@@ -36,3 +36,10 @@ test "a board of the width that a refusal asks for is enough, and a narrower one
   expect cylinder("board 15\nboard 53.199") fails NoBoard { ring: 1, width: 53_200 }
   expect cylinder("board 15\nboard 53.2").rings.all(ring => ring.board.width == 53_200)
 }
+
+test "a curve that hugs the axis still gets blocks that can be measured" {
+  needle = "wall 3\nmargin 0\nblocks 12\nthickness 2\nboard 90\npoint 0 0\npoint 5 60\npoint 80 70"
+  lowest = make(design.parse(needle)).rings[0]
+  expect lowest.limits.outer == 100
+  expect lowest.block == Block { long_edge: 100, short_edge: 0, width: 200 }
+}
