@@ -1,4 +1,4 @@
-import ./samples { Moves, SmallRadius, corner, knot, knots_from }
+import ./samples { Moves, SmallFoot, corner, knot, knots_from }
 
 test "the surface starts with the underside of the foot" {
   pieces = surface([knot(40, 0), knot(40, 10)])
@@ -21,7 +21,7 @@ test "a few points on a circle give a curve close to that circle" {
 }
 
 test "the curve meets every knot, and never turns back between two" (
-  foot: SmallRadius,
+  foot: SmallFoot,
   moves: Moves,
 ) {
   knots = knots_from(foot, moves)
@@ -43,10 +43,7 @@ test "the curve meets every knot, and never turns back between two" (
 }
 
 // The claims would also hold of a few huge pieces, which would waste wood.
-test "above the underside, no piece is over 0.15 mm wide or high" (
-  foot: SmallRadius,
-  moves: Moves,
-) {
+test "above the underside, no piece is over 0.15 mm wide or high" (foot: SmallFoot, moves: Moves) {
   pieces = surface(knots_from(foot, moves))
   expect pieces[0] == Piece { inner: 0, outer: foot, low: 0, high: 0 }
   for piece in pieces[1..] {

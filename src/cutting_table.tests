@@ -1,6 +1,6 @@
 import math { pi, tau }
 import ./design { Design }
-import ./samples { Bowl, Moves, SmallMargin, SmallRadius, SmallThickness, design_from, knots_from }
+import ./samples { Bowl, Moves, SmallFoot, SmallMargin, SmallThickness, design_from, knots_from }
 
 // The wood that a turner gets by following a row of the table, in micrometers.
 data GluedRing { bottom: F64, top: F64, hole: F64, outer_face: F64 }
@@ -32,7 +32,7 @@ fn is_in_wood(rings: [GluedRing], radius: F64, height: F64) -> Bool {
 }
 
 test "the curve and its margin are inside a blank that is glued up from the printed numbers" (
-  foot: SmallRadius,
+  foot: SmallFoot,
   moves: Moves,
   thickness: SmallThickness,
   margin: SmallMargin,

@@ -104,9 +104,12 @@ spec fn has_no_board(boards: [Board], width: Int) -> Bool {
   every board in boards { board.width < width }
 }
 
-// The wall is inside the ring's limits, its blocks cover those limits, and its board suits them.
+// The wall is inside the ring's limits, its blocks have a size and cover those limits, and its
+// board suits them.
 spec fn is_sound(ring: Ring, design: Design, surface: [Piece]) -> Bool {
   holds_wall(surface, design.wall, ring.limits)
+    and ring.block.long_edge > 0
+    and ring.block.width > 0
     and Miter(design.blocks_per_ring).covers(ring.block, ring.limits.inner, ring.limits.outer)
     and is_narrowest(ring.board, design.boards, ring.block.width)
 }

@@ -14,13 +14,14 @@ pub fn corner(radius: Int, height: Int) -> Knot { Knot { ..knot(radius, height),
 // The next knot of a generated curve, in micrometers. Curves are small so that tests are quick.
 pub data Move { radius: SmallRadius, rise: SmallRise, is_corner: Bool }
 pub type SmallRadius = Int where 1 <= it <= 40_000
+pub type SmallFoot = Int where 0 <= it <= 40_000  // Only the first point may be on the axis.
 pub type SmallRise = Int where 0 <= it <= 12_000
 pub type SmallThickness = Int where 500 <= it <= 9000
 pub type SmallMargin = Int where 0 <= it <= 4000
 pub type Moves = List<Move> where 1 <= it.size <= 5
 
 // A curve that may flare, close in, zigzag or have flat steps.
-pub fn knots_from(foot: SmallRadius, moves: Moves) -> List<Knot> {
+pub fn knots_from(foot: SmallFoot, moves: Moves) -> List<Knot> {
   var knots: List<Knot> = [Knot { at: Point { radius: foot, height: 0 } }]
   for move in moves {
     last = knots[knots.size - 1].at
@@ -33,7 +34,7 @@ pub fn knots_from(foot: SmallRadius, moves: Moves) -> List<Knot> {
 
 // A whole design to generate, in which no two settings need be alike.
 pub data Bowl {
-  foot: SmallRadius,
+  foot: SmallFoot,
   moves: Moves,
   wall: SmallThickness,
   margin: SmallMargin,

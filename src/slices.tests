@@ -1,6 +1,6 @@
 import math { tau }
 import ./curve
-import ./samples { Moves, SmallMargin, SmallRadius, SmallThickness, corner, knot, knots_from }
+import ./samples { Moves, SmallFoot, SmallMargin, SmallThickness, corner, knot, knots_from }
 
 const usual_wall = Wall { thickness: 8000, margin: 3000 }
 
@@ -46,7 +46,7 @@ fn around(radius: F64, height: F64, distance: Int) -> List<(F64, F64)> {
 
 // This works from the turner's own points, in floats, and not from the pieces.
 test "a disc rolled along straight sides stays in the wood" (
-  foot: SmallRadius,
+  foot: SmallFoot,
   moves: Moves,
   thickness: SmallThickness,
   margin: SmallMargin,
