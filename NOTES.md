@@ -22,7 +22,7 @@
   is cut off level.
 - The curve never bulges past the points on either side, so the widest place has to be a point.
 - The first point is at height 0, and only it may have a radius of 0. The underside is flat.
-- A wall, a board and its thickness are at least 0.1 mm.
+- A wall, a board, its thickness and a ring's outer limit are at least 0.1 mm.
 - Limits, long edges and widths are rounded to 0.1 mm, and strips to 1 mm, always toward more wood.
 - A board is wide enough if it's at least the ring's Width, to which it is then ripped. Of two
   boards of one width, the first listed is used. Boards are taken to be as long as needed.

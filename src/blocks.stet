@@ -95,6 +95,7 @@ pub fn Miter.block(self, inner: Radius, outer: Radius) -> Block {
   claim @is_smallest(result, inner, outer)
   claim result.long_edge % shop_step == 0 and result.width % shop_step == 0
   claim @leaves_short_edge(result)
+  claim if outer > 0 { result.long_edge > 0 and result.width > 0 }
 
   long_edge = (2 * outer * @tan_high).ceil_div(one).round_up(shop_step)
 

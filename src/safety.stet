@@ -27,7 +27,7 @@ pub spec fn holds_wall(surface: [Piece], wall: Wall, slice: Slice) -> Bool {
 // to the outer one, and the wall and its margin to the inner one.
 pub spec fn is_snug(surface: [Piece], wall: Wall, slice: Slice, slack: Int) -> Bool {
   Slice { bottom, top, inner, outer } = slice
-  if outer == 0 { return true }
+  if outer <= slack { return true }  // The whole slice is no wider than that.
 
   depth = wall.thickness + wall.margin
   (any piece in surface { reaches_out(piece, wall.margin, bottom, top, outer - slack) })
@@ -85,8 +85,7 @@ pub spec fn fits(across: Int, up: Int, distance: Int) -> Bool {
 // Moving exact limits by less than `step` leaves at most that much to spare.
 pub proof fn stays_snug(surface: [Piece], wall: Wall, exact: Slice, rounded: Slice, step: Int) {
   require is_snug(surface, wall, exact, 1), rounded.bottom == exact.bottom, rounded.top == exact.top
-  require exact.inner - rounded.inner < step, rounded.outer - exact.outer < step
-  require exact.outer > 0 or rounded.outer == 0
+  require exact.inner - rounded.inner < step, rounded.outer < max(exact.outer, 1) + step
   claim is_snug(surface, wall, rounded, step)
 }
 

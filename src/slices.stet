@@ -22,6 +22,7 @@ pub data Slice { bottom: Height, top: Height, inner: Radius, outer: Radius } whe
 pub fn stack(surface: [Piece], wall: Wall, thickness: Thickness) -> List<Slice> {
   claim every each in result { holds_wall(surface, wall, each) }
   claim every each in result { is_snug(surface, wall, each, shop_step) }
+  claim every each in result { each.outer > 0 }
   claim every index, each in result {
     each.bottom == index * thickness - wall.margin and each.top == each.bottom + thickness
   }
@@ -157,15 +158,17 @@ fn sideways_reach(piece: Piece, reach: Reach, bottom: Height, top: Height) -> Re
   if root * root == squared { root } else { root + 1 }
 }
 
+// A curve that hugs the axis may be traced as being on it, but its ring still needs some wood.
 fn rounded_outward(exact: Slice) -> Slice {
   claim result.bottom == exact.bottom and result.top == exact.top
   claim result.inner <= exact.inner and exact.outer <= result.outer
-  claim exact.inner - result.inner < shop_step and result.outer - exact.outer < shop_step
+  claim exact.inner - result.inner < shop_step
+    and 0 < result.outer < max(exact.outer, 1) + shop_step
   claim result.inner % shop_step == 0 and result.outer % shop_step == 0
 
   Slice {
     ..exact,
     inner: exact.inner - exact.inner % shop_step,
-    outer: exact.outer.round_up(shop_step),
+    outer: max(exact.outer, 1).round_up(shop_step),
   }
 }
