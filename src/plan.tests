@@ -43,3 +43,11 @@ test "a curve that hugs the axis still gets blocks that can be measured" {
   expect lowest.limits.outer == 100
   expect lowest.block == Block { long_edge: 100, short_edge: 0, width: 200 }
 }
+
+test "a ring that holds only the margin over the rim takes the narrowest board that will do" {
+  // The rim runs from 42 to 50. At 2.9 above it, the margin adds sqrt(9 - 8.41) = 0.77 to each end.
+  cup = "wall 8\nblocks 12\nthickness 20\nboard 12\nboard 60\npoint 50 0\npoint 50 34.1"
+  highest = make(design.parse(cup)).rings[2]
+  expect highest.limits == Slice { bottom: 37_000, top: 57_000, inner: 41_200, outer: 50_800 }
+  expect highest.board.width == 12_000
+}
