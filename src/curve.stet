@@ -31,11 +31,13 @@ pub spec fn Piece.touches(self, other: Piece) -> Bool {
 // stop at the last one.
 pub spec fn follows(pieces: [Piece], knots: [Knot]) -> Bool {
   rim = knots.last() else return pieces.size == 0
-  pieces.size > 0
-    and pieces[0].has(0, 0)
-    and is_unbroken(pieces)
+  runs_from_axis(pieces)
     and visits(pieces, knots)
     and pieces[pieces.size - 1].has(rim.at.radius, rim.at.height)
+}
+
+pub spec fn runs_from_axis(pieces: [Piece]) -> Bool {
+  pieces.size > 0 and pieces[0].has(0, 0) and is_unbroken(pieces)
 }
 
 pub spec fn is_unbroken(pieces: [Piece]) -> Bool {

@@ -23,15 +23,41 @@ pub spec fn holds_wall(surface: [Piece], wall: Wall, slice: Slice) -> Bool {
   }
 }
 
-// Neither limit has more than `slack` to spare: at the slice's heights, the margin comes that close
-// to the outer one, and the wall and its margin to the inner one.
+// Neither limit has more than `slack` to spare: at the slice's heights, the margin of some spot of
+// the wall comes that close to it.
 pub spec fn is_snug(surface: [Piece], wall: Wall, slice: Slice, slack: Int) -> Bool {
   Slice { bottom, top, inner, outer } = slice
   if outer <= slack { return true }  // The whole slice is no wider than that.
 
-  depth = wall.thickness + wall.margin
-  (any piece in surface { reaches_out(piece, wall.margin, bottom, top, outer - slack) })
-    and (any piece in surface { reaches_in(piece, depth, bottom, top, inner + slack) })
+  needs_outer = any wood: Spot {
+    is_in_wall(surface, wall.thickness, wood)
+      and margin_reaches_out(wood, wall.margin, bottom, top, outer - slack)
+  }
+
+  needs_inner = any wood: Spot {
+    is_in_wall(surface, wall.thickness, wood)
+      and margin_reaches_in(wood, wall.margin, bottom, top, inner + slack)
+  }
+
+  needs_outer and needs_inner
+}
+
+// Some spot from `bottom` to `top` is within the margin of `wood`, and is at `radius` or outside
+// it.
+pub spec fn margin_reaches_out(
+  wood: Spot,
+  margin: Int,
+  bottom: Int,
+  top: Int,
+  radius: Int,
+) -> Bool {
+  fits(max(radius - wood.radius, 0), beyond(bottom, top, wood.height), margin)
+}
+
+// The same, at `radius` or inside it. The wall's inner face runs between spots, so this allows 2
+// micrometers for getting from the nearest spot to that face.
+pub spec fn margin_reaches_in(wood: Spot, margin: Int, bottom: Int, top: Int, radius: Int) -> Bool {
+  fits(max(wood.radius - radius, 0), beyond(bottom, top, wood.height), margin + 2)
 }
 
 // Some spot from `bottom` to `top` is within `reach` of the piece, and is at `radius` or outside

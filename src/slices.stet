@@ -1,5 +1,5 @@
 // Cuts the bowl into level slices, and finds how far in and out each one's wood has to reach.
-import ./curve { Piece }
+import ./curve { Piece, runs_from_axis }
 import ./length { Length, Thickness, max_length, shop_step }
 import ./safety {
   Spot, holds_wall, is_behind, is_in_wall, is_level, is_near, is_snug, is_within, reaches_in,
@@ -20,6 +20,7 @@ pub data Slice { bottom: Height, top: Height, inner: Radius, outer: Radius } whe
 
 // Stacks slices from a margin below the foot until they are at least a margin above the rim.
 pub fn stack(surface: [Piece], wall: Wall, thickness: Thickness) -> List<Slice> {
+  proved require runs_from_axis(surface)
   claim every each in result { holds_wall(surface, wall, each) }
   claim every each in result { is_snug(surface, wall, each, shop_step) }
   claim every each in result { each.outer > 0 }
@@ -58,7 +59,7 @@ pub fn rim_height(surface: [Piece]) -> Length {
 pub fn slice(surface: [Piece], wall: Wall, bottom: Height, top: Height) -> Slice {
   claim result.bottom == bottom and result.top == top
   claim holds_wall(surface, wall, result)
-  claim is_snug(surface, wall, result, 1)
+  claim if runs_from_axis(surface) { is_snug(surface, wall, result, 1) }
 
   var outer: Radius = 0
   for piece in surface {
