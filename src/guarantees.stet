@@ -56,7 +56,7 @@ pub proof fn surface_is_at_every_height(design: Design, height: Int) {
     any piece in made.surface { piece.low <= height <= piece.high }
   }
 
-  if plan.make(design) returns made { no_height_is_skipped(made.surface, height) }
+  if plan.make(design) returns made { curve.no_height_is_skipped(made.surface, height) }
 }
 
 proof fn each_knot_has_a_piece(pieces: [Piece], knots: [Knot], knot: Knot) {
@@ -67,15 +67,5 @@ proof fn each_knot_has_a_piece(pieces: [Piece], knots: [Knot], knot: Knot) {
   if pieces.size > 0 and knots.size > 0 {
     each_knot_has_a_piece(pieces[..pieces.size - 1], knots, knot)
     each_knot_has_a_piece(pieces[..pieces.size - 1], knots[..knots.size - 1], knot)
-  }
-}
-
-proof fn no_height_is_skipped(pieces: [Piece], height: Int) {
-  require pieces.size > 0, curve.is_unbroken(pieces)
-  require pieces[0].low <= height <= pieces[pieces.size - 1].high
-  claim any piece in pieces { piece.low <= height <= piece.high }
-
-  if height < pieces[pieces.size - 1].low {
-    no_height_is_skipped(pieces[..pieces.size - 1], height)
   }
 }

@@ -128,7 +128,7 @@ pub proof fn distances_add(piece: Piece, wood: Spot, spot: Spot, thickness: Int,
   moves_add(a, b, thickness, c, d, margin)
 }
 
-proof fn moves_add(a: Int, b: Int, first: Int, c: Int, d: Int, second: Int) {
+pub proof fn moves_add(a: Int, b: Int, first: Int, c: Int, d: Int, second: Int) {
   require first >= 0, second >= 0, fits(a, b, first), fits(c, d, second)
   claim fits(a + c, b + d, first + second)
 
@@ -140,12 +140,12 @@ proof fn moves_add(a: Int, b: Int, first: Int, c: Int, d: Int, second: Int) {
   side_is_shorter(dot, cross, first * second)
 }
 
-proof fn products_grow(a: Int, b: Int, larger_a: Int, larger_b: Int) {
+pub proof fn products_grow(a: Int, b: Int, larger_a: Int, larger_b: Int) {
   require 0 <= a <= larger_a, 0 <= b <= larger_b
   claim a * b <= larger_a * larger_b
 }
 
-proof fn side_is_shorter(across: Int, up: Int, distance: Int) {
+pub proof fn side_is_shorter(across: Int, up: Int, distance: Int) {
   require distance >= 0, fits(across, up, distance)
   claim across <= distance
 }

@@ -74,11 +74,12 @@ fn label(ring: Ring, text: Str, x: Int) -> Html {
 
 // The corners of a polygon around the wall and its margin: up the outside, and down the inside.
 fn outline(surface: [Piece], wall: Wall) -> Text {
-  (low, high) = (-wall.margin, slices.rim_height(surface) + wall.margin)
+  rim = slices.rim_height(surface)
+  (low, high) = (-wall.margin, rim + wall.margin)
   step = max(shop_step, (high - low).ceil_div(most_steps))
   levels = List.filled_by((high - low).ceil_div(step) + 1, index => {
     height = min(low + index * step, high)
-    slices.slice(surface, wall, height - 1, height)
+    slices.slice(surface, wall, rim, height - 1, height)
   })
 
   outside = levels.map(level => "{mm(level.outer)},{mm(-level.top)}")

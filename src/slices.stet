@@ -1,9 +1,11 @@
 // Cuts the bowl into level slices, and finds how far in and out each one's wood has to reach.
+part proofs/slices
+
 import ./curve { Piece, runs_from_axis }
 import ./length { Length, Thickness, max_length, shop_step }
 import ./safety {
-  Spot, holds_wall, is_behind, is_in_wall, is_level, is_near, is_snug, is_within, reaches_in,
-  reaches_out,
+  Spot, beyond, fits, holds_wall, is_behind, is_in_wall, is_level, is_near, is_snug, is_within,
+  margin_reaches_in, margin_reaches_out, reaches_in, reaches_out,
 }
 
 // The finished wall is all of the bowl that lies within `thickness` of its outer surface, so it's
@@ -37,7 +39,7 @@ pub fn stack(surface: [Piece], wall: Wall, thickness: Thickness) -> List<Slice> 
   while bottom < rim + wall.margin {
     invariant bottom == slices.size * thickness - wall.margin
 
-    exact = slice(surface, wall, bottom, bottom + thickness)
+    exact = slice(surface, wall, rim, bottom, bottom + thickness)
     rounded = rounded_outward(exact)
     proof safety.stays_snug(surface, wall, exact, rounded, shop_step)
     slices.push(rounded)
@@ -49,6 +51,7 @@ pub fn stack(surface: [Piece], wall: Wall, thickness: Thickness) -> List<Slice> 
 
 pub fn rim_height(surface: [Piece]) -> Length {
   claim every piece in surface { piece.high <= result }
+  claim result == 0 or any piece in surface { piece.high == result }
 
   var rim: Length = 0
   for piece in surface { rim = max(rim, piece.high) }
@@ -56,82 +59,73 @@ pub fn rim_height(surface: [Piece]) -> Length {
 }
 
 // The limits of the wall and its margin between two heights.
-pub fn slice(surface: [Piece], wall: Wall, bottom: Height, top: Height) -> Slice {
+pub fn slice(surface: [Piece], wall: Wall, rim: Length, bottom: Height, top: Height) -> Slice {
+  proved require rim == rim_height(surface)
+  require bottom <= top
   claim result.bottom == bottom and result.top == top
   claim holds_wall(surface, wall, result)
   claim if runs_from_axis(surface) { is_snug(surface, wall, result, 1) }
 
   var outer: Radius = 0
   for piece in surface {
+    invariant outer == 0
+      or any each in surface { wall_reaches_in(each, wall, rim, bottom, top, outer + 1) }
+
     if sideways_reach(piece, wall.margin, bottom, top) is some(sideways) {
+      proof surface_reaches(piece, wall, rim, bottom, top, piece.outer + sideways + 1)
       outer = max(outer, piece.outer + sideways)
     }
   }
 
   var inner: Radius = outer
   for done, piece in surface {
-    invariant every each in surface[..done] {
-      is_clear_inside(each, wall.thickness + wall.margin, bottom, top, inner)
-    }
+    invariant every each in surface[..done] { is_clear_inside(each, wall, rim, bottom, top, inner) }
+    invariant outer == 0
+      or any each in surface { wall_reaches_in(each, wall, rim, bottom, top, inner + 1) }
 
-    if sideways_reach(piece, wall.thickness + wall.margin, bottom, top) is some(sideways) {
-      inner = min(inner, max(piece.inner - sideways, 0))  // At 0, the ring is solid.
+    if inward_reach(piece, wall, rim, bottom, top) is some(inward) {
+      inner = min(inner, max(piece.inner - inward, 0))  // At 0, the ring is solid.
     }
   }
 
   limits = Slice { bottom, top, inner, outer }
-  proof clear_limits_hold_wall(surface, wall, limits)
+  proof clear_limits_hold_wall(surface, wall, rim, limits)
+  proof reached_limits_are_snug(surface, wall, rim, limits)
   limits
 }
 
-spec fn is_clear_outside(piece: Piece, reach: Int, bottom: Int, top: Int, outer: Int) -> Bool {
-  every spot: Spot {
-    if is_level(spot, bottom, top) and is_near(piece, spot, reach) { spot.radius <= outer }
-  }
-}
-
-spec fn is_clear_inside(piece: Piece, reach: Int, bottom: Int, top: Int, inner: Int) -> Bool {
-  every spot: Spot {
-    if is_level(spot, bottom, top) and is_near(piece, spot, reach) { inner <= max(spot.radius, 0) }
-  }
-}
-
-proof fn clear_limits_hold_wall(surface: [Piece], wall: Wall, limits: Slice) {
-  require every piece in surface {
-    is_clear_outside(piece, wall.margin, limits.bottom, limits.top, limits.outer)
-  }
-
-  require every piece in surface {
-    is_clear_inside(piece, wall.thickness + wall.margin, limits.bottom, limits.top, limits.inner)
-  }
-
-  claim holds_wall(surface, wall, limits)
-
-  prove every wood: Spot, spot: Spot {
-    if is_in_wall(surface, wall.thickness, wood)
-        and is_within(wood, spot, wall.margin)
-        and spot.radius >= 0
-        and is_level(spot, limits.bottom, limits.top) {
-      limits.inner <= spot.radius <= limits.outer
-    }
-  } by {
-    if surface.first_where(piece => is_near(piece, wood, wall.thickness)) is some(near) {
-      safety.distances_add(near, wood, spot, wall.thickness, wall.margin)
-    }
-
-    // Slide both spots outward until the wood is on the surface.
-    if surface.first_where(piece => is_behind(piece, wood)) is some(level) {
-      spec slide = level.outer - wood.radius
-      safety.distances_add(
-        level,
-        Spot { radius: level.outer, height: wood.height },
-        Spot { radius: spot.radius + slide, height: spot.height },
-        0,
-        wall.margin,
-      )
-      prove spot.radius <= limits.outer
+// How far in from a piece its wall and margin reach, between `bottom` and `top`. Returns none if
+// they don't reach those heights.
+fn inward_reach(piece: Piece, wall: Wall, rim: Length, bottom: Height, top: Height) -> Reach? {
+  require piece.high <= rim, bottom <= top
+  claim every wood: Spot, spot: Spot {
+    if is_in_margin(piece, wall, rim, wood, spot) and is_level(spot, bottom, top) {
+      result is some(inward) and piece.inner - inward <= spot.radius
     }
   }
+
+  claim if result is some(inward) {
+    wall_reaches_in(piece, wall, rim, bottom, top, piece.inner - inward + 1)
+  }
+
+  (below_rim, above_rim) = (rim - piece.high, bottom - rim)
+  if above_rim > wall.margin { return none }
+
+  // A straight line through the wall and the margin goes farthest, if it's through the wall by the
+  // time that it reaches the rim.
+  if above_rim * wall.thickness <= below_rim * wall.margin {
+    proof margin_is_near(piece, wall, rim)
+    straight = try sideways_reach(piece, wall.thickness + wall.margin, bottom, top)
+    proof straight_line_reaches(piece, wall, rim, bottom, top, piece.inner - straight + 1)
+    return straight
+  }
+
+  // The wall is cut off level, so otherwise the margin starts from the rim's inner edge.
+  in_wall = run_for_climb(wall.thickness, below_rim)
+  in_margin = run_for_climb(wall.margin, above_rim)
+  proof bent_line_goes_farthest(piece, wall, rim, bottom, in_wall, in_margin)
+  proof bent_line_reaches(piece, wall, rim, bottom, top, in_wall, in_margin)
+  in_wall + in_margin
 }
 
 // How far to the side of a piece you can get by going `reach` from it, if you must end up between
@@ -154,7 +148,15 @@ fn sideways_reach(piece: Piece, reach: Reach, bottom: Height, top: Height) -> Re
   if is_below or piece.low - reach > top { return none }
 
   climb = max(max(bottom - piece.high, piece.low - top), 0)
-  squared = reach * reach - climb * climb
+  run_for_climb(reach, climb)
+}
+
+// How far across a straight move of this length goes if it climbs that much, rounded up.
+fn run_for_climb(length: Reach, climb: Reach) -> Reach {
+  require climb <= length
+  claim is_run(result, climb, length)
+
+  squared = length * length - climb * climb
   root = squared.isqrt()
   if root * root == squared { root } else { root + 1 }
 }

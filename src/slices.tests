@@ -44,6 +44,21 @@ fn around(radius: F64, height: F64, distance: Int) -> List<(F64, F64)> {
   })
 }
 
+// The edge of a disc of wall that is cut off level at the rim, with a margin around it.
+fn wall_and_margin(
+  radius: F64,
+  height: F64,
+  thickness: Int,
+  margin: Int,
+  rim: F64,
+) -> List<(F64, F64)> {
+  up_to_rim = around(radius, height, thickness + margin).filter(((_, z)) => z <= rim)
+  over_rim = around(radius, height, thickness)
+    .flat_map(((r, z)) => around(r, min(z, rim), margin))
+    .filter(((_, z)) => z > rim)
+  up_to_rim + over_rim
+}
+
 // This works from the turner's own points, in floats, and not from the pieces.
 test "a disc rolled along straight sides stays in the wood" (
   foot: SmallFoot,
@@ -54,20 +69,23 @@ test "a disc rolled along straight sides stays in the wood" (
 ) {
   knots = knots_from(foot, moves).map(each => curve.Knot { ..each, is_corner: true })
   slices = stack(curve.surface(knots), Wall { thickness, margin }, board)
+  rim = F64(knots[knots.size - 1].at.height)
   for index in 1..knots.size {
     (from, to) = (knots[index - 1].at, knots[index].at)
     for step in 0..=10 {
       radius = F64(from.radius) + F64((to.radius - from.radius) * step) / 10.0
       height = F64(from.height) + F64((to.height - from.height) * step) / 10.0
+
+      // The curve's samples are rounded to a micrometer, so the discs are one smaller.
+      inside = wall_and_margin(radius, height, thickness - 1, margin, rim)
       for slice in slices {
-        // The curve's samples are rounded to a micrometer, so the discs are one smaller.
         if margin > 0 {
           for (r, z) in around(radius, height, margin - 1) {
             if F64(slice.bottom) < z <= F64(slice.top) { expect r <= F64(slice.outer) }
           }
         }
 
-        for (r, z) in around(radius, height, thickness + margin - 1) {
+        for (r, z) in inside {
           if F64(slice.bottom) < z <= F64(slice.top) { expect F64(slice.inner) <= max(r, 0.0) }
         }
       }
@@ -78,4 +96,10 @@ test "a disc rolled along straight sides stays in the wood" (
 test "with no margin, the lowest ring still reaches the edge of the foot" {
   undercut = curve.surface([corner(60, 0), corner(40, 0), corner(40, 10)])
   expect stack(undercut, Wall { thickness: 8000, margin: 0 }, 20_000)[0].outer == 60_000
+}
+
+test "just over the rim of a shallow bowl, the margin still follows the slope of the inside" {
+  // The side is 153.81 long and rises 34, so the inner limit is 200 + (150 - 11 * 153.81) / 34.
+  slices = stack(curve.surface([knot(50, 0), knot(200, 34)]), usual_wall, 19_000)
+  expect slices[2] == Slice { bottom: 35_000, top: 54_000, inner: 154_600, outer: 202_900 }
 }

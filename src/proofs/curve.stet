@@ -21,3 +21,14 @@ proof fn pieces_visit_knots(pieces: [Piece], points: [Point], knots: [Knot]) {
     pieces_visit_knots(pieces[..last], points[..last], knots[..knots.size - 1])
   }
 }
+
+pub proof fn no_height_is_skipped(pieces: [Piece], height: Int) {
+  require runs_from_axis(pieces), height >= 0, any piece in pieces { height <= piece.high }
+  claim any piece in pieces { piece.low <= height <= piece.high }
+
+  spec last = pieces.size - 1
+  if last > 0 and not (pieces[last].low <= height <= pieces[last].high) {
+    prove pieces[last - 1].touches(pieces[last])
+    no_height_is_skipped(pieces[..last], height)
+  }
+}
