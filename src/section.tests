@@ -119,3 +119,11 @@ test "the sheet widens to hold a long label" {
   printed = paper.print(cup_section("quartersawn white oak from the rack by the door"))
   expect printed.all(:text).all(line => line.points[0].x + line.text_length() < printed.width)
 }
+
+test "the sheet holds a label in wide capitals" {
+  printed = paper.print(cup_section("W".repeat(30)))
+  caption = printed.all(:text)[2]
+
+  // In Helvetica, "1: 0.0 to 53.0, board 60.0 " is 40 mm long, and each W adds 3.3.
+  expect caption.points[0].x + 40_000.0 + 30.0 * 3300.0 < printed.width
+}
