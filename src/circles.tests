@@ -1,6 +1,6 @@
 import ./design
 import ./paper { Place, Shape }
-import ./samples { Bowl, design_from }
+import ./samples { Bowl, Name, cup_from, design_from }
 import ./slices { Radius }
 
 test "each ring has a circle through the corners of its blocks" {
@@ -120,4 +120,16 @@ test "the sheet holds every template, however full its last row is" {
   made = plan.make(design.parse(cone))
   expect made.rings.size == rings
   expect_full_size_templates(made)
+}
+
+test "captions keep clear of each other and of the edges, whatever the board is called" (
+  name: Name,
+) {
+  cup = cup_from(name) else return
+  printed = paper.print(svg(plan.make(cup)))
+  texts = printed.all(:text)
+  (left, right) = (texts[3], texts[5])
+  expect left.text_length() / 2.0 < left.points[0].x
+  expect (left.text_length() + right.text_length()) / 2.0 < right.points[0].x - left.points[0].x
+  expect right.text_length() / 2.0 < printed.width - right.points[0].x
 }

@@ -22,8 +22,17 @@ pub fn Shape.is_circle(self, center: Place, radius: F64) -> Bool {
     and @points[1..].all(point => (point.distance(center) - radius).abs() < 0.51)
 }
 
-// How long a line of text is in a usual font, whose letters average about half of its 3.5 mm size.
-pub fn Shape.text_length(self) -> F64 { 1900.0 * F64(@words.char_count()) }
+// How long a line of 3.5 mm text is in Helvetica or Arial, at the most.
+pub fn Shape.text_length(self) -> F64 { 3.5 * F64(@words.char_list().sum(c => char_width(c))) }
+
+// In thousandths of the font's size.
+table char_width(c: Char) -> Int {
+  'm' or 'w' or 'M' or 'W' or '%' or '@' => 1015
+  'A'..='Z' or '&'                       => 778
+  '+' or '<'..='>' or '~'                => 584
+  ' '..='}'                              => 556
+  else                                   => 1100
+}
 
 pub data Paper { width: F64, height: F64, shapes: List<Shape> }
 
@@ -93,7 +102,16 @@ fn read_tag(source: Str) -> Tag {
     attributes[key] = parts[2 * index + 1]
   }
 
-  Tag { name, attributes, is_empty: inside.ends_with("/"), words }
+  Tag { name, attributes, is_empty: inside.ends_with("/"), words: unescaped(words) }
+}
+
+fn unescaped(text: Str) -> Text {
+  text
+    .replace("&lt;", "<")
+    .replace("&gt;", ">")
+    .replace("&quot;", "\"")
+    .replace("&#39;", "'")
+    .replace("&amp;", "&")
 }
 
 // What an element inherits from those around it.

@@ -60,3 +60,17 @@ pub fn design_from(bowl: Bowl) -> Design {
     kerf: bowl.kerf,
   }
 }
+
+// A board's name, which repeats a few characters so that any error in their widths adds up.
+pub data Name { letters: Letters, repeats: Repeats }
+pub type Letters = List<Char> where it.size <= 4
+pub type Repeats = Int where 1 <= it <= 60
+
+// A small cup, so that the width of its sheets is set by their text. Returns none for a name that a
+// design file refuses.
+pub fn cup_from(name: Name) -> Design? {
+  var letters = ""
+  for letter in name.letters { letters.push_char(letter) }
+  cup = "wall 2\nblocks 7\nthickness 5\npoint 9 0\npoint 9 3"
+  design.parse("{cup}\nboard 60 {letters.repeat(name.repeats)}") catch _ { return none }
+}

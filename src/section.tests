@@ -1,6 +1,6 @@
 import ./design
 import ./paper { Paper, Place }
-import ./samples { Bowl, design_from }
+import ./samples { Bowl, Name, cup_from, design_from }
 
 fn cup_section(board_name: Str) -> Text {
   cup = "wall 8\nblocks 12\nthickness 20\npoint 50 0\npoint 50 38\nboard 60 {board_name}"
@@ -126,4 +126,10 @@ test "the sheet holds a label in wide capitals" {
 
   // In Helvetica, "1: 0.0 to 53.0, board 60.0 " is 40 mm long, and each W adds 3.3.
   expect caption.points[0].x + 40_000.0 + 30.0 * 3300.0 < printed.width
+}
+
+test "the sheet holds every label, whatever the board is called" (name: Name) {
+  cup = cup_from(name) else return
+  printed = paper.print(svg(plan.make(cup)))
+  expect printed.all(:text).all(line => line.points[0].x + line.text_length() < printed.width)
 }
