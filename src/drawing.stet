@@ -1,6 +1,5 @@
 // What the drawings share. Positions are in micrometers, and y grows downward, as in SVG.
 import markup
-import unicode
 import ./length { mm }
 import ./plan { Plan, Ring }
 
@@ -45,7 +44,13 @@ fn ruler(y: Int) -> Html {
 }
 
 // A generous guess, since the font is the viewer's.
-pub fn text_width(text: Str) -> Int { unicode.display_width(text) * text_size * 6 / 10 }
+pub fn text_width(text: Str) -> Int {
+  text.char_list().sum(c => if is_narrow(c) { 6 } else { 12 }) * text_size / 10
+}
+
+fn is_narrow(c: Char) -> Bool {
+  c is ' ' | ',' | '.' | ':' | '0'..='9' | 'a'..='z' and c is not 'm' | 'w'
+}
 
 const wood_colors: List<Text> = ["#e9b98f", "#f3dfb4", "#c9a27e", "#dcc58a", "#d99f86", "#cdbfa3"]
 
