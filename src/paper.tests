@@ -115,7 +115,13 @@ fn unescaped(text: Str) -> Text {
 }
 
 // What an element inherits from those around it.
-data Pen { across: F64, down: F64, origin: Place = Place { x: 0.0, y: 0.0 }, stroke: Text = "" }
+data Pen {
+  across: F64,
+  down: F64,
+  origin: Place = Place { x: 0.0, y: 0.0 },
+  stroke: Text = "",
+  is_copying: Bool = false,
+}
 
 fn Pen.at(self, x: F64, y: F64) -> Place {
   Place { x: @origin.x + @across * x, y: @origin.y + @down * y }
@@ -151,10 +157,11 @@ fn draw(tags: [Tag], start: Int, outside: Pen, edit shapes: List<Shape>) -> Int 
     "use" => {
       used =
         tags.find_where(each => "#{each.get("id")}" == tag.get("href")) else panic("no such id")
+      if pen.is_copying { panic("a copy within a copy, which might never end") }
       _ = draw(
         tags,
         used,
-        Pen { ..pen, origin: pen.at(tag.length("x"), tag.length("y")) },
+        Pen { ..pen, origin: pen.at(tag.length("x"), tag.length("y")), is_copying: true },
         edit shapes,
       )
     }
