@@ -60,3 +60,18 @@ test "a bend, worked by hand" {
   expect points[500] == Point { radius: 34_333, height: 12_000 }
   expect points[1250] == Point { radius: 54_583, height: 41_250 }
 }
+
+test "the curve leaves a point in the direction that it arrived" (foot: SmallFoot, moves: Moves) {
+  knots = knots_from(foot, moves)
+  for index in 1..knots.size - 1 {
+    if knots[index].is_corner { continue }
+    arriving = end_directions(knots, index).1
+    expect arriving == end_directions(knots, index + 1).0
+
+    // It has no direction, and so may turn sharply, only where any direction would make it bulge.
+    (before, here, after) = (knots[index - 1].at, knots[index].at, knots[index + 1].at)
+    keeps_rising = before.height < here.height < after.height
+    keeps_leaning = (here.radius - before.radius) * (after.radius - here.radius) > 0
+    expect (arriving.radius.hypot(arriving.height) > 0.0) == (keeps_rising or keeps_leaning)
+  }
+}
