@@ -52,7 +52,17 @@ pub fn make(design: Design) -> Plan {
     }
   }
 
-  claim if succeeds { result.surface == curve.surface(design.knots) }
+  // No ring starts above the rim's margin.
+  claim if succeeds {
+    every ring in result.rings {
+      any piece in result.surface { ring.limits.bottom < piece.high + design.wall.margin }
+    }
+  }
+
+  claim if succeeds {
+    result.design == design and result.surface == curve.surface(design.knots)
+  }
+
   claim if succeeds { curve.follows(result.surface, design.knots) }
   claim if succeeds {
     every ring in result.rings { is_sound(ring, design, result.surface) }

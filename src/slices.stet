@@ -34,6 +34,10 @@ pub fn stack(surface: [Piece], wall: Wall, thickness: Thickness) -> List<Slice> 
     piece.high + wall.margin <= result.size * thickness - wall.margin
   }
 
+  claim every each in result {
+    any piece in surface { each.bottom < piece.high + wall.margin }
+  }
+
   rim = rim_height(surface)
   var slices = List<Slice>(), bottom: Height = -wall.margin
   while bottom < rim + wall.margin {
