@@ -82,11 +82,7 @@ pub fn slice(surface: [Piece], wall: Wall, rim: Length, bottom: Height, top: Hei
   }
 
   var inner: Radius = outer
-  for done, piece in surface {
-    invariant every each in surface[..done] { is_clear_inside(each, wall, rim, bottom, top, inner) }
-    invariant outer == 0
-      or any each in surface { wall_reaches_in(each, wall, rim, bottom, top, inner + 1) }
-
+  for piece in surface {
     if inward_reach(piece, wall, rim, bottom, top) is some(inward) {
       inner = min(inner, max(piece.inner - inward, 0))  // At 0, the ring is solid.
     }

@@ -20,8 +20,6 @@ proof fn rounding_is_small(
 
   spec (joints, cuts) = (miter.count - 1, miter.count + 1)
   spec twice_spare = 2 * (strip - miter.count * block.long_edge) * one + joints * miter.taper(block)
-  spec extra = 2 * (pitch - block.long_edge) * one + miter.taper(block)
-  prove 0 <= joints * extra <= joints * 2 * one
   if strip >= needed { prove twice_spare >= 2 * cuts * cut * one }
 
   if strip <= needed - 2 * miter.count { prove twice_spare <= 2 * cuts * (cut - 1) * one }

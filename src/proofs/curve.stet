@@ -28,7 +28,6 @@ pub proof fn no_height_is_skipped(pieces: [Piece], height: Int) {
 
   spec last = pieces.size - 1
   if last > 0 and not (pieces[last].low <= height <= pieces[last].high) {
-    prove pieces[last - 1].touches(pieces[last])
     no_height_is_skipped(pieces[..last], height)
   }
 }

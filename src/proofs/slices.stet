@@ -69,10 +69,6 @@ proof fn clear_limits_hold_wall(surface: [Piece], wall: Wall, rim: Int, limits: 
       limits.inner <= spot.radius <= limits.outer
     }
   } by {
-    if surface.first_where(piece => is_near(piece, wood, wall.thickness)) is some(near) {
-      prove is_in_margin(near, wall, rim, wood, spot)
-    }
-
     // Slide both spots outward until the wood is on the surface.
     if surface.first_where(piece => is_behind(piece, wood)) is some(level) {
       spec slide = level.outer - wood.radius
@@ -98,6 +94,8 @@ proof fn margin_is_near(piece: Piece, wall: Wall, rim: Int) {
   }
 }
 
+// If a straight line would leave the wall above the rim, none goes farther in than the one that
+// bends at the rim.
 proof fn bent_line_goes_farthest(
   piece: Piece,
   wall: Wall,
@@ -118,8 +116,6 @@ proof fn bent_line_goes_farthest(
     spec lower = min(rim - wood.height, below)
     spec a = max(piece.inner - wood.radius, 0)
     spec c = max(wood.radius - spot.radius, 0)
-    prove above > 0
-    prove fits(a, below - lower, wall.thickness)
     prove fits(c, above + lower, wall.margin)
     lower_bend_gains_nothing(wall, below, above, in_wall, in_margin, lower, a, c)
   }
@@ -143,8 +139,7 @@ proof fn lower_bend_gains_nothing(
   require fits(a, below - lower, wall.thickness), fits(c, above + lower, wall.margin)
   claim a + c <= in_wall + in_margin
 
-  prove c <= in_margin
-
+  // Otherwise the line would be at least as steep in the wall as in the margin.
   if a + c > in_wall + in_margin {
     spec gain = a - in_wall
     gain_needs_steep_line(in_wall, below, wall.thickness, gain, lower)
@@ -154,15 +149,13 @@ proof fn lower_bend_gains_nothing(
   }
 }
 
+// These two bound a line's slope by how much its run changes when its climb changes by `lower`.
 proof fn gain_needs_steep_line(run: Int, climb: Int, length: Int, gain: Int, lower: Int) {
   require run >= 0, climb >= 0, gain > 0, lower >= 0
   require run * run + climb * climb >= length * length, fits(run + gain, climb - lower, length)
   claim length * length * (gain * gain) <= climb * climb * (gain * gain + lower * lower)
 
   prove run * gain <= climb * lower
-
-  safety.products_grow(run * gain, run * gain, climb * lower, climb * lower)
-  safety.products_grow(length * length, gain * gain, run * run + climb * climb, gain * gain)
 }
 
 proof fn small_loss_needs_flat_line(run: Int, climb: Int, length: Int, loss: Int, lower: Int) {
@@ -172,7 +165,6 @@ proof fn small_loss_needs_flat_line(run: Int, climb: Int, length: Int, loss: Int
   claim climb * climb * (loss * loss + lower * lower) <= length * length * (loss * loss)
 
   spec room = length * length - climb * climb - run * run
-  prove 0 <= 2 * climb * lower <= room
   safety.products_grow(2 * climb * lower, 2 * climb * lower, room, room)
   spec excess = room - loss * loss
   if excess >= 0 {
@@ -180,8 +172,6 @@ proof fn small_loss_needs_flat_line(run: Int, climb: Int, length: Int, loss: Int
   } else {
     safety.products_grow(room, room, room, loss * loss)
   }
-
-  prove room * room <= 4 * loss * loss * (room + run * run)
 }
 
 proof fn slopes_compare(wall: Wall, below: Int, above: Int, part: Int, whole: Int) {
@@ -193,9 +183,6 @@ proof fn slopes_compare(wall: Wall, below: Int, above: Int, part: Int, whole: In
   spec (t, m) = (Int(wall.thickness), Int(wall.margin))
   safety.products_grow(above * above * whole, t * t, m * m * part, t * t)
   safety.products_grow(t * t * part, m * m, below * below * whole, m * m)
-  prove (above * t) * (above * t) * whole <= (below * m) * (below * m) * whole
-  prove (above * t) * (above * t) <= (below * m) * (below * m)
-  safety.side_is_shorter(above * t, 0, below * m)
 }
 
 proof fn surface_reaches(piece: Piece, wall: Wall, rim: Int, bottom: Int, top: Int, radius: Int) {
@@ -271,7 +258,6 @@ proof fn move_splits(across: Int, up: Int, first: Int, second: Int, a: Int, b: I
 
   spec whole = first + second
   spec (c, d) = (max(across - a - 1, 0), max(up - b - 1, 0))
-  prove 0 <= a <= across and 0 <= b <= up
   share_fits(across, up, whole, a, b, first)
   share_fits(across, up, whole, c, d, second)
   safety.moves_add(c, d, second, across - a - c, up - b - d, 2)
@@ -285,7 +271,6 @@ proof fn share_fits(across: Int, up: Int, whole: Int, a: Int, b: Int, share: Int
   safety.products_grow(a * whole, a * whole, across * share, across * share)
   safety.products_grow(b * whole, b * whole, up * share, up * share)
   safety.products_grow(across * across + up * up, share * share, whole * whole, share * share)
-  prove (a * a + b * b) * (whole * whole) <= share * share * (whole * whole)
 }
 
 proof fn reached_limits_are_snug(surface: [Piece], wall: Wall, rim: Int, limits: Slice) {
@@ -305,13 +290,11 @@ proof fn reached_limits_are_snug(surface: [Piece], wall: Wall, rim: Int, limits:
       is some(widest) {
     spec edge = Spot { radius: widest.outer, height: min(max(bottom, widest.low), widest.high) }
     surface_is_in_wall(surface, wall, widest, edge)
-    prove margin_reaches_out(edge, wall.margin, bottom, top, outer - 1)
     safety.side_is_shorter(
       beyond(bottom, top, edge.height),
       max(outer - 1 - edge.radius, 0),
       wall.margin,
     )
-    prove top >= -wall.margin
   }
 
   prove every piece in surface {
@@ -335,8 +318,6 @@ proof fn reached_limits_are_snug(surface: [Piece], wall: Wall, rim: Int, limits:
 proof fn surface_is_in_wall(surface: [Piece], wall: Wall, piece: Piece, spot: Spot) {
   require surface.has(piece), piece.has(spot.radius, spot.height)
   claim is_in_wall(surface, wall.thickness, spot)
-
-  prove is_near(piece, spot, wall.thickness) and is_behind(piece, spot)
 }
 
 // A spot near the surface may be outside the bowl, but then the surface is nearer the axis still.
@@ -360,17 +341,12 @@ proof fn wall_is_no_farther_out(
   if wood.height <= 0 {
     spec center = Spot { radius: 0, height: 0 }
     surface_is_in_wall(surface, wall, surface[0], center)
-    prove margin_reaches_in(center, wall.margin, limits.bottom, limits.top, limits.inner + 1)
   } else {
     curve.no_height_is_skipped(surface, wood.height)
     if surface.first_where(each => each.low <= wood.height <= each.high) is some(level) {
-      if wood.radius <= level.outer {
-        prove is_behind(level, wood)
-        prove is_in_wall(surface, wall.thickness, wood)
-      } else {
+      if wood.radius > level.outer {
         spec edge = Spot { radius: level.outer, height: wood.height }
         surface_is_in_wall(surface, wall, level, edge)
-        prove margin_reaches_in(edge, wall.margin, limits.bottom, limits.top, limits.inner + 1)
       }
     }
   }
