@@ -6,6 +6,16 @@
 - **What is the base made of?** The spec knows only rings of blocks, so a ring that holds the floor
   is solid, made of wedges that meet in the center. Many turners would use one disc instead.
 - **Which units?** The spec names none. Everything is in millimeters.
+- **How thick is a flat brim?** The curve is the outside, and the rim is cut off level. So a brim
+  that flares almost flat tapers to a knife edge, and a level one has no thickness, only its margin.
+  Likewise the floor of a dish is no thicker than the dish is high. The wall could instead keep its
+  thickness, which would make the bowl taller than its last point.
+- **Should a sealed form be refused?** If a neck's radius is no more than the wall, the wall closes
+  over it. That gets a plan, with a solid ring there, though no tool could reach the inside.
+- **Must the three files be saved together?** Each is saved whole, but a run that is killed or fails
+  while saving, or two runs at once, can leave one plan's table beside another's drawings. Only a
+  failure says so. Removing the earlier plan first, under a lock, would rule that out, but would
+  lose that plan if the save then failed.
 
 ## Rules that must always hold
 1. I never turn through to air: my wall and its safety margin lie inside the wood at every height,
@@ -19,8 +29,11 @@
 
 ## Other rules
 - The inside of the bowl follows the outside at the wall's thickness, even down into a foot. The rim
-  is cut off level.
+  is cut off level. Where the curve closes in, the wall ends in a rounded lip, a wall's thickness
+  inside the last point.
 - The curve never bulges past the points on either side, so the widest place has to be a point.
+  Where a smooth turn would have to bulge, as between a level span and an upright one, it turns
+  sharply even at a `point`.
 - The first point is at height 0, and only it may have a radius of 0. The underside is flat.
 - A wall, a board, its thickness and a ring's outer limit are at least 0.1 mm.
 - Limits, long edges and widths are rounded to 0.1 mm, and strips to 1 mm, always toward more wood.
@@ -32,5 +45,3 @@
   block, to stagger the joints.
 - The design file is never overwritten. Any file that holds exactly the same bytes counts as the
   design file, since the design may have come through a pipe.
-- Each output file is saved whole, but a run that is stopped or fails while saving can leave some
-  from the earlier plan.

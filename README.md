@@ -31,7 +31,8 @@ standard input.
     point 110 80      # the last one is the rim
 
 The curve may flare out or close in, but never goes down. The time taken grows with the curve's
-length times the number of rings: an instant for a real bowl, and a few seconds for one 10 m high.
+length times the number of rings: an instant for a real bowl, and a few seconds for one 10 m high in
+19 mm boards.
 
 ## What's proved, and what's only tested
 
@@ -42,10 +43,12 @@ Proved, for every plan that is made:
 - The traced surface runs unbroken from the axis, through each of your points in turn, to the rim.
   Its shape between two points is only tested: that it's smooth, finely traced and never bulges.
 - The rings are stacked with no gaps, from a margin under the foot to at least a margin over the rim.
+  None starts above that.
 - Every spot of the traced wall and its margin, to the micrometer, is within the limits of some ring.
-  No limit has more than 0.1 mm to spare.
+  No limit has more than 0.1 mm to spare around the traced wall's margin, if the margin on the
+  inside is counted as 0.002 mm wider.
 - Blocks with the rounded long edge and width cover those limits all the way around. Blocks that
-  were 0.1 mm shorter, or 0.101 mm narrower, couldn't be sure to.
+  were 0.1 mm shorter, or 0.101 mm narrower, couldn't be sure to. Neither size is ever 0.
 - Each ring's board is the narrowest listed one that is as wide as its blocks.
 - Each strip yields all of its ring's blocks, with your kerf at every cut, and has less than 2 mm to
   spare. What flipping saves, and the total for each board, are only tested.
@@ -65,6 +68,6 @@ Only tested:
 - The table has the plan's numbers. Tests read them back for generated bowls, saw up the strips,
   glue up the rings, and look for the curve in the wood.
 - The drawings are full size. Tests measure each template, both halves of the section and the ruler
-  as they would lie on paper, and check that none is cut off. Text is measured by a usual font's
-  width, so a very wide font could still run off the sheet.
+  as they would lie on paper, and check that none is cut off. Text is measured by Helvetica's
+  widths, so a much wider font could still run off the sheet.
 - Each saved file is whole, even if the run is killed, the power fails or the disk fills.
