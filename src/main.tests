@@ -66,6 +66,46 @@ test "a design that can't be read is refused" with scenarios {
   })
 }
 
+test "a number after a board's width is refused, with no table and no files" with scenarios {
+  (boards, line) =
+    each(("board 90 30 50", 4), ("board 90 oak\nboard 1 1/2 oak", 5), ("board 90 19.5 maple", 4))
+  bowl = "wall 8\nblocks 12\nthickness 19\n{boards}\npoint 40 0\npoint 60 40\n"
+  advice = "a board takes one width, and each board needs its own line"
+  with_tool(() => {
+    expect run_command("- --out plan", input: bowl)
+      == refusal(2, "line {line}: a name can't begin with a number: {advice}")
+    expect saved_files().all(saved => saved is none)
+  })
+}
+
+test "a board's name may have digits in it" with scenarios {
+  boards = "board 30 2x4 offcut\nboard 90 oak 2"
+  bowl = "wall 8\nblocks 12\nthickness 19\n{boards}\npoint 40 0\npoint 55 40\n"
+  table = """
+    Bowl   110.0 mm across, 40.0 high, wall 8.0, margin 3.0
+    Blank  3 rings of 12 blocks, 19.0 thick
+    Saw    15° off square at both ends, kerf 3.0
+
+    Ring  From    To  Inner  Outer  Width  Long edge  Short edge  Strip  Board
+       1  -3.0  16.0  solid   49.3   49.5       26.5         0.0    213  90.0 oak 2
+       2  16.0  35.0   34.2   56.4   23.6       30.3        17.7    335  30.0 2x4 offcut
+       3  35.0  54.0   41.3   58.0   18.2       31.1        21.3    360  30.0 2x4 offcut
+
+    Heights are from the foot, and Inner and Outer are radii. Rip each strip to its Width, cut to
+    the Long edge, and flip the strip after every cut. Add to each Strip what you need to hold it.
+
+    Board            Length
+    30.0 2x4 offcut     695
+    90.0 oak 2          213
+
+    That is 908 mm of strip in all. Flipping saves 269 mm.
+
+    """
+  with_tool(() => {
+    expect run_command("-", input: bowl) == CommandResult { stdout: table }
+  })
+}
+
 test "--out saves the plan in a folder, in place of an earlier one" with scenarios {
   with_tool(() => {
     expect run_command("- --out plans/cup", input: cup.replace("38", "70")).exit_code == 0
