@@ -66,6 +66,56 @@ test "a bad line is refused with its number" {
   expect problem_in("wall 0") == Invalid { line: 1, problem: :bad_values(:wall) }
 }
 
+// A number as a turner might write one, such as 30, 19.5, 1,5 or 1/2.
+data Numeral { first: Digit, rest: List<Mark> }
+type Digit = Int where 0 <= it <= 9
+type Mark = digit(Digit) | period | comma | slash
+
+fn Numeral.text(self) -> Text {
+  var text = "{@first}"
+  for mark in @rest {
+    match mark {
+      :digit(digit) => text.add_int(digit)
+      :period => text.add(".")
+      :comma => text.add(",")
+      :slash => text.add("/")
+    }
+  }
+
+  text
+}
+
+// Text that was pasted in may have spaces that only look like plain ones.
+table Gap  | text: Str {
+  space    | " "
+  tab      | "\t"
+  no_break | "\u{a0}"
+  thin     | "\u{2009}"
+}
+
+test "a number straight after a board's width is never taken for its name" (
+  width: Thickness,
+  number: Numeral,
+  before: Gap,
+  after: Gap,
+) {
+  line = "board {length.mm(width)} {before.text}{number.text()}"
+  for ending in ["", "# oak", "{after.text}oak", "{after.text}50"] {
+    expect problem_in("{shortest}{line}{ending}") is some(invalid) and invalid.line == 7
+  }
+}
+
+test "a name that doesn't begin with a number is kept as it was written" (
+  width: Thickness,
+  number: Numeral,
+) {
+  digits = number.text()
+  for name in ["oak {digits}", "{digits}x4 offcut", "{digits}-ply", "{digits}½", "/{digits}"] {
+    expect parse("{shortest}board {length.mm(width)} {name}").boards
+      == [Board { width: 60_000 }, Board { width, name }]
+  }
+}
+
 test "a ring has a whole number of blocks, from 3 to 360" {
   expect problem_in("blocks {each("2", "361", "12.5", "-12")}")
     == Invalid { line: 1, problem: :bad_values(:blocks) }
