@@ -1,6 +1,9 @@
 # Notes
 
 ## Open questions
+- **Should `.5`, `+30` or `½` count as a number after a board's width?** A number was defined as
+  starting with a digit, so `board 90 .5` and `board 1 ½ oak` are read as boards with names, though
+  `.5` and `+30` would do as widths.
 - **Are all the boards one thickness?** The spec picks a board by its width alone, so they are taken
   to be planed to one thickness, which is the height of every ring.
 - **What is the base made of?** The spec knows only rings of blocks, so a ring that holds the floor
@@ -26,6 +29,7 @@
    and get no plan.
 5. A strip of the length in the table yields all of its ring's blocks, saw cuts included.
 6. The drawings are full size: a millimeter on the paper is a millimeter of wood.
+7. A number that I write straight after a board's width is never taken for its name.
 
 ## Other rules
 - The inside of the bowl follows the outside at the wall's thickness, even down into a foot. The rim
@@ -39,6 +43,7 @@
 - Limits, long edges and widths are rounded to 0.1 mm, and strips to 1 mm, always toward more wood.
 - A board is wide enough if it's at least the ring's Width, to which it is then ripped. Of two
   boards of one width, the first listed is used. Boards are taken to be as long as needed.
+- Any kind of space ends the first word of a board's name, so a no-break space can't hide a number.
 - A strip's length counts a saw cut at each end and between blocks, and nothing to hold it by.
 - If boards are too narrow, the message names the ring that needs the widest, and nothing is saved.
 - The gluing circle passes through a ring's outer corners. Even rings are drawn turned by half a

@@ -30,6 +30,10 @@ standard input.
     point 90 35
     point 110 80      # the last one is the rim
 
+A line lists one board, so a name can't begin with a number: a word that starts with a digit, and
+has only digits, `.`, `,` and `/`. `board 90 30 50` and `board 1 1/2 oak` are refused, while
+`2x4 offcut` and `oak 2` are good names.
+
 The curve may flare out or close in, but never goes down. The time taken grows with the curve's
 length times the number of rings: an instant for a real bowl, and a few seconds for one 10 m high in
 19 mm boards.
@@ -62,7 +66,7 @@ Also proved:
 - The saw angle closes the circle, to the four decimals that it's worked out to.
 
 Checked on every run: that the design's values are in range, that its curve rises and never goes
-down, and that no output would overwrite the design.
+down, that no board's name begins with a number, and that no output would overwrite the design.
 
 Only tested:
 - The table has the plan's numbers. Tests read them back for generated bowls, saw up the strips,

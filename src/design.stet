@@ -1,4 +1,5 @@
 // What the turner asks for, and the file that he writes it in.
+import unicode
 import ./blocks { Count }
 import ./curve { Knot, Point }
 import ./length { Length, Thickness }
@@ -38,6 +39,7 @@ pub type Problem =
   | repeated(Keyword)
   | missing(Keyword)
   | unprintable_name
+  | number_as_name
   | foot_off_the_ground
   | curve_goes_down
   | point_repeated
@@ -54,6 +56,8 @@ pub fn Invalid.message(self) -> Text {
     :repeated(keyword) => "{keyword.name} was already given"
     :missing(keyword) => "the design needs a {keyword.name} line, with {keyword.expects}"
     :unprintable_name => "the board's name has a character that can't be printed"
+    :number_as_name => "a name can't begin with a number: "
+      + "a board takes one width, and each board needs its own line"
     :foot_off_the_ground => "the curve starts at the edge of the foot, at height 0"
     :curve_goes_down => "the curve runs from foot to rim, so it can't go down"
     :point_repeated => "this point is the same as the one before"
@@ -157,7 +161,16 @@ fn read_board(values: [Str]) -> Board {
   width = read_thickness(values.first_items(1)) else fail Problem.bad_values(:board)
   name = values[1..].join(" ")
   if name.char_list().any(c => is_unprintable(c)) { fail Problem.unprintable_name }
+  if begins_with_number(name) { fail Problem.number_as_name }
   Board { width, name }
+}
+
+// Such a word is likely another board's width, or the rest of this one's, as in `board 1 1/2`. Any
+// kind of space ends it, since they all look alike to the turner.
+fn begins_with_number(name: Str) -> Bool {
+  words = unicode.words(name)
+  word = words.first() else return false
+  word[0].is_digit() and word.bytes.all(byte => byte is '0'..='9' | '.' | ',' | '/')
 }
 
 // A name is shown on a terminal, and in XML, which also forbids the last two.
