@@ -117,6 +117,16 @@ test "--out saves the plan in a folder, in place of an earlier one" with scenari
   })
 }
 
+test "the warning of a thin brim is both printed and saved" with scenarios {
+  note = "Note   The rim is cut off level, which leaves the brim thinner than the wall."
+  with_tool(() => {
+    outcome = run_command("- --out plan", input: "{cup}\npoint 80 38")
+    expect outcome.exit_code == 0 and outcome.stderr == ""
+    expect outcome.stdout.contains(", kerf 3.0\n{note}\n\nRing ")
+    expect read_file("plan/table.txt") == outcome.stdout
+  })
+}
+
 test "nothing is saved if there's no plan" with scenarios {
   with_tool(() => {
     expect run_command("- --out plan", input: cup.replace("60 oak", "53 oak")).exit_code == 1
