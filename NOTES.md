@@ -9,10 +9,9 @@
 - **What is the base made of?** The spec knows only rings of blocks, so a ring that holds the floor
   is solid, made of wedges that meet in the center. Many turners would use one disc instead.
 - **Which units?** The spec names none. Everything is in millimeters.
-- **How thick is a flat brim?** The curve is the outside, and the rim is cut off level. So a brim
-  that flares almost flat tapers to a knife edge, and a level one has no thickness, only its margin.
-  Likewise the floor of a dish is no thicker than the dish is high. The wall could instead keep its
-  thickness, which would make the bowl taller than its last point.
+- **Should a brim that folds back be warned of?** A thin brim is measured from the last point, not
+  the widest. So with wall 8, `corner 70 32`, `corner 110 32` and `point 90 33` get no warning,
+  though that brim is at most 1 mm thick.
 - **Should a sealed form be refused?** If a neck's radius is no more than the wall, the wall closes
   over it. That gets a plan, with a solid ring there, though no tool could reach the inside.
 - **Must the three files be saved together?** Each is saved whole, but a run that is killed or fails
@@ -30,11 +29,12 @@
 5. A strip of the length in the table yields all of its ring's blocks, saw cuts included.
 6. The drawings are full size: a millimeter on the paper is a millimeter of wood.
 7. A number that I write straight after a board's width is never taken for its name.
+8. The table warns me when my brim is thin, as README.md defines that, and only then.
 
 ## Other rules
 - The inside of the bowl follows the outside at the wall's thickness, even down into a foot. The rim
-  is cut off level. Where the curve closes in, the wall ends in a rounded lip, a wall's thickness
-  inside the last point.
+  is cut off level, so the floor of a dish is no thicker than the dish is high. Where the curve
+  closes in, the wall ends in a rounded lip, a wall's thickness inside the last point.
 - The curve never bulges past the points on either side, so the widest place has to be a point.
   Where a smooth turn would have to bulge, as between a level span and an upright one, it turns
   sharply even at a `point`.

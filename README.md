@@ -38,6 +38,27 @@ The curve may flare out or close in, but never goes down. The time taken grows w
 length times the number of rings: an instant for a real bowl, and a few seconds for one 10 m high in
 19 mm boards.
 
+## Thin brims
+
+The rim is cut off level, and the bowl is never taller than its last point. So a brim that flares
+almost flat is thinner than the wall, and a level one has no thickness at all. Such a design still
+gets its plan, and exits with 0, but the table has this line after the Saw line:
+
+    Note   The rim is cut off level, which leaves the brim thinner than the wall.
+
+A brim is thin when some place on the outside, less than one wall's thickness below the rim, is more
+than three walls' thicknesses nearer the axis than the last point is, give or take 0.2 mm. Places
+between your points count, and so does the flat underside. A level span exactly one wall below the
+rim doesn't.
+
+To give a brim its thickness, draw its edge. With `wall 8`:
+
+    # No thickness      # 8 mm thick
+    point 41 0          point 41 0
+    corner 70 32        corner 70 32
+    point 110 32        corner 110 32
+                        point 110 40
+
 ## What's proved, and what's only tested
 
 The proofs start from the design once it has been read, and stop at the plan's numbers. Reading the
@@ -45,7 +66,7 @@ file, printing the table and drawing are only tested, and so is that a run ends 
 
 Proved, for every plan that is made:
 - The traced surface runs unbroken from the axis, through each of your points in turn, to the rim.
-  Its shape between two points is only tested: that it's smooth, finely traced and never bulges.
+  Its shape between two points is only tested: that it's smooth, finely traced and never turns back.
 - The rings are stacked with no gaps, from a margin under the foot to at least a margin over the rim.
   None starts above that.
 - Every spot of the traced wall and its margin, to the micrometer, is within the limits of some ring.
@@ -64,13 +85,18 @@ Also proved:
 - A design that has been read is refused a plan exactly when some ring is wider than every board,
   and the refusal names a ring that needs the widest. No table is then printed, and no file saved.
 - The saw angle closes the circle, to the four decimals that it's worked out to.
+- A brim is found to be thin whenever one of your points, or the underside, makes it so. Places
+  between your points, and printing the warning, are only tested.
 
 Checked on every run: that the design's values are in range, that its curve rises and never goes
-down, that no board's name begins with a number, and that no output would overwrite the design.
+down, that the traced curve stays between the points on either side, that no board's name begins
+with a number, and that no output would overwrite the design.
 
 Only tested:
 - The table has the plan's numbers. Tests read them back for generated bowls, saw up the strips,
   glue up the rings, and look for the curve in the wood.
+- The table warns of a thin brim, and only of that. Tests compare it with a walk along the outside
+  of generated bowls, both straight-sided and curved.
 - The drawings are full size. Tests measure each template, both halves of the section and the ruler
   as they would lie on paper, and check that none is cut off. Text is measured by Helvetica's
   widths, so a much wider font could still run off the sheet.

@@ -118,6 +118,41 @@ fn trace(knots: [Knot]) -> List<Point> {
   points
 }
 
+// How near the axis the outer surface comes above a height. What's exactly at that height doesn't
+// count, so this can't use the traced pieces, whose rounding makes a gentle rise look level.
+pub fn least_radius_above(knots: [Knot], height: Int) -> Length {
+  require knots.last() is some(rim) and height < rim.at.height
+
+  if height < 0 { return 0 }  // The underside reaches the axis.
+
+  // No span turns back, so the nearest place is a knot, or where the curve rises past that height.
+  var least: Length = max_length
+  for index, knot in knots {
+    if knot.at.height <= height { continue }
+    least = min(least, knot.at.radius)
+    if index > 0 and knots[index - 1].at.height <= height {
+      least = min(least, radius_at(knots, index, height))
+    }
+  }
+
+  least
+}
+
+// Where the span that ends at knot `index` rises past a height.
+fn radius_at(knots: [Knot], index: Int, height: Int) -> Length {
+  (from, to) = (knots[index - 1].at, knots[index].at)
+  span = distance(from, to)
+  (leaving, arriving) = end_directions(knots, index)
+  var below = 0.0, above = 1.0
+  while above - below > F64.epsilon() {
+    t = (below + above) / 2.0
+    risen = cubic_change(to.height - from.height, leaving.height * span, arriving.height * span, t)
+    if risen > F64(height - from.height) { above = t } else { below = t }
+  }
+
+  cubic(from.radius, to.radius, leaving.radius * span, arriving.radius * span, above)
+}
+
 fn distance(from: Point, to: Point) -> F64 {
   F64(to.radius - from.radius).hypot(F64(to.height - from.height))
 }
@@ -177,7 +212,12 @@ fn limited(slope: F64, chord: F64) -> F64 {
 
 // The cubic that runs from `from` to `to` as t goes from 0 to 1, with the given slope at each end.
 fn cubic(from: Length, to: Length, leaving: F64, arriving: F64, t: F64) -> Length {
+  reached = F64(from) + cubic_change(to - from, leaving, arriving, t)
+  reached.round().to_int(min(from, to), max(from, to)) else panic("the curve never overshoots")
+}
+
+// How much of its whole change that cubic has made by t, with no rounding.
+fn cubic_change(whole: Int, leaving: F64, arriving: F64, t: F64) -> F64 {
   rest = 1.0 - t
-  moved = F64(to - from) * t * t * (3.0 - 2.0 * t) + t * rest * (leaving * rest - arriving * t)
-  (F64(from) + moved).round().to_int(0, max_length) else panic("the curve never overshoots")
+  F64(whole) * t * t * (3.0 - 2.0 * t) + t * rest * (leaving * rest - arriving * t)
 }

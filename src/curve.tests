@@ -61,6 +61,13 @@ test "a bend, worked by hand" {
   expect points[1250] == Point { radius: 54_583, height: 41_250 }
 }
 
+test "the least radius above a height follows the bend, and not its chord" {
+  bend = [knot(10, 0), knot(50, 30), knot(57, 54)]  // The one that's worked by hand above.
+  expect least_radius_above(bend, 12_000) == 34_333
+  expect least_radius_above(bend, 41_250) == 54_583
+  expect least_radius_above(bend, 0) == 10_000 and least_radius_above(bend, -1) == 0
+}
+
 test "the curve leaves a point in the direction that it arrived" (foot: SmallFoot, moves: Moves) {
   knots = knots_from(foot, moves)
   for index in 1..knots.size - 1 {

@@ -1,6 +1,7 @@
 // The plan as text, to take to the saw.
 import unicode
 import ./blocks { Count }
+import ./brim
 import ./design { Board }
 import ./length { mm, rounded_mm }
 import ./plan { Plan, Ring }
@@ -10,6 +11,8 @@ const instructions = """
   Heights are from the foot, and Inner and Outer are radii. Rip each strip to its Width, cut to
   the Long edge, and flip the strip after every cut. Add to each Strip what you need to hold it.
   """
+
+const thin_brim_note = "The rim is cut off level, which leaves the brim thinner than the wall."
 
 pub fn text(plan: Plan) -> Text {
   "{summary(plan)}\n\n{ring_table(plan)}\n{instructions}\n\n{board_table(plan)}\n{saving(plan)}\n"
@@ -21,11 +24,13 @@ fn summary(plan: Plan) -> Text {
   across = mm(2 * widest.outer)
   high = mm(slices.rim_height(plan.surface))
   rings = plan.rings.size.with_noun("ring", "rings")
-  """
+  lines = """
     Bowl   {across} mm across, {high} high, wall {mm(design.wall.thickness)}, margin {mm(design.wall.margin)}
     Blank  {rings} of {design.blocks_per_ring} blocks, {mm(design.board_thickness)} thick
     Saw    {angle_text(design.blocks_per_ring)} off square at both ends, kerf {mm(design.kerf)}
     """
+  has_thin_brim = brim.is_thin(design.knots, design.wall.thickness)
+  if has_thin_brim { "{lines}\nNote   {thin_brim_note}" } else { lines }
 }
 
 // A rounded angle wouldn't quite close the circle, so the exact one is given beside it.
