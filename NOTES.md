@@ -4,20 +4,9 @@
 - **Should `.5`, `+30` or `½` count as a number after a board's width?** A number was defined as
   starting with a digit, so `board 90 .5` and `board 1 ½ oak` are read as boards with names, though
   `.5` and `+30` would do as widths.
-- **Are all the boards one thickness?** The spec picks a board by its width alone, so they are taken
-  to be planed to one thickness, which is the height of every ring.
-- **What is the base made of?** The spec knows only rings of blocks, so a ring that holds the floor
-  is solid, made of wedges that meet in the center. Many turners would use one disc instead.
-- **Which units?** The spec names none. Everything is in millimeters.
 - **Should a brim that folds back be warned of?** A thin brim is measured from the last point, not
   the widest. So with wall 8, `corner 70 32`, `corner 110 32` and `point 90 33` get no warning,
   though that brim is at most 1 mm thick.
-- **Should a sealed form be refused?** If a neck's radius is no more than the wall, the wall closes
-  over it. That gets a plan, with a solid ring there, though no tool could reach the inside.
-- **Must the three files be saved together?** Each is saved whole, but a run that is killed or fails
-  while saving, or two runs at once, can leave one plan's table beside another's drawings. Only a
-  failure says so. Removing the earlier plan first, under a lock, would rule that out, but would
-  lose that plan if the save then failed.
 
 ## Rules that must always hold
 1. I never turn through to air: my wall and its safety margin lie inside the wood at every height,
@@ -32,6 +21,10 @@
 8. The table warns me when my brim is thin, as README.md defines that, and only then.
 
 ## Other rules
+- All boards have one thickness, which is the height of every ring. Lengths are millimeters.
+- A ring that holds the floor is solid, made of wedges that meet in the center.
+- A sealed form is not refused, since a goblet's stem and a vase with a drilled neck are made that
+  way.
 - The inside of the bowl follows the outside at the wall's thickness, even down into a foot. The rim
   is cut off level, so the floor of a dish is no thicker than the dish is high. Where the curve
   closes in, the wall ends in a rounded lip, a wall's thickness inside the last point.
@@ -48,5 +41,6 @@
 - If boards are too narrow, the message names the ring that needs the widest, and nothing is saved.
 - The gluing circle passes through a ring's outer corners. Even rings are drawn turned by half a
   block, to stagger the joints.
+- The three files needn't be saved together, and an earlier plan is never removed first.
 - The design file is never overwritten. Any file that holds exactly the same bytes counts as the
   design file, since the design may have come through a pipe.

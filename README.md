@@ -10,6 +10,9 @@ the number of blocks per ring, and it finds each ring's limits, blocks, board an
 `--out` writes table.txt, section.svg and circles.svg, in place of any that are there. The drawings
 are full size, so print them at 100%, tiled if need be, and measure the 100 mm line on each.
 
+The three files are saved one at a time. So a killed or failed run, or two runs at once into one
+folder, can leave a mix of two plans. Running again puts it right.
+
 It exits with 1 if no board is wide enough for some ring, 2 for a bad design or command line, and 3
 if it couldn't write the plan.
 
@@ -37,6 +40,9 @@ has only digits, `.`, `,` and `/`. `board 90 30 50` and `board 1 1/2 oak` are re
 The curve may flare out or close in, but never goes down. The time taken grows with the curve's
 length times the number of rings: an instant for a real bowl, and a few seconds for one 10 m high in
 19 mm boards.
+
+A neck or stem whose radius is no more than the wall comes out solid, as for a goblet, or a vase
+whose neck you drill.
 
 ## Thin brims
 
@@ -100,4 +106,5 @@ Only tested:
 - The drawings are full size. Tests measure each template, both halves of the section and the ruler
   as they would lie on paper, and check that none is cut off. Text is measured by Helvetica's
   widths, so a much wider font could still run off the sheet.
-- Each saved file is whole, even if the run is killed, the power fails or the disk fills.
+- Each saved file is whole, even if the run is killed, the power fails or the disk fills. Running
+  again then leaves all three from the new plan.

@@ -185,5 +185,9 @@ test "whatever fails, each file is whole, and a run that succeeds has saved them
       expect earlier[index] != later[index]
       expect saved == earlier[index] or saved == later[index]
     }
+
+    // Running again puts right any mix of the two plans.
+    expect run_command("- --out plan", input: dish).exit_code == 0
+    expect saved_files() == later
   })
 }

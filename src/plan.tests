@@ -51,3 +51,10 @@ test "a ring that holds only the margin over the rim takes the narrowest board t
   expect highest.limits == Slice { bottom: 37_000, top: 57_000, inner: 41_200, outer: 50_800 }
   expect highest.board.width == 12_000
 }
+
+test "a neck whose radius is no more than the wall comes out solid" {
+  body = "wall 8\nmargin 0\nblocks 12\nthickness 20\nboard 90\npoint 40 0\ncorner 40 50"
+  (neck, inner) = each((6, 0), (8, 0), (9, 1000))
+  rings = make(design.parse("{body}\ncorner {neck} 60\npoint {neck} 100")).rings
+  expect rings[1].limits.inner == 32_000 and rings[4].limits.inner == inner
+}
