@@ -5,7 +5,7 @@
   starting with a digit, so `board 90 .5` and `board 1 ½ oak` are read as boards with names, though
   `.5` and `+30` would do as widths.
 - **Should a brim that folds back be warned of?** A thin brim is measured from the last point, not
-  the widest. So with wall 8, `corner 70 32`, `corner 110 32` and `point 90 33` get no warning,
+  the widest. So with wall 8, `corner 70 32`, `corner 110 32` and `point 85 33` get no warning,
   though that brim is at most 1 mm thick.
 
 ## Rules that must always hold
