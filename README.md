@@ -55,7 +55,8 @@ gets its plan, and exits with 0, but the table has this line after the Saw line:
 A brim is thin when some place on the outside, less than one wall's thickness below the rim, is more
 than three walls' thicknesses nearer the axis than the last point is, give or take 0.2 mm. Places
 between your points count, and so does the flat underside. A level span exactly one wall below the
-rim doesn't.
+rim doesn't. Since it's measured from the last point and not the widest, a brim that folds back may
+go unwarned.
 
 To give a brim its thickness, draw its edge. With `wall 8`:
 
