@@ -64,7 +64,10 @@ fn ring_row(number: Int, ring: Ring) -> List<Text> {
 }
 
 pub fn board_text(board: Board) -> Text {
-  if board.name.is_empty() { mm(board.width) } else { "{mm(board.width)} {board.name}" }
+  var text = mm(board.width)
+  if board.thickness is some(thickness) { text.add("x{mm(thickness)}") }
+  if not board.name.is_empty() { text.add(" {board.name}") }
+  text
 }
 
 // How much of each board the plan uses, from the narrowest up.
@@ -91,4 +94,5 @@ expect angle_text(12) == "15°"
 expect angle_text(18) == "10°"
 expect angle_text(32) == "5.625°"
 expect angle_text(7) == "25.7143° (exactly 180°/7)"
+expect board_text(Board { width: 28_000, thickness: 6000, name: "padauk" }) == "28.0x6.0 padauk"
 expect whole_mm(600_000) == "600"

@@ -5,8 +5,8 @@ import ./curve { Knot, Point }
 import ./length { Length, Thickness }
 import ./slices { Wall }
 
-// The name may be empty.
-pub data Board { width: Thickness, name: Text = "" }
+// A board with no thickness of its own has the design's. The name may be empty.
+pub data Board { width: Thickness, thickness: Thickness? = none, name: Text = "" }
 
 // A curve with no height could get no rings at all.
 pub data Design {
@@ -17,6 +17,10 @@ pub data Design {
   boards: List<Board>,
   kerf: Length,
 } where knots.any(knot => knot.at.height > 0)
+
+pub fn Design.thickness_of(self, board: Board) -> Thickness {
+  board.thickness else @board_thickness
+}
 
 const default_margin = 3000
 const default_kerf = 3000
@@ -40,6 +44,8 @@ pub type Problem =
   | missing(Keyword)
   | unprintable_name
   | number_as_name
+  | bad_board_thickness
+  | x_as_name
   | foot_off_the_ground
   | curve_goes_down
   | point_repeated
@@ -58,6 +64,8 @@ pub fn Invalid.message(self) -> Text {
     :unprintable_name => "the board's name has a character that can't be printed"
     :number_as_name => "a name can't begin with a number: "
       + "a board takes one width, and each board needs its own line"
+    :bad_board_thickness => "a board's thickness is from 0.1 to 10000 mm, as in 28x6"
+    :x_as_name => "a name can't begin with the word x: write a size with no spaces, as in 28x6"
     :foot_off_the_ground => "the curve starts at the edge of the foot, at height 0"
     :curve_goes_down => "the curve runs from foot to rim, so it can't go down"
     :point_repeated => "this point is the same as the one before"
@@ -158,18 +166,32 @@ fn read_point(values: [Str]) -> Point? {
 }
 
 fn read_board(values: [Str]) -> Board {
-  width = read_thickness(values.first_items(1)) else fail Problem.bad_values(:board)
-  name = values[1..].join(" ")
-  if name.char_list().any(c => is_unprintable(c)) { fail Problem.unprintable_name }
-  if begins_with_number(name) { fail Problem.number_as_name }
-  Board { width, name }
+  size = values.first() else fail Problem.bad_values(:board)
+  (before_x, after_x) = size.cut('x')
+  width = read_thickness([before_x]) else fail Problem.bad_values(:board)
+  var board = Board { width, name: values[1..].join(" ") }
+  if after_x is some(text) {
+    thickness = read_thickness([text]) else fail Problem.bad_board_thickness
+    board.thickness = thickness
+  }
+
+  check_name(board.name)
+  board
 }
 
-// Such a word is likely another board's width, or the rest of this one's, as in `board 1 1/2`. Any
-// kind of space ends it, since they all look alike to the turner.
-fn begins_with_number(name: Str) -> Bool {
+// A name that begins with a number is likely another board's width, or the rest of this one's, as
+// in `board 1 1/2`, and one that begins with x is likely its thickness. Any kind of space ends that
+// word, since they all look alike to the turner.
+fn check_name(name: Str) {
+  if name.char_list().any(c => is_unprintable(c)) { fail Problem.unprintable_name }
+
   words = unicode.words(name)
-  word = words.first() else return false
+  word = words.first() else return
+  if is_number(word) { fail Problem.number_as_name }
+  if word == "x" { fail Problem.x_as_name }
+}
+
+fn is_number(word: Str) -> Bool {
   word[0].is_digit() and word.bytes.all(byte => byte is '0'..='9' | '.' | ',' | '/')
 }
 

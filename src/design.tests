@@ -52,6 +52,16 @@ test "a bad line is refused with its number" {
     ("board 0 oak", :bad_values(:board)),
     ("board 30 oak\u{1b}", :unprintable_name),
     ("board 30 oak\u{ffff}", :unprintable_name),
+    ("board x6", :bad_values(:board)),
+    ("board box 40", :bad_values(:board)),
+    ("board 28x", :bad_board_thickness),
+    ("board 28x 6", :bad_board_thickness),
+    ("board 28x0.099", :bad_board_thickness),
+    ("board 28x6x900", :bad_board_thickness),
+    ("board 28x6 40", :number_as_name),
+    ("board 40 x", :x_as_name),
+    ("board 40 x 6 padauk", :x_as_name),
+    ("board 40 \u{a0}x\u{a0}6", :x_as_name),
     ("point 70", :bad_values(:point)),
     ("corner 70 10001", :bad_values(:corner)),
     ("point 70 49.999", :curve_goes_down),
@@ -114,6 +124,12 @@ test "a name that doesn't begin with a number is kept as it was written" (
     expect parse("{shortest}board {length.mm(width)} {name}").boards
       == [Board { width: 60_000 }, Board { width, name }]
   }
+}
+
+test "a board may have a thickness of its own" (width: Thickness, thickness: Thickness) {
+  name = each("", "padauk", "xylia", "box x")
+  expect parse("{shortest}board {length.mm(width)}x{length.mm(thickness)} {name}").boards[1]
+    == Board { width, thickness, name }
 }
 
 test "a ring has a whole number of blocks, from 3 to 360" {

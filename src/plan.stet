@@ -17,6 +17,9 @@ pub data Ring {
 // The rings are listed from the bottom up.
 pub data Plan { design: Design, surface: List<Piece>, rings: List<Ring> }
 
+// What a ring asks of its board.
+pub data Need { width: Int, thickness: Int }
+
 // Names the widest ring, so that a board that suits it suits them all. Rings count from 1.
 pub data NoBoard { ring: Int, width: Int }
 
@@ -25,16 +28,17 @@ pub fn NoBoard.message(self) -> Text {
 }
 
 pub fn make(design: Design) -> Plan {
-  // A design is refused exactly when some ring is wider than every board.
-  spec widths = widths_needed(design)
-  claim fails == any width in widths { has_no_board(design.boards, width) }
+  // A design is refused exactly when no board suits some ring.
+  spec needs = needs_of(design)
+  claim fails == any need in needs { has_no_board(design, need) }
   claim if succeeds {
-    result.rings.size == widths.size
-      and every index, ring in result.rings { ring.block.width == widths[index] }
+    result.rings.size == needs.size and every index, ring in result.rings {
+      ring.block.width == needs[index].width and is_best(ring.board, design, needs[index])
+    }
   }
 
   claim if fails NoBoard { ring, width } {
-    widths.get(ring - 1) == width and every other in widths { other <= width }
+    needs.get(ring - 1)?.width == width and every other in needs { other.width <= width }
   }
 
   // The rings are stacked with no gaps, from a margin under the foot to a margin over the rim.
@@ -84,7 +88,8 @@ pub fn make(design: Design) -> Plan {
     invariant rings.size == done
 
     block = miter.block(limits.inner, limits.outer)
-    board = narrowest_board(design.boards, block.width) else fail widest_need(stack, miter)
+    need = Need { width: block.width, thickness: design.board_thickness }
+    board = best_board(design, need) else fail widest_need(stack, miter)
     rings.push(Ring {
       limits,
       block,
@@ -95,33 +100,30 @@ pub fn make(design: Design) -> Plan {
   }
 
   // This makes the proof about refusals much quicker.
-  prove every index, width in widths {
-    design.boards.has(rings[index].board) and rings[index].board.width >= width
+  prove every index, need in needs {
+    design.boards.has(rings[index].board) and suits(rings[index].board, design, need)
   }
 
   Plan { design, surface, rings }
 }
 
-// How wide each ring's blocks are, whatever boards there are. Only claims use this, so that
+// What each ring needs, whatever boards there are. Only claims use this, so that
 // they don't share a slip with `make`.
-fn widths_needed(design: Design) -> List<Int> {
+fn needs_of(design: Design) -> List<Need> {
   miter = Miter(design.blocks_per_ring)
   slices.stack(curve.surface(design.knots), design.wall, design.board_thickness)
-    .map(limits => miter.block(limits.inner, limits.outer).width)
+    .map(limits => Need {
+      width: miter.block(limits.inner, limits.outer).width,
+      thickness: limits.top - limits.bottom,
+    })
 }
 
-spec fn has_no_board(boards: [Board], width: Int) -> Bool {
-  every board in boards { board.width < width }
-}
-
-// The wall is inside the ring's limits, its blocks have a size and cover those limits, and its
-// board suits them.
+// The wall is inside the ring's limits, and its blocks have a size and cover those limits.
 spec fn is_sound(ring: Ring, design: Design, surface: [Piece]) -> Bool {
   holds_wall(surface, design.wall, ring.limits)
     and ring.block.long_edge > 0
     and ring.block.width > 0
     and Miter(design.blocks_per_ring).covers(ring.block, ring.limits.inner, ring.limits.outer)
-    and is_narrowest(ring.board, design.boards, ring.block.width)
 }
 
 // The ring asks for no more wood than its wall needs, so it doesn't pass over a board that would
@@ -139,18 +141,33 @@ spec fn has_right_strip(ring: Ring, design: Design) -> Bool {
     and not miter.yields(ring.strip_length - 2000, ring.block, design.kerf)
 }
 
-spec fn is_narrowest(chosen: Board, boards: [Board], width: Int) -> Bool {
-  boards.has(chosen)
-    and chosen.width >= width
-    and every board in boards { board.width < width or board.width >= chosen.width }
+spec fn suits(board: Board, design: Design, need: Need) -> Bool {
+  board.width >= need.width and (board.thickness else design.board_thickness) >= need.thickness
 }
 
-// Of boards that are equally narrow, this takes the first.
-fn narrowest_board(boards: [Board], width: Int) -> Board? {
-  claim (result is none) == has_no_board(boards, width)
-  claim if result is some(chosen) { is_narrowest(chosen, boards, width) }
+spec fn has_no_board(design: Design, need: Need) -> Bool {
+  every board in design.boards { not suits(board, design, need) }
+}
 
-  boards.filter(board => board.width >= width).min_by(board => board.width)
+// The board suits, and no other that suits is narrower, or as narrow and thinner.
+spec fn is_best(chosen: Board, design: Design, need: Need) -> Bool {
+  design.boards.has(chosen) and suits(chosen, design, need) and every board in design.boards {
+    if suits(board, design, need) and board.width <= chosen.width {
+      board.width == chosen.width
+        and (board.thickness else design.board_thickness)
+          >= (chosen.thickness else design.board_thickness)
+    }
+  }
+}
+
+// Of boards that are equally narrow and thin, this takes the first.
+fn best_board(design: Design, need: Need) -> Board? {
+  claim (result is none) == has_no_board(design, need)
+  claim if result is some(chosen) { is_best(chosen, design, need) }
+
+  design.boards
+    .filter(board => board.width >= need.width and design.thickness_of(board) >= need.thickness)
+    .min_by(board => (board.width, design.thickness_of(board)))
 }
 
 fn widest_need(stack: [Slice], miter: Miter) -> NoBoard {

@@ -14,6 +14,22 @@ test "of two boards of one width, the first is used" {
   expect rings.map(ring => copy ring.board.name) == ["oak", "ash", "ash"]
 }
 
+test "a board that is thinner than the ring is passed over" {
+  rings = cylinder("board 16x19.999\nboard 17x20\nboard 54x6\nboard 60x25").rings
+  expect rings.map(ring => ring.board.width) == [60_000, 17_000, 17_000]
+}
+
+test "the narrowest board is used, then the thinnest, then the first" {
+  (boards, name) = each(
+    ("board 21 ash\nboard 20x90 elm", "elm"),
+    ("board 20x25 ash\nboard 20x21 elm", "elm"),
+    ("board 20x21 ash\nboard 20 elm", "elm"),
+    ("board 20x20 ash\nboard 20 elm", "ash"),
+    ("board 20 ash\nboard 20x20 elm", "ash"),
+  )
+  expect cylinder("board 60\n{boards}").rings[1].board.name == name
+}
+
 test "there's no plan if a ring has no board" {
   expect cylinder("board 53.199") fails NoBoard { ring: 1, width: 53_200 }
 }
