@@ -18,7 +18,10 @@ pub fn svg(plan: Plan) -> Text {
   count = plan.design.blocks_per_ring
   diameter = 2
     * (plan.rings.map(ring => joint(ring.block, count).outer).max() else panic("a plan has a ring"))
-  widest_caption = plan.rings.map(ring => drawing.text_width(sizes_text(ring, count))).max()
+  shows_thickness = plan.design.is_ring_by_ring()
+  widest_caption = plan.rings
+      .map(ring => drawing.text_width(sizes_text(ring, count, shows_thickness)))
+      .max()
     else panic("a plan has a ring")
   cell_width = max(diameter, widest_caption) + gap
   cell_height = diameter + caption_height + gap
@@ -30,7 +33,7 @@ pub fn svg(plan: Plan) -> Text {
     y = index / columns * cell_height + (diameter + gap) / 2
     templates.push("""
       <g transform="translate({mm(x)} {mm(y)})">
-      {template(plan, index)}
+      {template(plan, index, shows_thickness)}
       </g>
 
       """)
@@ -43,7 +46,7 @@ pub fn svg(plan: Plan) -> Text {
 
 // Draws a ring around the origin. Every other ring is turned by half a block, as it is in the
 // stack, so that the joints are staggered like bricks.
-fn template(plan: Plan, index: Int) -> Html {
+fn template(plan: Plan, index: Int, shows_thickness: Bool) -> Html {
   ring = plan.rings[index]
   count = plan.design.blocks_per_ring
   radii = joint(ring.block, count)
@@ -53,12 +56,13 @@ fn template(plan: Plan, index: Int) -> Html {
     <circle class="gluing" r="{mm(radii.outer)}" fill="none" stroke="#1f5fa8" stroke-width="0.4"/>
     <path d="M-4 0H4M0 -4V4" stroke="black"/>
     <text y="{mm(radii.outer + 6000)}" text-anchor="middle" font-weight="bold">Ring {index + 1}, circle {rounded_mm(2 * radii.outer)} across</text>
-    <text y="{mm(radii.outer + 11_000)}" text-anchor="middle">{sizes_text(ring, count)}</text>
+    <text y="{mm(radii.outer + 11_000)}" text-anchor="middle">{sizes_text(ring, count, shows_thickness)}</text>
     """
 }
 
-fn sizes_text(ring: Ring, count: Count) -> Text {
-  size = "{mm(ring.block.long_edge)} × {mm(ring.block.width)}"
+fn sizes_text(ring: Ring, count: Count, shows_thickness: Bool) -> Text {
+  var size = "{mm(ring.block.long_edge)} × {mm(ring.block.width)}"
+  if shows_thickness { size.add(", {mm(ring.limits.thickness())} thick") }
   "{count} blocks, {size}, at {angle_text(count)}, board {board_text(ring.board)}"
 }
 

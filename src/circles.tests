@@ -13,6 +13,12 @@ test "each ring has a circle through the corners of its blocks" {
   expect drawn.count("Z") == 18
 }
 
+test "the captions of a ring-by-ring design give the thickness" {
+  cup = "wall 8\nblocks 6\nthickness 20\npoint 50 0\npoint 50 38\nboard 60x25"
+  expect svg(plan.make(design.parse(cup)))
+    .contains("6 blocks, 61.2 × 19.3, 20.0 thick, at 30°, board 60.0x25.0")
+}
+
 test "every other ring is turned by half a block" {
   radii = Joint { inner: 10_000, outer: 20_000 }
   expect block_outlines(radii, 4, 0).starts_with("M10.0,0.0 20.0,0.0 0.0,20.0 0.0,10.0Z")
@@ -97,7 +103,7 @@ fn expect_full_size_templates(made: Plan) {
     (caption, sizes) = (texts[2 * number], texts[2 * number + 1])
     across = caption.words.trim_prefix("Ring {number}, circle ").trim_suffix(" across").to_float()
     expect across is some(millimeters) and (1000.0 * millimeters - 2.0 * radius).abs() < 51.1
-    expect sizes.words == sizes_text(ring, count)
+    expect sizes.words == sizes_text(ring, count, made.design.is_ring_by_ring())
     expect sizes.text_length() / 2.0 < min(center.x, printed.width - center.x)
     expect [caption, sizes].all(line => line.points[0].distance(gluing.points[2]) < 12_000.0)
 

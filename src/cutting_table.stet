@@ -12,10 +12,15 @@ const instructions = """
   the Long edge, and flip the strip after every cut. Add to each Strip what you need to hold it.
   """
 
+const ring_by_ring_instructions =
+  "Plane each strip to its ring's thickness. Saw a disc from a square of its Width."
+
 const thin_brim_note = "The rim is cut off level, which leaves the brim thinner than the wall."
 
 pub fn text(plan: Plan) -> Text {
-  "{summary(plan)}\n\n{ring_table(plan)}\n{instructions}\n\n{board_table(plan)}\n{saving(plan)}\n"
+  var steps = "{instructions}"
+  if plan.design.is_ring_by_ring() { steps.add("\n{ring_by_ring_instructions}") }
+  "{summary(plan)}\n\n{ring_table(plan)}\n{steps}\n\n{board_table(plan)}\n{saving(plan)}\n"
 }
 
 fn summary(plan: Plan) -> Text {
@@ -24,10 +29,17 @@ fn summary(plan: Plan) -> Text {
   across = mm(2 * widest.outer)
   high = mm(slices.rim_height(plan.surface))
   rings = plan.rings.size.with_noun("ring", "rings")
+  (blank, angle) = if design.is_ring_by_ring() {
+    ("{rings}, {mm(plan.rings.sum(ring => ring.limits.thickness()))} high", "each ring's Angle")
+  } else {
+    count = design.blocks_per_ring
+    ("{rings} of {count} blocks, {mm(design.board_thickness)} thick", angle_text(count))
+  }
+
   lines = """
     Bowl   {across} mm across, {high} high, wall {mm(design.wall.thickness)}, margin {mm(design.wall.margin)}
-    Blank  {rings} of {design.blocks_per_ring} blocks, {mm(design.board_thickness)} thick
-    Saw    {angle_text(design.blocks_per_ring)} off square at both ends, kerf {mm(design.kerf)}
+    Blank  {blank}
+    Saw    {angle} off square at both ends, kerf {mm(design.kerf)}
     """
   has_thin_brim = brim.is_thin(design.knots, design.wall.thickness)
   if has_thin_brim { "{lines}\nNote   {thin_brim_note}" } else { lines }
@@ -40,27 +52,48 @@ pub fn angle_text(count: Count) -> Text {
   if angle * count == 180 { "{digits}°" } else { "{digits}° (exactly 180°/{count})" }
 }
 
-fn ring_table(plan: Plan) -> Text {
-  var rows: List<List<Text>> = [
-    ["Ring", "From", "To", "Inner", "Outer", "Width", "Long edge", "Short edge", "Strip", "Board"],
-  ]
-  for index, ring in plan.rings { rows.push(ring_row(index + 1, ring)) }
-  unicode.format_table(rows, List.filled(rows[0].size - 1, unicode.Align.right))
+table Column | title: Str   | is_always_shown: Bool {
+  ring       | "Ring"       | true
+  from       | "From"       | true
+  to         | "To"         | true
+  thick      | "Thick"      | false
+  blocks     | "Blocks"     | false
+  angle      | "Angle"      | false
+  inner      | "Inner"      | true
+  outer      | "Outer"      | true
+  width      | "Width"      | true
+  long_edge  | "Long edge"  | true
+  short_edge | "Short edge" | true
+  strip      | "Strip"      | true
+  board      | "Board"      | true
 }
 
-fn ring_row(number: Int, ring: Ring) -> List<Text> {
-  [
-    "{number}",
-    mm(ring.limits.bottom),
-    mm(ring.limits.top),
-    if ring.limits.inner == 0 { "solid" } else { mm(ring.limits.inner) },
-    mm(ring.limits.outer),
-    mm(ring.block.width),
-    mm(ring.block.long_edge),
-    rounded_mm(ring.block.short_edge),
-    whole_mm(ring.strip_length),
-    board_text(ring.board),
-  ]
+fn ring_table(plan: Plan) -> Text {
+  columns = Column.all.filter(column => column.is_always_shown or plan.design.is_ring_by_ring())
+  var rows: List<List<Text>> = [columns.map(column => "{column.title}")]
+  for index, ring in plan.rings {
+    rows.push(columns.map(column => cell(column, index + 1, ring, plan.design.blocks_per_ring)))
+  }
+
+  unicode.format_table(rows, List.filled(columns.size - 1, unicode.Align.right))
+}
+
+fn cell(column: Column, number: Int, ring: Ring, count: Count) -> Text {
+  match column {
+    :ring => "{number}"
+    :from => mm(ring.limits.bottom)
+    :to => mm(ring.limits.top)
+    :thick => mm(ring.limits.thickness())
+    :blocks => "{count}"
+    :angle => angle_text(count)
+    :inner => if ring.limits.inner == 0 { "solid" } else { mm(ring.limits.inner) }
+    :outer => mm(ring.limits.outer)
+    :width => mm(ring.block.width)
+    :long_edge => mm(ring.block.long_edge)
+    :short_edge => rounded_mm(ring.block.short_edge)
+    :strip => whole_mm(ring.strip_length)
+    :board => board_text(ring.board)
+  }
 }
 
 pub fn board_text(board: Board) -> Text {

@@ -22,6 +22,9 @@ pub fn Design.thickness_of(self, board: Board) -> Thickness {
   board.thickness else @board_thickness
 }
 
+// Whether the design says anything that could make one ring differ from the next.
+pub fn Design.is_ring_by_ring(self) -> Bool { @boards.any(board => board.thickness is not none) }
+
 const default_margin = 3000
 const default_kerf = 3000
 

@@ -47,6 +47,33 @@ test "the table is printed for a file or for standard input" with scenarios {
   })
 }
 
+test "a board with a thickness brings the wider table, even if no ring uses it" with scenarios {
+  table = """
+    Bowl   100.0 mm across, 38.0 high, wall 8.0, margin 3.0
+    Blank  3 rings, 60.0 high
+    Saw    each ring's Angle off square at both ends, kerf 3.0
+
+    Ring  From    To  Thick  Blocks  Angle  Inner  Outer  Width  Long edge  Short edge  Strip  Board
+       1  -3.0  17.0   20.0      12    15°  solid   53.0   53.2       28.5         0.0    226  60.0 oak
+       2  17.0  37.0   20.0      12    15°   39.0   53.0   15.6       28.5        20.1    337  20.0
+       3  37.0  57.0   20.0      12    15°   39.0   53.0   15.6       28.5        20.1    337  20.0
+
+    Heights are from the foot, and Inner and Outer are radii. Rip each strip to its Width, cut to
+    the Long edge, and flip the strip after every cut. Add to each Strip what you need to hold it.
+    Plane each strip to its ring's thickness. Saw a disc from a square of its Width.
+
+    Board     Length
+    20.0         674
+    60.0 oak     226
+
+    That is 900 mm of strip in all. Flipping saves 249 mm.
+
+    """
+  with_tool(() => {
+    expect run_command("-", input: "{cup}\nboard 18x6") == CommandResult { stdout: table }
+  })
+}
+
 test "boards that are too narrow give no table" with scenarios {
   with_tool(() => {
     expect run_command("-", input: cup.replace("60 oak", "53 oak"))

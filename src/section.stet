@@ -51,7 +51,7 @@ pub fn svg(plan: Plan) -> Text {
 fn box(ring: Ring, color: Str) -> Html {
   limits = ring.limits
   """
-    <rect x="{mm(limits.inner)}" y="{mm(-limits.top)}" width="{mm(limits.outer - limits.inner)}" height="{mm(limits.top - limits.bottom)}" fill="{color}" stroke="#4a2c17"/>
+    <rect x="{mm(limits.inner)}" y="{mm(-limits.top)}" width="{mm(limits.outer - limits.inner)}" height="{mm(limits.thickness())}" fill="{color}" stroke="#4a2c17"/>
 
     """
 }
@@ -63,7 +63,7 @@ fn label_text(number: Int, ring: Ring) -> Text {
 // The labels of thin rings are smaller, so that they don't run into each other.
 fn label(ring: Ring, text: Str, x: Int) -> Html {
   limits = ring.limits
-  size = min(text_size, limits.top - limits.bottom)
+  size = min(text_size, limits.thickness())
   middle = -(limits.bottom + limits.top) / 2
   """
     <path d="M{mm(limits.outer + 1000)} {mm(middle)}H{mm(x - 1000)}" stroke="#999"/>

@@ -20,6 +20,8 @@ type Reach = Int where 0 <= it <= 2 * max_length
 // From `bottom` to `top`, there has to be wood all the way from `inner` to `outer`.
 pub data Slice { bottom: Height, top: Height, inner: Radius, outer: Radius } where inner <= outer
 
+pub fn Slice.thickness(self) -> Int { @top - @bottom }
+
 // Stacks slices from a margin below the foot until they are at least a margin above the rim.
 pub fn stack(surface: [Piece], wall: Wall, thickness: Thickness) -> List<Slice> {
   proved require runs_from_axis(surface)
