@@ -63,7 +63,13 @@ fn save(files: [File], folder: Path, source: Source) {
 fn run(options: Options) {
   source = read_source(options.design.path())
   wanted = source.parse()
-  made = plan.make(wanted) catch e { fail Failure.no_plan(e.message()) }
+  made = plan.make(wanted) catch e {
+    match e {
+      plan.NoBoard(widest) => fail Failure.no_plan(widest.message())
+      plan.Unsuited(rings) => fail Failure.no_plan(rings.message())
+    }
+  }
+
   table = cutting_table.text(made)
   if options.out is some(folder) {
     files: List<File> = [
@@ -85,11 +91,17 @@ fn report_error(exit_code: u8, message: Str) -> u8 {
   io.report(exit_code, "bowlplan: {system.unquoted_line(message)}")
 }
 
+// The message may have a line for each ring.
+fn report_no_plan(message: Str) -> u8 {
+  io.print_error("bowlplan: {message}")
+  1
+}
+
 fn main() -> u8 {
   options = cli.read<Options>("bowlplan") catch e { return cli.report(e) }
   run(options) catch failure {
     return match failure {
-      :no_plan(message) => report_error(1, message)
+      :no_plan(message) => report_no_plan(message)
       :bad_input(message) => report_error(2, message)
       :write_failed(message) => report_error(3, message)
     }

@@ -81,6 +81,20 @@ test "boards that are too narrow give no table" with scenarios {
   })
 }
 
+test "boards that are too thin give no table, and each ring says what it needs" with scenarios {
+  message = """
+    no board suits 3 rings:
+      ring 1 needs one 53.2 mm wide and 20.0 thick
+      ring 2 needs one 15.6 mm wide and 20.0 thick
+      ring 3 needs one 15.6 mm wide and 20.0 thick
+    """
+  with_tool(() => {
+    thin = cup.replace("60 oak", "60x19 oak").replace("board 20", "board 15")
+    expect run_command("- --out plan", input: thin) == refusal(1, message)
+    expect saved_files().all(saved => saved is none)
+  })
+}
+
 test "a design that can't be read is refused" with scenarios {
   with_tool(() => {
     write_file("binary", [u8(255)])

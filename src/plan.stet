@@ -17,14 +17,28 @@ pub data Ring {
 // The rings are listed from the bottom up.
 pub data Plan { design: Design, surface: List<Piece>, rings: List<Ring> }
 
-// What a ring asks of its board.
-pub data Need { width: Int, thickness: Int }
+// What a ring asks of its board. Rings count from 1.
+pub data Need { ring: Int, width: Int, thickness: Int }
 
-// Names the widest ring, so that a board that suits it suits them all. Rings count from 1.
+// Where rings differ only in width, this names the widest, since a board that suits it suits all.
 pub data NoBoard { ring: Int, width: Int }
 
 pub fn NoBoard.message(self) -> Text {
   "no board is wide enough: ring {@ring} needs one of {mm(@width)} mm"
+}
+
+// Every ring of a ring-by-ring design that has no board, from the bottom up.
+pub data Unsuited { needs: List<Need> }
+
+pub fn Unsuited.message(self) -> Text {
+  var text = "no board suits {@needs.size.with_noun("ring", "rings")}:"
+  for need in @needs {
+    text.add(
+      "\n  ring {need.ring} needs one {mm(need.width)} mm wide and {mm(need.thickness)} thick"
+    )
+  }
+
+  text
 }
 
 pub fn make(design: Design) -> Plan {
@@ -37,8 +51,14 @@ pub fn make(design: Design) -> Plan {
     }
   }
 
+  claim if fails Unsuited { needs: listed } {
+    design.is_ring_by_ring() and listed == needs.filter(need => has_no_board(design, need))
+  }
+
   claim if fails NoBoard { ring, width } {
-    needs.get(ring - 1)?.width == width and every other in needs { other.width <= width }
+    not design.is_ring_by_ring()
+      and needs.get(ring - 1)?.width == width
+      and every other in needs { other.width <= width }
   }
 
   // The rings are stacked with no gaps, from a margin under the foot to a margin over the rim.
@@ -83,13 +103,17 @@ pub fn make(design: Design) -> Plan {
   surface = curve.surface(design.knots)
   miter = Miter(design.blocks_per_ring)
   stack = slices.stack(surface, design.wall, design.board_thickness)
-  var rings = List<Ring>()
+  var rings = List<Ring>(), unmet = List<Need>()
   for done, limits in stack {
-    invariant rings.size == done
+    invariant rings.size + unmet.size == done
 
     block = miter.block(limits.inner, limits.outer)
-    need = Need { width: block.width, thickness: design.board_thickness }
-    board = best_board(design, need) else fail widest_need(stack, miter)
+    need = Need { ring: done + 1, width: block.width, thickness: design.board_thickness }
+    board = best_board(design, need) else {
+      unmet.push(need)
+      continue
+    }
+
     rings.push(Ring {
       limits,
       block,
@@ -97,6 +121,11 @@ pub fn make(design: Design) -> Plan {
       strip_length: miter.strip_length(block, design.kerf),
       unflipped_length: miter.unflipped_length(block, design.kerf),
     })
+  }
+
+  if unmet.max_by(need => need.width) is some(widest) {
+    if design.is_ring_by_ring() { fail Unsuited { needs: unmet } }
+    fail NoBoard { ring: widest.ring, width: widest.width }
   }
 
   // This makes the proof about refusals much quicker.
@@ -111,11 +140,12 @@ pub fn make(design: Design) -> Plan {
 // they don't share a slip with `make`.
 fn needs_of(design: Design) -> List<Need> {
   miter = Miter(design.blocks_per_ring)
-  slices.stack(curve.surface(design.knots), design.wall, design.board_thickness)
-    .map(limits => Need {
-      width: miter.block(limits.inner, limits.outer).width,
-      thickness: limits.top - limits.bottom,
-    })
+  stack = slices.stack(curve.surface(design.knots), design.wall, design.board_thickness)
+  List.filled_by(stack.size, index => Need {
+    ring: index + 1,
+    width: miter.block(stack[index].inner, stack[index].outer).width,
+    thickness: stack[index].top - stack[index].bottom,
+  })
 }
 
 // The wall is inside the ring's limits, and its blocks have a size and cover those limits.
@@ -168,10 +198,4 @@ fn best_board(design: Design, need: Need) -> Board? {
   design.boards
     .filter(board => board.width >= need.width and design.thickness_of(board) >= need.thickness)
     .min_by(board => (board.width, design.thickness_of(board)))
-}
-
-fn widest_need(stack: [Slice], miter: Miter) -> NoBoard {
-  widths = stack.map(limits => miter.block(limits.inner, limits.outer).width)
-  widest = widths.find_max_by(width => width) else panic("some ring had no board")
-  NoBoard { ring: widest + 1, width: widths[widest] }
 }

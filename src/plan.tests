@@ -39,6 +39,12 @@ test "the refusal names the widest ring, even if a lower one has no board either
   expect make(design.parse(flared)) fails NoBoard { ring: 2, width: 114_500 }
 }
 
+test "a ring-by-ring refusal lists each ring that has no board, and no other" {
+  flared = "wall 8\nblocks 12\nthickness 20\npoint 50 0\ncorner 50 50\npoint 120 52\nboard 20x25"
+  expect make(design.parse(flared)) fails Unsuited(refusal)
+    and refusal.needs.map(need => need.ring) == [1, 3]
+}
+
 test "strips allow for the design's kerf" {
   // The upper rings' blocks take 28.5 + 11 * 24.32 = 296.02 mm, or 12 * 28.5 unflipped, and their
   // cuts take 13 * kerf / cos 15.
