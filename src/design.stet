@@ -16,6 +16,7 @@ pub data Design {
   board_thickness: Thickness,
   boards: List<Board>,
   kerf: Length,
+  wood: Text? = none,
 } where knots.any(knot => knot.at.height > 0)
 
 pub fn Design.thickness_of(self, board: Board) -> Thickness {
@@ -23,7 +24,9 @@ pub fn Design.thickness_of(self, board: Board) -> Thickness {
 }
 
 // Whether the design says anything that could make one ring differ from the next.
-pub fn Design.is_ring_by_ring(self) -> Bool { @boards.any(board => board.thickness is not none) }
+pub fn Design.is_ring_by_ring(self) -> Bool {
+  @wood is not none or @boards.any(board => board.thickness is not none)
+}
 
 const default_margin = 3000
 const default_kerf = 3000
@@ -38,6 +41,7 @@ table Keyword | expects: Str {
   board       | "a width from 0.1 to 10000 mm, and then a name if you like"
   point       | "a radius and a height, each from 0 to 10000 mm"
   corner      | "a radius and a height, each from 0 to 10000 mm"
+  wood        | "the name of a board"
 }
 
 pub type Problem =
@@ -49,6 +53,7 @@ pub type Problem =
   | number_as_name
   | bad_board_thickness
   | x_as_name
+  | unknown_wood(Text)
   | foot_off_the_ground
   | curve_goes_down
   | point_repeated
@@ -69,6 +74,7 @@ pub fn Invalid.message(self) -> Text {
       + "a board takes one width, and each board needs its own line"
     :bad_board_thickness => "a board's thickness is from 0.1 to 10000 mm, as in 28x6"
     :x_as_name => "a name can't begin with the word x: write a size with no spaces, as in 28x6"
+    :unknown_wood(name) => "no board is named \"{name}\""
     :foot_off_the_ground => "the curve starts at the edge of the foot, at height 0"
     :curve_goes_down => "the curve runs from foot to rim, so it can't go down"
     :point_repeated => "this point is the same as the one before"
@@ -79,6 +85,9 @@ pub fn Invalid.message(self) -> Text {
   if @line is some(line) { "line {line}: {reason}" } else { reason }
 }
 
+// A wood's boards may be listed after the line that asks for it.
+type WoodAsked { line: Int, name: Text }
+
 // The lines that have been read so far.
 type Draft {
   knots: List<Knot> = [],
@@ -88,6 +97,8 @@ type Draft {
   blocks: Count? = none,
   thickness: Thickness? = none,
   kerf: Length? = none,
+  wood: Text? = none,
+  woods_asked: List<WoodAsked> = [],
 }
 
 pub fn parse(text: Str) -> Design {
@@ -96,13 +107,22 @@ pub fn parse(text: Str) -> Design {
     (content, _comment) = line.cut('#')
     words = content.words().list()
     if words.is_empty() { continue }
-    draft.add(words[0], words[1..]) catch problem { fail Invalid { line: index + 1, problem } }
+    draft.add(index + 1, words[0], words[1..]) catch problem {
+      fail Invalid { line: index + 1, problem }
+    }
   }
 
-  draft.finish() catch problem { fail Invalid { line: none, problem } }
+  design = draft.finish() catch problem { fail Invalid { line: none, problem } }
+  for asked in draft.woods_asked {
+    if not design.boards.any(board => board.name == asked.name) {
+      fail Invalid { line: asked.line, problem: :unknown_wood(asked.name) }
+    }
+  }
+
+  design
 }
 
-fn Draft.add(edit self, first_word: Str, values: [Str]) {
+fn Draft.add(edit self, line: Int, first_word: Str, values: [Str]) {
   keyword = Keyword.from_name(first_word) else fail Problem.unknown_keyword
   match keyword {
     :wall => set_once(edit @wall, keyword, read_thickness(values))
@@ -110,6 +130,10 @@ fn Draft.add(edit self, first_word: Str, values: [Str]) {
     :blocks => set_once(edit @blocks, keyword, read_count(values))
     :thickness => set_once(edit @thickness, keyword, read_thickness(values))
     :kerf => set_once(edit @kerf, keyword, read_length(values))
+    :wood => {
+      name = @read_wood(line, values)
+      set_once(edit @wood, keyword, name)
+    }
     :board => @boards.push(read_board(values))
     :point | :corner => {
       at = read_point(values) else fail Problem.bad_values(keyword)
@@ -118,10 +142,19 @@ fn Draft.add(edit self, first_word: Str, values: [Str]) {
   }
 }
 
-fn set_once<T: Plain>(edit setting: T?, keyword: Keyword, value: T?) {
+fn set_once<T>(edit setting: T?, keyword: Keyword, take value: T?) {
   if setting is not none { fail Problem.repeated(keyword) }
   if value is none { fail Problem.bad_values(keyword) }
   setting = value
+}
+
+// Keeps the name with its line too, to be checked once all the boards are known.
+fn Draft.read_wood(edit self, line: Int, words: [Str]) -> Text? {
+  if words.is_empty() { return none }
+
+  name = words.join(" ")
+  @woods_asked.push(WoodAsked { line, name })
+  name
 }
 
 fn Draft.add_knot(edit self, knot: Knot) {
@@ -148,6 +181,7 @@ fn Draft.finish(self) -> Design {
     board_thickness: @thickness else fail Problem.missing(:thickness),
     boards: @boards,
     kerf: @kerf else default_kerf,
+    wood: @wood,
   }
 }
 

@@ -62,6 +62,7 @@ test "a bad line is refused with its number" {
     ("board 40 x", :x_as_name),
     ("board 40 x 6 padauk", :x_as_name),
     ("board 40 \u{a0}x\u{a0}6", :x_as_name),
+    ("wood", :bad_values(:wood)),
     ("point 70", :bad_values(:point)),
     ("corner 70 10001", :bad_values(:corner)),
     ("point 70 49.999", :curve_goes_down),
@@ -130,6 +131,19 @@ test "a board may have a thickness of its own" (width: Thickness, thickness: Thi
   name = each("", "padauk", "xylia", "box x")
   expect parse("{shortest}board {length.mm(width)}x{length.mm(thickness)} {name}").boards[1]
     == Board { width, thickness, name }
+}
+
+test "a wood is the whole name of a board, which may be listed later" {
+  expect parse("wood red  oak # mine\n{shortest}board 30 red\toak").wood == "red oak"
+
+  name = each("red", "oak", "Red oak", "red oak 2", "60")
+  expect problem_in("wood {name}\n{shortest}board 30 red oak")
+    == Invalid { line: 1, problem: :unknown_wood(name) }
+}
+
+test "a second wood line is refused, even if it agrees with the first" {
+  expect problem_in("{shortest}board 30 oak\nwood oak\nwood oak")
+    == Invalid { line: 9, problem: :repeated(:wood) }
 }
 
 test "a ring has a whole number of blocks, from 3 to 360" {

@@ -95,6 +95,17 @@ test "boards that are too thin give no table, and each ring says what it needs" 
   })
 }
 
+test "a wood that is too narrow, or isn't listed, gives no table" with scenarios {
+  with_tool(() => {
+    expect run_command("-", input: "{cup}\nboard 20 red elm\nwood red elm") == refusal(
+      1,
+      "no board suits 1 ring:\n  ring 1 needs one 53.2 mm wide and 20.0 thick, of red elm",
+    )
+    expect run_command("-", input: "{cup}\nwood elm")
+      == refusal(2, "line 8: no board is named \"elm\"")
+  })
+}
+
 test "a design that can't be read is refused" with scenarios {
   with_tool(() => {
     write_file("binary", [u8(255)])

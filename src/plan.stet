@@ -18,7 +18,7 @@ pub data Ring {
 pub data Plan { design: Design, surface: List<Piece>, rings: List<Ring> }
 
 // What a ring asks of its board. Rings count from 1.
-pub data Need { ring: Int, width: Int, thickness: Int }
+pub data Need { ring: Int, width: Int, thickness: Int, wood: Text? }
 
 // Where rings differ only in width, this names the widest, since a board that suits it suits all.
 pub data NoBoard { ring: Int, width: Int }
@@ -36,6 +36,7 @@ pub fn Unsuited.message(self) -> Text {
     text.add(
       "\n  ring {need.ring} needs one {mm(need.width)} mm wide and {mm(need.thickness)} thick"
     )
+    if need.wood is some(wood) { text.add(", of {wood}") }
   }
 
   text
@@ -108,7 +109,13 @@ pub fn make(design: Design) -> Plan {
     invariant rings.size + unmet.size == done
 
     block = miter.block(limits.inner, limits.outer)
-    need = Need { ring: done + 1, width: block.width, thickness: design.board_thickness }
+    need = Need {
+      ring: done + 1,
+      width: block.width,
+      thickness: design.board_thickness,
+      wood: design.wood,
+    }
+
     board = best_board(design, need) else {
       unmet.push(need)
       continue
@@ -145,6 +152,7 @@ fn needs_of(design: Design) -> List<Need> {
     ring: index + 1,
     width: miter.block(stack[index].inner, stack[index].outer).width,
     thickness: stack[index].top - stack[index].bottom,
+    wood: design.wood,
   })
 }
 
@@ -172,7 +180,9 @@ spec fn has_right_strip(ring: Ring, design: Design) -> Bool {
 }
 
 spec fn suits(board: Board, design: Design, need: Need) -> Bool {
-  board.width >= need.width and (board.thickness else design.board_thickness) >= need.thickness
+  board.width >= need.width
+    and (board.thickness else design.board_thickness) >= need.thickness
+    and (need.wood is none or need.wood == board.name)
 }
 
 spec fn has_no_board(design: Design, need: Need) -> Bool {
@@ -197,5 +207,6 @@ fn best_board(design: Design, need: Need) -> Board? {
 
   design.boards
     .filter(board => board.width >= need.width and design.thickness_of(board) >= need.thickness)
+    .filter(board => need.wood is none or need.wood == board.name)
     .min_by(board => (board.width, design.thickness_of(board)))
 }

@@ -30,6 +30,12 @@ test "the narrowest board is used, then the thinnest, then the first" {
   expect cylinder("board 60\n{boards}").rings[1].board.name == name
 }
 
+test "a narrower board of another wood is passed over" {
+  boards = "board 16\nboard 17 red oak\nboard 18 oak 2\nboard 19 oak\nboard 54 ash\nboard 60 oak"
+  rings = cylinder("wood oak\n{boards}").rings
+  expect rings.map(ring => ring.board.width) == [60_000, 19_000, 19_000]
+}
+
 test "there's no plan if a ring has no board" {
   expect cylinder("board 53.199") fails NoBoard { ring: 1, width: 53_200 }
 }
