@@ -3,6 +3,7 @@ import unicode
 import ./blocks { Count }
 import ./curve { Knot, Point }
 import ./length { Length, Thickness }
+import ./recipes { Choice, Choices, Clash, Range, Recipe, Setting }
 import ./slices { Wall }
 
 // A board with no thickness of its own has the design's. The name may be empty.
@@ -17,7 +18,13 @@ pub data Design {
   boards: List<Board>,
   kerf: Length,
   wood: Text? = none,
+  choices: Choices = Choices(),
 } where knots.any(knot => knot.at.height > 0)
+
+// Rings count from 1.
+pub fn Design.recipe(self, ring: Int) -> Recipe {
+  @choices.recipe(ring, Recipe { thickness: @board_thickness, wood: @wood })
+}
 
 pub fn Design.thickness_of(self, board: Board) -> Thickness {
   board.thickness else @board_thickness
@@ -25,7 +32,9 @@ pub fn Design.thickness_of(self, board: Board) -> Thickness {
 
 // Whether the design says anything that could make one ring differ from the next.
 pub fn Design.is_ring_by_ring(self) -> Bool {
-  @wood is not none or @boards.any(board => board.thickness is not none)
+  @wood is not none
+    or not @choices.all.is_empty()
+    or @boards.any(board => board.thickness is not none)
 }
 
 const default_margin = 3000
@@ -42,6 +51,7 @@ table Keyword | expects: Str {
   point       | "a radius and a height, each from 0 to 10000 mm"
   corner      | "a radius and a height, each from 0 to 10000 mm"
   wood        | "the name of a board"
+  ring        | "a ring's number from 1 up, or a rising range such as 2-4, and then its settings"
 }
 
 pub type Problem =
@@ -54,6 +64,9 @@ pub type Problem =
   | bad_board_thickness
   | x_as_name
   | unknown_wood(Text)
+  | bad_setting
+  | given_twice(Clash)
+  | above_the_top(ring_count: Int)
   | foot_off_the_ground
   | curve_goes_down
   | point_repeated
@@ -75,6 +88,10 @@ pub fn Invalid.message(self) -> Text {
     :bad_board_thickness => "a board's thickness is from 0.1 to 10000 mm, as in 28x6"
     :x_as_name => "a name can't begin with the word x: write a size with no spaces, as in 28x6"
     :unknown_wood(name) => "no board is named \"{name}\""
+    :bad_setting => "a ring takes one or more of these settings: thickness, wood"
+    :given_twice(clash) =>
+      "ring {clash.ring} was already given {clash.aspect.wording}, on line {clash.earlier_line}"
+    :above_the_top(count) => "the bowl has only {count.with_noun("ring", "rings")}"
     :foot_off_the_ground => "the curve starts at the edge of the foot, at height 0"
     :curve_goes_down => "the curve runs from foot to rim, so it can't go down"
     :point_repeated => "this point is the same as the one before"
@@ -99,6 +116,7 @@ type Draft {
   kerf: Length? = none,
   wood: Text? = none,
   woods_asked: List<WoodAsked> = [],
+  choices: Choices = Choices(),
 }
 
 pub fn parse(text: Str) -> Design {
@@ -134,6 +152,7 @@ fn Draft.add(edit self, line: Int, first_word: Str, values: [Str]) {
       name = @read_wood(line, values)
       set_once(edit @wood, keyword, name)
     }
+    :ring => @add_choices(line, values)
     :board => @boards.push(read_board(values))
     :point | :corner => {
       at = read_point(values) else fail Problem.bad_values(keyword)
@@ -146,6 +165,32 @@ fn set_once<T>(edit setting: T?, keyword: Keyword, take value: T?) {
   if setting is not none { fail Problem.repeated(keyword) }
   if value is none { fail Problem.bad_values(keyword) }
   setting = value
+}
+
+fn Draft.add_choices(edit self, line: Int, values: [Str]) {
+  range = values.first() else fail Problem.bad_values(:ring)
+  rings = read_range(range) else fail Problem.bad_values(:ring)
+  var words = values[1..]
+  loop {
+    (setting, used) = @read_setting(line, words)
+    @choices.add(Choice { line, rings, setting }) catch clash { fail Problem.given_twice(clash) }
+    words = words[used..]
+    if words.is_empty() { return }
+  }
+}
+
+// Returns the first setting, and how many of the words it takes up.
+fn Draft.read_setting(edit self, line: Int, words: [Str]) -> (Setting, Int) {
+  name = words.first() else fail Problem.bad_setting
+  values = words[1..]
+  match name {
+    "thickness" => {
+      thickness = read_thickness(values.first_items(1)) else fail Problem.bad_values(:thickness)
+      (:thickness(thickness), 2)
+    }
+    "wood" => (:wood(@read_wood(line, values) else fail Problem.bad_values(:wood)), words.size)
+    else => fail Problem.bad_setting
+  }
 }
 
 // Keeps the name with its line too, to be checked once all the boards are known.
@@ -182,6 +227,7 @@ fn Draft.finish(self) -> Design {
     boards: @boards,
     kerf: @kerf else default_kerf,
     wood: @wood,
+    choices: @choices,
   }
 }
 
@@ -200,6 +246,14 @@ fn read_count(values: [Str]) -> Count? {
 fn read_point(values: [Str]) -> Point? {
   [radius, height] = values else return none
   Point { radius: try length.read(radius), height: try length.read(height) }
+}
+
+// A number that is too large to hold still names a ring above the top one.
+fn read_range(text: Str) -> Range? {
+  (before_dash, after_dash) = text.cut('-')
+  first = try before_dash.bytes.parse_size_clamped()
+  last = try (after_dash else before_dash).bytes.parse_size_clamped()
+  if 1 <= first <= last { Range { first, last } } else { none }
 }
 
 fn read_board(values: [Str]) -> Board {

@@ -63,6 +63,16 @@ test "a bad line is refused with its number" {
     ("board 40 x 6 padauk", :x_as_name),
     ("board 40 \u{a0}x\u{a0}6", :x_as_name),
     ("wood", :bad_values(:wood)),
+    ("ring", :bad_values(:ring)),
+    ("ring 2", :bad_setting),
+    ("ring 2 height 6", :bad_setting),
+    ("ring 2 thickness 6 7", :bad_setting),
+    ("ring 2 - 4 thickness 6", :bad_setting),
+    ("ring 2 thickness", :bad_values(:thickness)),
+    ("ring 2 thickness 0.099", :bad_values(:thickness)),
+    ("ring 2 thickness 10000.001", :bad_values(:thickness)),
+    ("ring 2 wood", :bad_values(:wood)),
+    ("ring 2 wood oak thickness 6", :unknown_wood("oak thickness 6")),
     ("point 70", :bad_values(:point)),
     ("corner 70 10001", :bad_values(:corner)),
     ("point 70 49.999", :curve_goes_down),
@@ -144,6 +154,41 @@ test "a wood is the whole name of a board, which may be listed later" {
 test "a second wood line is refused, even if it agrees with the first" {
   expect problem_in("{shortest}board 30 oak\nwood oak\nwood oak")
     == Invalid { line: 9, problem: :repeated(:wood) }
+}
+
+test "a ring line starts with a number from 1, or a range that doesn't run backward" {
+  rings = each("0", "0-2", "4-3", "-1", "+1", "2-", "1-2-3", "1.5", "1,2", "top")
+  expect problem_in("ring {rings} thickness 6") == Invalid { line: 1, problem: :bad_values(:ring) }
+}
+
+test "several lines, anywhere, may speak of a ring, and the design gives the rest" {
+  woods = "board 30 red oak\nboard 30 ash\nwood ash"
+  read = parse(
+    "ring 2-3 wood red oak\n{shortest}{woods}\nring 3-4 thickness 6\nring 5-5 thickness 7 wood red oak"
+  )
+  expect List.filled_by(6, index => read.recipe(index + 1)) == [
+    Recipe { thickness: 19_000, wood: "ash" },
+    Recipe { thickness: 19_000, wood: "red oak" },
+    Recipe { thickness: 6000, wood: "red oak" },
+    Recipe { thickness: 6000, wood: "ash" },
+    Recipe { thickness: 7000, wood: "red oak" },
+    Recipe { thickness: 19_000, wood: "ash" },
+  ]
+}
+
+test "a setting given twice for one ring is refused on the later line" {
+  (lines, message) = each(
+    (
+      "ring 2-4 thickness 6\nring 4-5 thickness 6",
+      "line 2: ring 4 was already given its thickness, on line 1",
+    ),
+    (
+      "ring 3 wood oak\n\nring 1-9 wood ash",
+      "line 3: ring 3 was already given its wood, on line 1",
+    ),
+    ("ring 1 thickness 6 thickness 7", "line 1: ring 1 was already given its thickness, on line 1"),
+  )
+  expect problem_in(lines)?.message() == message
 }
 
 test "a ring has a whole number of blocks, from 3 to 360" {

@@ -20,16 +20,28 @@ pub proof fn never_turns_through(design: Design, wood: Spot, spot: Spot) {
   }
 
   if plan.make(design) returns made and is_in_wall(made.surface, design.wall.thickness, wood) {
-    spec (margin, thickness) = (design.wall.margin, design.board_thickness)
+    spec margin = design.wall.margin
     if design.knots.first_where(knot => knot.at.height > 0) is some(raised) {
       each_knot_has_a_piece(made.surface, design.knots, raised)
     }
 
     prove -margin <= spot.height - wood.height <= margin
-    prove 0 <= spot.height + margin <= made.rings.size * thickness
-    spec index = max(spot.height + margin - 1, 0) / thickness
-    prove index < made.rings.size
-    prove is_level(spot, made.rings[index].limits.bottom, made.rings[index].limits.top)
+    some_ring_is_level(made.rings, design, made.rings.size, spot)
+  }
+}
+
+// Rings that are stacked with no gaps leave no height out.
+proof fn some_ring_is_level(rings: [Ring], design: Design, count: Int, spot: Spot) {
+  require every index, ring in rings {
+    ring.limits.bottom == plan.height_after(rings, index, design)
+  }
+
+  require 1 <= count <= rings.size,
+    -design.wall.margin <= spot.height <= rings[count - 1].limits.top
+  claim any ring in rings { is_level(spot, ring.limits.bottom, ring.limits.top) }
+
+  if count > 1 and spot.height <= rings[count - 1].limits.bottom {
+    some_ring_is_level(rings, design, count - 1, spot)
   }
 }
 

@@ -65,6 +65,7 @@ fn run(options: Options) {
   wanted = source.parse()
   made = plan.make(wanted) catch e {
     match e {
+      design.Invalid(invalid) => fail Failure.bad_input(invalid.message())
       plan.NoBoard(widest) => fail Failure.no_plan(widest.message())
       plan.Unsuited(rings) => fail Failure.no_plan(rings.message())
     }

@@ -106,6 +106,14 @@ test "a wood that is too narrow, or isn't listed, gives no table" with scenarios
   })
 }
 
+test "a ring above the top makes a bad design, with no table and no files" with scenarios {
+  with_tool(() => {
+    expect run_command("- --out plan", input: "{cup}\nring 3-4 wood oak")
+      == refusal(2, "line 8: the bowl has only 3 rings")
+    expect saved_files().all(saved => saved is none)
+  })
+}
+
 test "a design that can't be read is refused" with scenarios {
   with_tool(() => {
     write_file("binary", [u8(255)])

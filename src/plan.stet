@@ -1,7 +1,7 @@
 // Turns a design into a stack of rings, each with its blocks and its board.
 import ./blocks { Block, Miter }
 import ./curve { Piece }
-import ./design { Board, Design }
+import ./design { Board, Design, Invalid }
 import ./length { mm, shop_step }
 import ./safety { holds_wall, is_snug }
 import ./slices { Slice }
@@ -43,9 +43,18 @@ pub fn Unsuited.message(self) -> Text {
 }
 
 pub fn make(design: Design) -> Plan {
-  // A design is refused exactly when no board suits some ring.
+  // A design is refused exactly when it speaks of a ring above the top, or no board suits some
+  // ring. The first of those comes first.
   spec needs = needs_of(design)
-  claim fails == any need in needs { has_no_board(design, need) }
+  spec is_too_short = any choice in design.choices.all { choice.rings.last > needs.size }
+  claim fails == (is_too_short or any need in needs { has_no_board(design, need) })
+  claim (fails Invalid { .. }) == is_too_short
+  claim if fails Invalid { line, problem } {
+    problem is :above_the_top(count)
+      and count == needs.size
+      and any choice in design.choices.all { line == choice.line and choice.rings.last > count }
+  }
+
   claim if succeeds {
     result.rings.size == needs.size and every index, ring in result.rings {
       ring.block.width == needs[index].width and is_best(ring.board, design, needs[index])
@@ -65,15 +74,14 @@ pub fn make(design: Design) -> Plan {
   // The rings are stacked with no gaps, from a margin under the foot to a margin over the rim.
   claim if succeeds {
     every index, ring in result.rings {
-      ring.limits.bottom == index * design.board_thickness - design.wall.margin
-        and ring.limits.top == ring.limits.bottom + design.board_thickness
+      ring.limits.bottom == height_after(result.rings, index, design)
+        and ring.limits.top == ring.limits.bottom + design.recipe(index + 1).thickness
     }
   }
 
   claim if succeeds {
     every piece in result.surface {
-      piece.high + design.wall.margin
-        <= result.rings.size * design.board_thickness - design.wall.margin
+      piece.high + design.wall.margin <= height_after(result.rings, result.rings.size, design)
     }
   }
 
@@ -103,17 +111,22 @@ pub fn make(design: Design) -> Plan {
 
   surface = curve.surface(design.knots)
   miter = Miter(design.blocks_per_ring)
-  stack = slices.stack(surface, design.wall, design.board_thickness)
+  stack = slices.stack(surface, design.wall, ring => design.recipe(ring).thickness)
+  if design.choices.all.first_where(choice => choice.rings.last > stack.size) is some(choice) {
+    fail Invalid { line: choice.line, problem: :above_the_top(stack.size) }
+  }
+
   var rings = List<Ring>(), unmet = List<Need>()
   for done, limits in stack {
     invariant rings.size + unmet.size == done
 
+    recipe = design.recipe(done + 1)
     block = miter.block(limits.inner, limits.outer)
     need = Need {
       ring: done + 1,
       width: block.width,
-      thickness: design.board_thickness,
-      wood: design.wood,
+      thickness: recipe.thickness,
+      wood: recipe.wood,
     }
 
     board = best_board(design, need) else {
@@ -147,13 +160,19 @@ pub fn make(design: Design) -> Plan {
 // they don't share a slip with `make`.
 fn needs_of(design: Design) -> List<Need> {
   miter = Miter(design.blocks_per_ring)
-  stack = slices.stack(curve.surface(design.knots), design.wall, design.board_thickness)
+  stack =
+    slices.stack(curve.surface(design.knots), design.wall, ring => design.recipe(ring).thickness)
   List.filled_by(stack.size, index => Need {
     ring: index + 1,
     width: miter.block(stack[index].inner, stack[index].outer).width,
     thickness: stack[index].top - stack[index].bottom,
-    wood: design.wood,
+    wood: design.recipe(index + 1).wood,
   })
+}
+
+// How high the stack has come after this many of its rings.
+pub spec fn height_after(rings: [Ring], count: Int, design: Design) -> Int {
+  if count == 0 { -design.wall.margin } else { rings[count - 1].limits.top }
 }
 
 // The wall is inside the ring's limits, and its blocks have a size and cover those limits.

@@ -36,6 +36,23 @@ test "a narrower board of another wood is passed over" {
   expect rings.map(ring => ring.board.width) == [60_000, 19_000, 19_000]
 }
 
+test "each ring's board suits its own thickness and wood" {
+  boards = "board 16x6\nboard 17x6 elm\nboard 18\nboard 19x21\nboard 60"
+  rings = cylinder("{boards}\nring 2-3 thickness 6\nring 3 wood elm\nring 4 thickness 20.001").rings
+  expect rings.map(ring => ring.limits.top) == [17_000, 23_000, 29_000, 49_001]
+  expect rings.map(ring => ring.board.width) == [60_000, 16_000, 17_000, 19_000]
+}
+
+test "a ring above the top is refused before any want of boards" {
+  (lines, count) = each(
+    ("ring 4 thickness 1", 3),
+    ("ring 2-3 thickness 24", 2),
+    ("ring 2-99999999999999999999 thickness 1", 25),
+  )
+  expect cylinder("board 1\n{lines}") fails Invalid(invalid)
+    and invalid == Invalid { line: 7, problem: :above_the_top(count) }
+}
+
 test "there's no plan if a ring has no board" {
   expect cylinder("board 53.199") fails NoBoard { ring: 1, width: 53_200 }
 }

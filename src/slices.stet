@@ -23,17 +23,19 @@ pub data Slice { bottom: Height, top: Height, inner: Radius, outer: Radius } whe
 pub fn Slice.thickness(self) -> Int { @top - @bottom }
 
 // Stacks slices from a margin below the foot until they are at least a margin above the rim.
-pub fn stack(surface: [Piece], wall: Wall, thickness: Thickness) -> List<Slice> {
+// `thickness` is given each one's number, from 1.
+pub fn stack(surface: [Piece], wall: Wall, thickness: fn(Int) -> Thickness) -> List<Slice> {
   proved require runs_from_axis(surface)
   claim every each in result { holds_wall(surface, wall, each) }
   claim every each in result { is_snug(surface, wall, each, shop_step) }
   claim every each in result { each.outer > 0 }
   claim every index, each in result {
-    each.bottom == index * thickness - wall.margin and each.top == each.bottom + thickness
+    each.bottom == height_after(result, index, wall)
+      and each.top == each.bottom + thickness(index + 1)
   }
 
   claim every piece in surface {
-    piece.high + wall.margin <= result.size * thickness - wall.margin
+    piece.high + wall.margin <= height_after(result, result.size, wall)
   }
 
   claim every each in result {
@@ -43,16 +45,21 @@ pub fn stack(surface: [Piece], wall: Wall, thickness: Thickness) -> List<Slice> 
   rim = rim_height(surface)
   var slices = List<Slice>(), bottom: Height = -wall.margin
   while bottom < rim + wall.margin {
-    invariant bottom == slices.size * thickness - wall.margin
+    invariant bottom == height_after(slices, slices.size, wall)
 
-    exact = slice(surface, wall, rim, bottom, bottom + thickness)
+    exact = slice(surface, wall, rim, bottom, bottom + thickness(slices.size + 1))
     rounded = rounded_outward(exact)
     proof safety.stays_snug(surface, wall, exact, rounded, shop_step)
     slices.push(rounded)
-    bottom += thickness
+    bottom = exact.top
   }
 
   slices
+}
+
+// How high the stack has come after this many of its slices.
+spec fn height_after(slices: [Slice], count: Int, wall: Wall) -> Int {
+  if count == 0 { -wall.margin } else { slices[count - 1].top }
 }
 
 pub fn rim_height(surface: [Piece]) -> Length {

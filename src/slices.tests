@@ -5,7 +5,7 @@ import ./samples { Moves, SmallFoot, SmallMargin, SmallThickness, corner, knot, 
 const usual_wall = Wall { thickness: 8000, margin: 3000 }
 
 test "a cylinder has a solid floor, and a margin on all four sides" {
-  expect stack(curve.surface([knot(50, 0), knot(50, 38)]), usual_wall, 20_000) == [
+  expect stack(curve.surface([knot(50, 0), knot(50, 38)]), usual_wall, _ => 20_000) == [
     Slice { bottom: -3000, top: 17_000, inner: 0, outer: 53_000 },
     Slice { bottom: 17_000, top: 37_000, inner: 39_000, outer: 53_000 },
     Slice { bottom: 37_000, top: 57_000, inner: 39_000, outer: 53_000 },
@@ -13,28 +13,36 @@ test "a cylinder has a solid floor, and a margin on all four sides" {
 }
 
 test "a floor or a rim that exactly fills a ring costs no more wood" {
-  expect stack(curve.surface([knot(50, 0), knot(50, 22)]), usual_wall, 14_000) == [
+  expect stack(curve.surface([knot(50, 0), knot(50, 22)]), usual_wall, _ => 14_000) == [
     Slice { bottom: -3000, top: 11_000, inner: 0, outer: 53_000 },
     Slice { bottom: 11_000, top: 25_000, inner: 39_000, outer: 53_000 },
   ]
 }
 
 test "a floor that is thicker than a board takes two solid rings" {
-  slices = stack(curve.surface([knot(50, 0), knot(50, 30)]), usual_wall, 13_999)
+  slices = stack(curve.surface([knot(50, 0), knot(50, 30)]), usual_wall, _ => 13_999)
   expect slices.map(each => each.inner) == [0, 0, 39_000]
+}
+
+test "each slice has its own thickness, and the last is the first to reach the rim's margin" {
+  thicknesses: List<Thickness> = [1000, 30_000, 12_999, 100]
+  slices =
+    stack(curve.surface([knot(50, 0), knot(50, 38)]), usual_wall, ring => thicknesses[ring - 1])
+  expect slices.map(each => (each.bottom, each.top))
+    == [(-3000, -2000), (-2000, 28_000), (28_000, 40_999), (40_999, 41_099)]
 }
 
 test "a sloping wall is measured square to its surface" {
   // At 45 degrees the limits are 50 + 17 - 11 * sqrt(2) = 51.44 and 50 + 37 + 3 * sqrt(2) = 91.24.
-  slices = stack(curve.surface([knot(50, 0), knot(150, 100)]), usual_wall, 20_000)
+  slices = stack(curve.surface([knot(50, 0), knot(150, 100)]), usual_wall, _ => 20_000)
   expect slices[1] == Slice { bottom: 17_000, top: 37_000, inner: 51_400, outer: 91_300 }
 }
 
 test "a bulge or a waist in the middle of a ring counts" {
   bulge = curve.surface([corner(50, 0), corner(50, 25), corner(70, 27), corner(50, 29)])
   waist = curve.surface([corner(50, 0), corner(50, 25), corner(30, 27), corner(50, 29)])
-  expect stack(bulge, usual_wall, 20_000)[1].outer == 73_000
-  expect stack(waist, usual_wall, 20_000)[1].inner == 19_000
+  expect stack(bulge, usual_wall, _ => 20_000)[1].outer == 73_000
+  expect stack(waist, usual_wall, _ => 20_000)[1].inner == 19_000
 }
 
 fn around(radius: F64, height: F64, distance: Int) -> List<(F64, F64)> {
@@ -68,7 +76,7 @@ test "a disc rolled along straight sides stays in the wood" (
   board: SmallThickness,
 ) {
   knots = knots_from(foot, moves).map(each => curve.Knot { ..each, is_corner: true })
-  slices = stack(curve.surface(knots), Wall { thickness, margin }, board)
+  slices = stack(curve.surface(knots), Wall { thickness, margin }, _ => board)
   rim = F64(knots[knots.size - 1].at.height)
   for index in 1..knots.size {
     (from, to) = (knots[index - 1].at, knots[index].at)
@@ -95,11 +103,11 @@ test "a disc rolled along straight sides stays in the wood" (
 
 test "with no margin, the lowest ring still reaches the edge of the foot" {
   undercut = curve.surface([corner(60, 0), corner(40, 0), corner(40, 10)])
-  expect stack(undercut, Wall { thickness: 8000, margin: 0 }, 20_000)[0].outer == 60_000
+  expect stack(undercut, Wall { thickness: 8000, margin: 0 }, _ => 20_000)[0].outer == 60_000
 }
 
 test "just over the rim of a shallow bowl, the margin still follows the slope of the inside" {
   // The side is 153.81 long and rises 34, so the inner limit is 200 + (150 - 11 * 153.81) / 34.
-  slices = stack(curve.surface([knot(50, 0), knot(200, 34)]), usual_wall, 19_000)
+  slices = stack(curve.surface([knot(50, 0), knot(200, 34)]), usual_wall, _ => 19_000)
   expect slices[2] == Slice { bottom: 35_000, top: 54_000, inner: 154_600, outer: 202_900 }
 }

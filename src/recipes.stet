@@ -1,0 +1,93 @@
+// How each ring is to be made: as the design says of all rings, but for what was chosen for it.
+import ./length { Thickness }
+
+// With no wood, a board of any name will do.
+pub data Recipe { thickness: Thickness, wood: Text? }
+
+pub type Setting = thickness(Thickness) | wood(Text)
+
+// The part of a recipe that a setting decides.
+pub table Aspect | wording: Str {
+  thickness      | "its thickness"
+  wood           | "its wood"
+}
+
+pub table Setting.aspect(self) -> Aspect {
+  :thickness(_) => :thickness
+  :wood(_)      => :wood
+}
+
+pub spec fn Recipe.has(self, setting: Setting) -> Bool {
+  match setting {
+    :thickness(thickness) => @thickness == thickness
+    :wood(name) => @wood == name
+  }
+}
+
+// Rings count from 1, at the bottom.
+pub data Range { first: Int, last: Int } where 1 <= first <= last
+
+pub fn Range.has(self, ring: Int) -> Bool { @first <= ring <= @last }
+
+// One setting from a `ring` line.
+pub data Choice { line: Int, rings: Range, setting: Setting }
+
+fn Choice.clashes_with(self, other: Choice) -> Bool {
+  @rings.first <= other.rings.last
+    and other.rings.first <= @rings.last
+    and @setting.aspect() == other.setting.aspect()
+}
+
+// Names a ring that would have an aspect decided twice.
+pub data Clash { ring: Int, aspect: Aspect, earlier_line: Int }
+
+// Ranges are kept whole, since it isn't yet known how many rings there are.
+pub type Choices { pub readonly all: List<Choice> = [] }
+  claim every later, choice in @all {
+    every earlier in 0..later { not choice.clashes_with(@all[earlier]) }
+  }
+
+pub fn Choices.new() -> Choices { Choices {} }
+
+pub fn Choices.add(edit self, take choice: Choice) {
+  claim fails == any earlier in old @all {
+    earlier.setting.aspect() == choice.setting.aspect()
+      and max(earlier.rings.first, choice.rings.first) <= min(earlier.rings.last, choice.rings.last)
+  }
+
+  claim @all == if succeeds { old @all + [choice] } else { old @all }
+
+  if @all.first_where(earlier => choice.clashes_with(earlier)) is some(earlier) {
+    ring = max(earlier.rings.first, choice.rings.first)
+    fail Clash { ring, aspect: choice.setting.aspect(), earlier_line: earlier.line }
+  }
+
+  @all.push(choice)
+}
+
+spec fn decides(choices: [Choice], ring: Int, aspect: Aspect) -> Bool {
+  any choice in choices {
+    choice.rings.first <= ring <= choice.rings.last and choice.setting.aspect() == aspect
+  }
+}
+
+pub fn Choices.recipe(self, ring: Int, usual: Recipe) -> Recipe {
+  // The ring has all that was chosen for it, and is otherwise as usual.
+  claim every choice in @all {
+    if choice.rings.first <= ring <= choice.rings.last { result.has(choice.setting) }
+  }
+
+  claim decides(@all, ring, :thickness) or result.thickness == usual.thickness
+  claim decides(@all, ring, :wood) or result.wood == usual.wood
+
+  var recipe = usual
+  for choice in @all {
+    if not choice.rings.has(ring) { continue }
+    match choice.setting {
+      :thickness(thickness) => recipe.thickness = thickness
+      :wood(name) => recipe.wood = name
+    }
+  }
+
+  recipe
+}
