@@ -6,6 +6,7 @@ import ./cutting_table { angle_text, board_text }
 import ./drawing { Area }
 import ./length { mm, rounded_mm }
 import ./plan { Plan, Ring }
+import ./stagger
 
 const key = "Glue each ring with its corners on the blue circle. Dashed red: its limits."
 const gap = 10_000
@@ -15,12 +16,12 @@ const caption_height = 12_000
 data Joint { inner: Int, outer: Int }
 
 pub fn svg(plan: Plan) -> Text {
-  count = plan.design.blocks_per_ring
   diameter = 2
-    * (plan.rings.map(ring => joint(ring.block, count).outer).max() else panic("a plan has a ring"))
+    * (plan.rings.map(ring => joint(ring.block, ring.count).outer).max()
+      else panic("a plan has a ring"))
   shows_thickness = plan.design.is_ring_by_ring()
   widest_caption = plan.rings
-      .map(ring => drawing.text_width(sizes_text(ring, count, shows_thickness)))
+      .map(ring => drawing.text_width(sizes_text(ring, shows_thickness)))
       .max()
     else panic("a plan has a ring")
   cell_width = max(diameter, widest_caption) + gap
@@ -28,12 +29,12 @@ pub fn svg(plan: Plan) -> Text {
   columns = (plan.rings.size - 1).isqrt() + 1
 
   var templates = List<Html>()
-  for index, _ in plan.rings {
+  for index, turn in stagger.turns(plan.rings) {
     x = index % columns * cell_width + cell_width / 2
     y = index / columns * cell_height + (diameter + gap) / 2
     templates.push("""
       <g transform="translate({mm(x)} {mm(y)})">
-      {template(plan, index, shows_thickness)}
+      {template(plan, index, turn, shows_thickness)}
       </g>
 
       """)
@@ -44,26 +45,24 @@ pub fn svg(plan: Plan) -> Text {
   drawing.sheet("Gluing circles", key, area, "{templates}")
 }
 
-// Draws a ring around the origin. Every other ring is turned by half a block, as it is in the
-// stack, so that the joints are staggered like bricks.
-fn template(plan: Plan, index: Int, shows_thickness: Bool) -> Html {
+// Draws a ring around the origin. It's turned by `turn` half blocks, as it is in the stack.
+fn template(plan: Plan, index: Int, turn: F64, shows_thickness: Bool) -> Html {
   ring = plan.rings[index]
-  count = plan.design.blocks_per_ring
-  radii = joint(ring.block, count)
+  radii = joint(ring.block, ring.count)
   """
-    <path d="{block_outlines(radii, count, index % 2)}" fill="{drawing.wood_color(plan, ring)}" stroke="#4a2c17" stroke-linejoin="round"/>
+    <path d="{block_outlines(radii, ring.count, turn)}" fill="{drawing.wood_color(plan, ring)}" stroke="#4a2c17" stroke-linejoin="round"/>
     <g fill="none" stroke="#d8402f" stroke-width="0.3" stroke-dasharray="2 1.5"><circle r="{mm(ring.limits.inner)}"/><circle r="{mm(ring.limits.outer)}"/></g>
     <circle class="gluing" r="{mm(radii.outer)}" fill="none" stroke="#1f5fa8" stroke-width="0.4"/>
     <path d="M-4 0H4M0 -4V4" stroke="black"/>
     <text y="{mm(radii.outer + 6000)}" text-anchor="middle" font-weight="bold">Ring {index + 1}, circle {rounded_mm(2 * radii.outer)} across</text>
-    <text y="{mm(radii.outer + 11_000)}" text-anchor="middle">{sizes_text(ring, count, shows_thickness)}</text>
+    <text y="{mm(radii.outer + 11_000)}" text-anchor="middle">{sizes_text(ring, shows_thickness)}</text>
     """
 }
 
-fn sizes_text(ring: Ring, count: Count, shows_thickness: Bool) -> Text {
+fn sizes_text(ring: Ring, shows_thickness: Bool) -> Text {
   var size = "{mm(ring.block.long_edge)} × {mm(ring.block.width)}"
   if shows_thickness { size.add(", {mm(ring.limits.thickness())} thick") }
-  "{count} blocks, {size}, at {angle_text(count)}, board {board_text(ring.board)}"
+  "{ring.count} blocks, {size}, at {angle_text(ring.count)}, board {board_text(ring.board)}"
 }
 
 // This starts from the block as it's cut, so that the real ring matches its template.
@@ -75,11 +74,11 @@ fn joint(block: Block, count: Count) -> Joint {
 }
 
 // A path with a closed outline for each block. The first starts `offset` half blocks around.
-fn block_outlines(radii: Joint, count: Count, offset: Int) -> Text {
+fn block_outlines(radii: Joint, count: Count, offset: F64) -> Text {
   var path = ""
   for index in 0..count {
-    from = pi * F64(2 * index + offset) / F64(count)
-    to = pi * F64(2 * index + offset + 2) / F64(count)
+    from = pi * (F64(2 * index) + offset) / F64(count)
+    to = pi * (F64(2 * index + 2) + offset) / F64(count)
     path.add("M{polar(radii.inner, from)} {polar(radii.outer, from)} ")
     path.add("{polar(radii.outer, to)} {polar(radii.inner, to)}Z")
   }

@@ -21,8 +21,8 @@ test "the captions of a ring-by-ring design give the thickness" {
 
 test "every other ring is turned by half a block" {
   radii = Joint { inner: 10_000, outer: 20_000 }
-  expect block_outlines(radii, 4, 0).starts_with("M10.0,0.0 20.0,0.0 0.0,20.0 0.0,10.0Z")
-  expect block_outlines(radii, 4, 1).starts_with("M7.071,7.071 14.142,14.142 -14.142,14.142 ")
+  expect block_outlines(radii, 4, 0.0).starts_with("M10.0,0.0 20.0,0.0 0.0,20.0 0.0,10.0Z")
+  expect block_outlines(radii, 4, 1.0).starts_with("M7.071,7.071 14.142,14.142 -14.142,14.142 ")
 }
 
 fn position(text: Str) -> (F64, F64) {
@@ -41,7 +41,7 @@ test "the drawn blocks are the table's size, and each meets the next all the way
   b: Radius,
 ) {
   block = blocks.Miter(count).block(min(a, b), max(a, b))
-  path = block_outlines(joint(block, count), count, each(0, 1))
+  path = block_outlines(joint(block, count), count, each(0.0, 1.0, 0.3))
   outlines = path.split('M').list()[1..].map(outline => copy outline.trim_suffix("Z"))
   expect outlines.size == count
   for index, outline in outlines {
@@ -54,13 +54,13 @@ test "the drawn blocks are the table's size, and each meets the next all the way
   }
 }
 
-// The blocks stand around `center` at the table's size, the first one `turned` half blocks around.
-fn expect_blocks(outlines: [Shape], center: Place, block: Block, turned: Int) {
+// The blocks stand around `center` at the table's size, the first one at the angle `turn`.
+fn expect_blocks(outlines: [Shape], center: Place, block: Block, turn: F64) {
   half = pi / F64(outlines.size)
   outer_face = F64(block.long_edge) / 2.0 / half.tan()
   inner_face = max(outer_face - F64(block.width), 0.0)
   for index, outline in outlines {
-    middle = half * F64(2 * index + turned + 1)
+    middle = turn + half * F64(2 * index + 1)
     expect outline.points.size == 4
     for corner, (face, side) in [
       (inner_face, -1.0),
@@ -79,31 +79,53 @@ fn expect_blocks(outlines: [Shape], center: Place, block: Block, turned: Int) {
   }
 }
 
+fn first_shared_multiple(a: Int, b: Int) -> Int {
+  var multiple = a
+  while multiple % b != 0 { multiple += a }
+  multiple
+}
+
+// The joint nearest to `angle`, in a ring that has one at `turn`.
+fn nearest_joint(turn: F64, count: Count, angle: F64) -> F64 {
+  block = 2.0 * pi / F64(count)
+  turn + block * ((angle - turn) / block).round()
+}
+
 fn expect_full_size_templates(made: Plan) {
-  count = made.design.blocks_per_ring
   printed = paper.print(svg(made))
   expect printed.holds_everything() and printed.has_ruler()
 
   (circles, outlines, texts) = (printed.all(:circle), printed.all(:outline), printed.all(:text))
-  expect circles.size == 3 * made.rings.size and outlines.size == count * made.rings.size
+  expect circles.size == 3 * made.rings.size
+    and outlines.size == made.rings.sum(ring => Int(ring.count))
 
-  var earlier = List<(Place, F64)>()
+  var earlier = List<(Place, F64)>(), drawn = 0, turn = 0.0
   for index, ring in made.rings {
-    number = index + 1
+    (number, count) = (index + 1, ring.count)
     (inner, outer, gluing) = (circles[3 * index], circles[3 * index + 1], circles[3 * index + 2])
     center = gluing.points[0]
     radius = F64(ring.block.long_edge) / 2.0 / (pi / F64(count)).sin()
     expect inner.is_circle(center, F64(ring.limits.inner)) and inner.stroke == "#d8402f"
     expect outer.is_circle(center, F64(ring.limits.outer)) and outer.stroke == "#d8402f"
     expect gluing.is_circle(center, radius) and gluing.stroke == "#1f5fa8"
-    turned = if number % 2 == 0 { 1 } else { 0 }
-    expect_blocks(outlines[index * count..number * count], center, ring.block, turned)
+    if index > 0 {
+      turn += pi / F64(first_shared_multiple(made.rings[index - 1].count, count))
+    }
+
+    start = if made.design.is_ring_by_ring() {
+      nearest_joint(turn, count, outlines[drawn].points[1].angle_around(center))
+    } else {
+      pi * F64(index % 2) / F64(count)
+    }
+
+    expect_blocks(outlines[drawn..drawn + count], center, ring.block, start)
+    drawn += count
 
     // The sheet's title and key come first, and then two lines under each template.
     (caption, sizes) = (texts[2 * number], texts[2 * number + 1])
     across = caption.words.trim_prefix("Ring {number}, circle ").trim_suffix(" across").to_float()
     expect across is some(millimeters) and (1000.0 * millimeters - 2.0 * radius).abs() < 51.1
-    expect sizes.words == sizes_text(ring, count, made.design.is_ring_by_ring())
+    expect sizes.words == sizes_text(ring, made.design.is_ring_by_ring())
     expect sizes.text_length() / 2.0 < min(center.x, printed.width - center.x)
     expect [caption, sizes].all(line => line.points[0].distance(gluing.points[2]) < 12_000.0)
 
@@ -118,6 +140,56 @@ type FewRings = Bowl where it.board_thickness >= 3000
 
 test "on paper, every template is full size, whole and clear of the others" (bowl: FewRings) {
   expect_full_size_templates(plan.make(design_from(bowl)))
+}
+
+// A cylinder 1 m across, with a ring for each count.
+fn drum(counts: [Count]) -> Plan {
+  var text =
+    "wall 8\nblocks 12\nthickness 20\npoint 500 0\npoint 500 {20 * counts.size - 6}\nboard 999"
+  for index, count in counts { text.add("\nring {index + 1} blocks {count}") }
+  plan.make(design.parse(text))
+}
+
+// The angle of each joint on each template, in degrees.
+fn joints_on_paper(made: Plan) -> List<List<F64>> {
+  var templates = List<List<F64>>(), corners = List<Place>()
+  for shape in paper.print(svg(made)).shapes {
+    if shape.kind is :outline { corners.push(shape.points[1]) }
+    if shape.class == "gluing" {
+      center = shape.points[0]
+      templates.push(corners.map(at => at.angle_around(center).to_degrees()))
+      corners.clear()
+    }
+  }
+
+  templates
+}
+
+test "each template is turned from the one below, and the turns add up" {
+  // The turns are 7.5, 7.5, 3.75 and 11.25 degrees, and the last 30 is a whole block and 7.5.
+  firsts = joints_on_paper(drum([12, 24, 12, 16, 16])).map(joints => joints[0].round_to(2))
+  expect firsts == [0.0, 7.5, 15.0, 18.75, 7.5]
+}
+
+type Counts = List<Count> where 2 <= it.size <= 5
+
+fn expect_staggered(made: Plan) {
+  templates = joints_on_paper(made)
+  for index in 1..templates.size {
+    for upper in templates[index] {
+      // A micrometer on the paper is about 0.0001 degrees.
+      expect templates[index - 1].all(lower => 0.001 < (upper - lower).floor_mod(360.0) < 359.999)
+    }
+  }
+}
+
+test "on paper, no joint lies over a joint of the ring below" (counts: Counts) {
+  expect_staggered(drum(counts))
+  expect_full_size_templates(drum(counts))
+}
+
+test "joints miss each other even where the counts make them closest" {
+  expect_staggered(drum([360, 359, 360, 180, 3, 360, 360]))
 }
 
 test "the sheet holds every template, however full its last row is" {

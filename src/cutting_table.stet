@@ -72,20 +72,20 @@ fn ring_table(plan: Plan) -> Text {
   columns = Column.all.filter(column => column.is_always_shown or plan.design.is_ring_by_ring())
   var rows: List<List<Text>> = [columns.map(column => "{column.title}")]
   for index, ring in plan.rings {
-    rows.push(columns.map(column => cell(column, index + 1, ring, plan.design.blocks_per_ring)))
+    rows.push(columns.map(column => cell(column, index + 1, ring)))
   }
 
   unicode.format_table(rows, List.filled(columns.size - 1, unicode.Align.right))
 }
 
-fn cell(column: Column, number: Int, ring: Ring, count: Count) -> Text {
+fn cell(column: Column, number: Int, ring: Ring) -> Text {
   match column {
     :ring => "{number}"
     :from => mm(ring.limits.bottom)
     :to => mm(ring.limits.top)
     :thick => mm(ring.limits.thickness())
-    :blocks => "{count}"
-    :angle => angle_text(count)
+    :blocks => "{ring.count}"
+    :angle => angle_text(ring.count)
     :inner => if ring.limits.inner == 0 { "solid" } else { mm(ring.limits.inner) }
     :outer => mm(ring.limits.outer)
     :width => mm(ring.block.width)

@@ -23,7 +23,11 @@ pub data Design {
 
 // Rings count from 1.
 pub fn Design.recipe(self, ring: Int) -> Recipe {
-  @choices.recipe(ring, Recipe { thickness: @board_thickness, wood: @wood })
+  @choices.recipe(ring, Recipe {
+    thickness: @board_thickness,
+    count: @blocks_per_ring,
+    wood: @wood,
+  })
 }
 
 pub fn Design.thickness_of(self, board: Board) -> Thickness {
@@ -88,7 +92,7 @@ pub fn Invalid.message(self) -> Text {
     :bad_board_thickness => "a board's thickness is from 0.1 to 10000 mm, as in 28x6"
     :x_as_name => "a name can't begin with the word x: write a size with no spaces, as in 28x6"
     :unknown_wood(name) => "no board is named \"{name}\""
-    :bad_setting => "a ring takes one or more of these settings: thickness, wood"
+    :bad_setting => "a ring takes one or more of these settings: thickness, blocks, wood"
     :given_twice(clash) =>
       "ring {clash.ring} was already given {clash.aspect.wording}, on line {clash.earlier_line}"
     :above_the_top(count) => "the bowl has only {count.with_noun("ring", "rings")}"
@@ -187,6 +191,10 @@ fn Draft.read_setting(edit self, line: Int, words: [Str]) -> (Setting, Int) {
     "thickness" => {
       thickness = read_thickness(values.first_items(1)) else fail Problem.bad_values(:thickness)
       (:thickness(thickness), 2)
+    }
+    "blocks" => {
+      count = read_count(values.first_items(1)) else fail Problem.bad_values(:blocks)
+      (:blocks(count), 2)
     }
     "wood" => (:wood(@read_wood(line, values) else fail Problem.bad_values(:wood)), words.size)
     else => fail Problem.bad_setting

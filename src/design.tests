@@ -71,6 +71,9 @@ test "a bad line is refused with its number" {
     ("ring 2 thickness", :bad_values(:thickness)),
     ("ring 2 thickness 0.099", :bad_values(:thickness)),
     ("ring 2 thickness 10000.001", :bad_values(:thickness)),
+    ("ring 2 blocks", :bad_values(:blocks)),
+    ("ring 2 blocks 2", :bad_values(:blocks)),
+    ("ring 2 blocks 361", :bad_values(:blocks)),
     ("ring 2 wood", :bad_values(:wood)),
     ("ring 2 wood oak thickness 6", :unknown_wood("oak thickness 6")),
     ("point 70", :bad_values(:point)),
@@ -164,15 +167,15 @@ test "a ring line starts with a number from 1, or a range that doesn't run backw
 test "several lines, anywhere, may speak of a ring, and the design gives the rest" {
   woods = "board 30 red oak\nboard 30 ash\nwood ash"
   read = parse(
-    "ring 2-3 wood red oak\n{shortest}{woods}\nring 3-4 thickness 6\nring 5-5 thickness 7 wood red oak"
+    "ring 2-3 wood red oak\n{shortest}{woods}\nring 3-4 thickness 6\nring 5-5 blocks 3 thickness 7 wood red oak\nring 1-2 blocks 24"
   )
   expect List.filled_by(6, index => read.recipe(index + 1)) == [
-    Recipe { thickness: 19_000, wood: "ash" },
-    Recipe { thickness: 19_000, wood: "red oak" },
-    Recipe { thickness: 6000, wood: "red oak" },
-    Recipe { thickness: 6000, wood: "ash" },
-    Recipe { thickness: 7000, wood: "red oak" },
-    Recipe { thickness: 19_000, wood: "ash" },
+    Recipe { thickness: 19_000, count: 24, wood: "ash" },
+    Recipe { thickness: 19_000, count: 24, wood: "red oak" },
+    Recipe { thickness: 6000, count: 12, wood: "red oak" },
+    Recipe { thickness: 6000, count: 12, wood: "ash" },
+    Recipe { thickness: 7000, count: 3, wood: "red oak" },
+    Recipe { thickness: 19_000, count: 12, wood: "ash" },
   ]
 }
 

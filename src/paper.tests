@@ -6,6 +6,8 @@ pub data Place { x: F64, y: F64 }
 
 pub fn Place.distance(self, other: Place) -> F64 { (@x - other.x).hypot(@y - other.y) }
 
+pub fn Place.angle_around(self, center: Place) -> F64 { (@y - center.y).atan2(@x - center.x) }
+
 pub fn Place.moved(self, x: Int, y: Int) -> Place { Place { x: @x + F64(x), y: @y + F64(y) } }
 
 pub fn Place.is_at(self, other: Place) -> Bool { @distance(other) < 0.01 }

@@ -1,5 +1,5 @@
 // Turns a design into a stack of rings, each with its blocks and its board.
-import ./blocks { Block, Miter }
+import ./blocks { Block, Count, Miter }
 import ./curve { Piece }
 import ./design { Board, Design, Invalid }
 import ./length { mm, shop_step }
@@ -8,6 +8,7 @@ import ./slices { Slice }
 
 pub data Ring {
   limits: Slice,
+  count: Count,
   block: Block,
   board: Board,
   strip_length: Int,
@@ -85,6 +86,10 @@ pub fn make(design: Design) -> Plan {
     }
   }
 
+  claim if succeeds {
+    every index, ring in result.rings { ring.count == design.recipe(index + 1).count }
+  }
+
   // No ring starts above the rim's margin.
   claim if succeeds {
     every ring in result.rings {
@@ -110,7 +115,6 @@ pub fn make(design: Design) -> Plan {
   }
 
   surface = curve.surface(design.knots)
-  miter = Miter(design.blocks_per_ring)
   stack = slices.stack(surface, design.wall, ring => design.recipe(ring).thickness)
   if design.choices.all.first_where(choice => choice.rings.last > stack.size) is some(choice) {
     fail Invalid { line: choice.line, problem: :above_the_top(stack.size) }
@@ -121,6 +125,7 @@ pub fn make(design: Design) -> Plan {
     invariant rings.size + unmet.size == done
 
     recipe = design.recipe(done + 1)
+    miter = Miter(recipe.count)
     block = miter.block(limits.inner, limits.outer)
     need = Need {
       ring: done + 1,
@@ -136,6 +141,7 @@ pub fn make(design: Design) -> Plan {
 
     rings.push(Ring {
       limits,
+      count: recipe.count,
       block,
       board,
       strip_length: miter.strip_length(block, design.kerf),
@@ -159,12 +165,12 @@ pub fn make(design: Design) -> Plan {
 // What each ring needs, whatever boards there are. Only claims use this, so that
 // they don't share a slip with `make`.
 fn needs_of(design: Design) -> List<Need> {
-  miter = Miter(design.blocks_per_ring)
   stack =
     slices.stack(curve.surface(design.knots), design.wall, ring => design.recipe(ring).thickness)
   List.filled_by(stack.size, index => Need {
     ring: index + 1,
-    width: miter.block(stack[index].inner, stack[index].outer).width,
+    width: Miter(design.recipe(index + 1).count)
+      .block(stack[index].inner, stack[index].outer).width,
     thickness: stack[index].top - stack[index].bottom,
     wood: design.recipe(index + 1).wood,
   })
@@ -180,19 +186,19 @@ spec fn is_sound(ring: Ring, design: Design, surface: [Piece]) -> Bool {
   holds_wall(surface, design.wall, ring.limits)
     and ring.block.long_edge > 0
     and ring.block.width > 0
-    and Miter(design.blocks_per_ring).covers(ring.block, ring.limits.inner, ring.limits.outer)
+    and Miter(ring.count).covers(ring.block, ring.limits.inner, ring.limits.outer)
 }
 
 // The ring asks for no more wood than its wall needs, so it doesn't pass over a board that would
 // do.
 spec fn is_lean(ring: Ring, design: Design, surface: [Piece]) -> Bool {
   is_snug(surface, design.wall, ring.limits, shop_step)
-    and Miter(design.blocks_per_ring).is_smallest(ring.block, ring.limits.inner, ring.limits.outer)
+    and Miter(ring.count).is_smallest(ring.block, ring.limits.inner, ring.limits.outer)
 }
 
 // With the turner's saw, the strip yields the ring's blocks, and has less than 2 mm to spare.
 spec fn has_right_strip(ring: Ring, design: Design) -> Bool {
-  miter = Miter(design.blocks_per_ring)
+  miter = Miter(ring.count)
   miter.leaves_short_edge(ring.block)
     and miter.yields(ring.strip_length, ring.block, design.kerf)
     and not miter.yields(ring.strip_length - 2000, ring.block, design.kerf)

@@ -1,25 +1,29 @@
 // How each ring is to be made: as the design says of all rings, but for what was chosen for it.
+import ./blocks { Count }
 import ./length { Thickness }
 
 // With no wood, a board of any name will do.
-pub data Recipe { thickness: Thickness, wood: Text? }
+pub data Recipe { thickness: Thickness, count: Count, wood: Text? }
 
-pub type Setting = thickness(Thickness) | wood(Text)
+pub type Setting = thickness(Thickness) | blocks(Count) | wood(Text)
 
 // The part of a recipe that a setting decides.
 pub table Aspect | wording: Str {
   thickness      | "its thickness"
+  form           | "its blocks"
   wood           | "its wood"
 }
 
 pub table Setting.aspect(self) -> Aspect {
   :thickness(_) => :thickness
+  :blocks(_)    => :form
   :wood(_)      => :wood
 }
 
 pub spec fn Recipe.has(self, setting: Setting) -> Bool {
   match setting {
     :thickness(thickness) => @thickness == thickness
+    :blocks(count) => @count == count
     :wood(name) => @wood == name
   }
 }
@@ -78,6 +82,7 @@ pub fn Choices.recipe(self, ring: Int, usual: Recipe) -> Recipe {
   }
 
   claim decides(@all, ring, :thickness) or result.thickness == usual.thickness
+  claim decides(@all, ring, :form) or result.count == usual.count
   claim decides(@all, ring, :wood) or result.wood == usual.wood
 
   var recipe = usual
@@ -85,6 +90,7 @@ pub fn Choices.recipe(self, ring: Int, usual: Recipe) -> Recipe {
     if not choice.rings.has(ring) { continue }
     match choice.setting {
       :thickness(thickness) => recipe.thickness = thickness
+      :blocks(count) => recipe.count = count
       :wood(name) => recipe.wood = name
     }
   }

@@ -1,0 +1,35 @@
+// Turns each ring from the one below, since joints that line up make a weak bowl.
+import ./blocks { Count }
+import ./plan { Ring }
+
+// How far each ring is turned, in halves of its own blocks, from 0 up to a whole block. In that
+// unit, the turns of rings with equal counts are exact.
+pub fn turns(rings: [Ring]) -> List<F64> {
+  var found = List<F64>(), turn = 0.0
+  for index, ring in rings {
+    if index > 0 {
+      (below, count) = (rings[index - 1].count, ring.count)
+      turn = turn * F64(count) / F64(below) + F64(count) / F64(common_multiple(below, count))
+    }
+
+    found.push(turn.floor_mod(2.0))
+  }
+
+  found
+}
+
+// The least common multiple. A ring is turned from the one below by 180 degrees over this.
+fn common_multiple(below: Count, count: Count) -> Int {
+  claim result > 0 and result % below == 0 and result % count == 0
+
+  // As shares of a circle, lower / below is never upper / count + 1 / (2 * result).
+  claim every lower: Int, upper: Int {
+    2 * result * count * lower != 2 * result * below * upper + below * count
+  }
+
+  below / below.gcd(count) * count
+}
+
+expect common_multiple(12, 12) == 12
+expect common_multiple(12, 18) == 36
+expect common_multiple(359, 360) == 129_240
