@@ -134,4 +134,4 @@ pub fn Miter.unflipped_length(self, block: Block, kerf: Length) -> Int {
 // of the strip than its own width.
 fn Miter.sawdust(self, kerf: Length) -> Int { (@count + 1) * (kerf * one).ceil_div(@cos_low) }
 
-fn whole_millimeters(micrometers: Int) -> Int { micrometers.round_up(1000) }
+pub fn whole_millimeters(micrometers: Int) -> Int { micrometers.round_up(1000) }

@@ -16,9 +16,7 @@ const caption_height = 12_000
 data Joint { inner: Int, outer: Int }
 
 pub fn svg(plan: Plan) -> Text {
-  diameter = 2
-    * (plan.rings.map(ring => joint(ring.block, ring.count).outer).max()
-      else panic("a plan has a ring"))
+  diameter = 2 * (plan.rings.map(ring => gluing_radius(ring)).max() else panic("a plan has a ring"))
   shows_thickness = plan.design.is_ring_by_ring()
   widest_caption = plan.rings
       .map(ring => drawing.text_width(sizes_text(ring, shows_thickness)))
@@ -48,21 +46,43 @@ pub fn svg(plan: Plan) -> Text {
 // Draws a ring around the origin. It's turned by `turn` half blocks, as it is in the stack.
 fn template(plan: Plan, index: Int, turn: F64, shows_thickness: Bool) -> Html {
   ring = plan.rings[index]
-  radii = joint(ring.block, ring.count)
+  radius = gluing_radius(ring)
+  color = drawing.wood_color(plan, ring)
+  wood: Html = match ring.cut {
+    :blocks(count, block) => """
+      <path d="{block_outlines(joint(block, count), count, turn)}" fill="{color}" stroke="#4a2c17" stroke-linejoin="round"/>
+      <g fill="none" stroke="#d8402f" stroke-width="0.3" stroke-dasharray="2 1.5"><circle r="{mm(ring.limits.inner)}"/><circle r="{mm(ring.limits.outer)}"/></g>
+      """
+    :disc(_) => """
+      <circle r="{mm(radius)}" fill="{color}"/>
+      """
+  }
+
   """
-    <path d="{block_outlines(radii, ring.count, turn)}" fill="{drawing.wood_color(plan, ring)}" stroke="#4a2c17" stroke-linejoin="round"/>
-    <g fill="none" stroke="#d8402f" stroke-width="0.3" stroke-dasharray="2 1.5"><circle r="{mm(ring.limits.inner)}"/><circle r="{mm(ring.limits.outer)}"/></g>
-    <circle class="gluing" r="{mm(radii.outer)}" fill="none" stroke="#1f5fa8" stroke-width="0.4"/>
+    {wood}
+    <circle class="gluing" r="{mm(radius)}" fill="none" stroke="#1f5fa8" stroke-width="0.4"/>
     <path d="M-4 0H4M0 -4V4" stroke="black"/>
-    <text y="{mm(radii.outer + 6000)}" text-anchor="middle" font-weight="bold">Ring {index + 1}, circle {rounded_mm(2 * radii.outer)} across</text>
-    <text y="{mm(radii.outer + 11_000)}" text-anchor="middle">{sizes_text(ring, shows_thickness)}</text>
+    <text y="{mm(radius + 6000)}" text-anchor="middle" font-weight="bold">Ring {index + 1}, circle {rounded_mm(2 * radius)} across</text>
+    <text y="{mm(radius + 11_000)}" text-anchor="middle">{sizes_text(ring, shows_thickness)}</text>
     """
 }
 
 fn sizes_text(ring: Ring, shows_thickness: Bool) -> Text {
-  var size = "{mm(ring.block.long_edge)} × {mm(ring.block.width)}"
-  if shows_thickness { size.add(", {mm(ring.limits.thickness())} thick") }
-  "{ring.count} blocks, {size}, at {angle_text(ring.count)}, board {board_text(ring.board)}"
+  thick = if shows_thickness { ", {mm(ring.limits.thickness())} thick" } else { "" }
+  pieces = match ring.cut {
+    :blocks(count, block) =>
+      "{count} blocks, {mm(block.long_edge)} × {mm(block.width)}{thick}, at {angle_text(count)}"
+    :disc(_) => "one solid disc{thick}"
+  }
+
+  "{pieces}, board {board_text(ring.board)}"
+}
+
+fn gluing_radius(ring: Ring) -> Int {
+  match ring.cut {
+    :blocks(count, block) => joint(block, count).outer
+    :disc(radius) => radius
+  }
 }
 
 // This starts from the block as it's cut, so that the real ring matches its template.

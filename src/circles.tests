@@ -91,35 +91,51 @@ fn nearest_joint(turn: F64, count: Count, angle: F64) -> F64 {
   turn + block * ((angle - turn) / block).round()
 }
 
+fn take_first(edit shapes: List<Shape>, count: Int) -> List<Shape> {
+  rest = shapes.split_off(count)
+  replace(edit shapes, rest)
+}
+
 fn expect_full_size_templates(made: Plan) {
   printed = paper.print(svg(made))
   expect printed.holds_everything() and printed.has_ruler()
 
-  (circles, outlines, texts) = (printed.all(:circle), printed.all(:outline), printed.all(:text))
-  expect circles.size == 3 * made.rings.size
-    and outlines.size == made.rings.sum(ring => Int(ring.count))
+  var circles = printed.all(:circle), outlines = printed.all(:outline)
+  texts = printed.all(:text)
 
-  var earlier = List<(Place, F64)>(), drawn = 0, turn = 0.0
+  var earlier = List<(Place, F64)>(), below: Count? = none, turn = 0.0
   for index, ring in made.rings {
-    (number, count) = (index + 1, ring.count)
-    (inner, outer, gluing) = (circles[3 * index], circles[3 * index + 1], circles[3 * index + 2])
+    number = index + 1
+    own = take_first(edit circles, if ring.cut is :disc(_) { 2 } else { 3 })
+    gluing = own[own.size - 1]
     center = gluing.points[0]
-    radius = F64(ring.block.long_edge) / 2.0 / (pi / F64(count)).sin()
-    expect inner.is_circle(center, F64(ring.limits.inner)) and inner.stroke == "#d8402f"
-    expect outer.is_circle(center, F64(ring.limits.outer)) and outer.stroke == "#d8402f"
-    expect gluing.is_circle(center, radius) and gluing.stroke == "#1f5fa8"
-    if index > 0 {
-      turn += pi / F64(first_shared_multiple(made.rings[index - 1].count, count))
-    }
+    var radius = F64(ring.limits.outer)
+    if ring.cut is :blocks(count, block) {
+      radius = F64(block.long_edge) / 2.0 / (pi / F64(count)).sin()
+      expect own[0].is_circle(center, F64(ring.limits.inner)) and own[0].stroke == "#d8402f"
+      expect own[1].is_circle(center, F64(ring.limits.outer)) and own[1].stroke == "#d8402f"
 
-    start = if made.design.is_ring_by_ring() {
-      nearest_joint(turn, count, outlines[drawn].points[1].angle_around(center))
+      drawn = take_first(edit outlines, count)
+      turn = if below is some(other) {
+        turn + pi / F64(first_shared_multiple(other, count))
+      } else {
+        0.0
+      }
+
+      start = if made.design.is_ring_by_ring() {
+        nearest_joint(turn, count, drawn[0].points[1].angle_around(center))
+      } else {
+        pi * F64(index % 2) / F64(count)
+      }
+
+      expect_blocks(drawn, center, block, start)
+      below = count
     } else {
-      pi * F64(index % 2) / F64(count)
+      expect own[0].is_circle(center, radius)
+      below = none
     }
 
-    expect_blocks(outlines[drawn..drawn + count], center, ring.block, start)
-    drawn += count
+    expect gluing.is_circle(center, radius) and gluing.stroke == "#1f5fa8"
 
     // The sheet's title and key come first, and then two lines under each template.
     (caption, sizes) = (texts[2 * number], texts[2 * number + 1])
@@ -133,6 +149,8 @@ fn expect_full_size_templates(made: Plan) {
     expect earlier.all(((other, its_radius)) => center.distance(other) > radius + its_radius)
     earlier.push((center, radius))
   }
+
+  expect circles.is_empty() and outlines.is_empty()
 }
 
 // Thin boards would make thousands of blocks, and a slow test.
@@ -169,6 +187,16 @@ test "each template is turned from the one below, and the turns add up" {
   // The turns are 7.5, 7.5, 3.75 and 11.25 degrees, and the last 30 is a whole block and 7.5.
   firsts = joints_on_paper(drum([12, 24, 12, 16, 16])).map(joints => joints[0].round_to(2))
   expect firsts == [0.0, 7.5, 15.0, 18.75, 7.5]
+}
+
+test "a disc's template is a circle, and the ring above it isn't turned" {
+  cup = "wall 8\nblocks 12\nthickness 10\npoint 50 0\npoint 50 44\nboard 106 oak"
+  made = plan.make(design.parse("{cup}\nring 3 disc"))
+  expect_full_size_templates(made)
+  expect svg(made).contains("Ring 3, circle 106.0 across")
+  expect svg(made).contains("one solid disc, 10.0 thick, board 106.0 oak")
+  expect joints_on_paper(made).map(joints => joints.first().map(angle => angle.round_to(2)))
+    == [0.0, 15.0, none, 0.0, 15.0]
 }
 
 type Counts = List<Count> where 2 <= it.size <= 5

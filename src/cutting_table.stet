@@ -84,13 +84,13 @@ fn cell(column: Column, number: Int, ring: Ring) -> Text {
     :from => mm(ring.limits.bottom)
     :to => mm(ring.limits.top)
     :thick => mm(ring.limits.thickness())
-    :blocks => "{ring.count}"
-    :angle => angle_text(ring.count)
+    :blocks => if ring.cut is :blocks(count, _) { "{count}" } else { "disc" }
+    :angle => if ring.cut is :blocks(count, _) { angle_text(count) } else { "-" }
     :inner => if ring.limits.inner == 0 { "solid" } else { mm(ring.limits.inner) }
     :outer => mm(ring.limits.outer)
-    :width => mm(ring.block.width)
-    :long_edge => mm(ring.block.long_edge)
-    :short_edge => rounded_mm(ring.block.short_edge)
+    :width => mm(ring.cut.width())
+    :long_edge => if ring.cut is :blocks(_, block) { mm(block.long_edge) } else { "-" }
+    :short_edge => if ring.cut is :blocks(_, block) { rounded_mm(block.short_edge) } else { "-" }
     :strip => whole_mm(ring.strip_length)
     :board => board_text(ring.board)
   }

@@ -1,6 +1,8 @@
 import math { pi, tau }
 import ./design { Design }
-import ./samples { Bowl, Moves, SmallFoot, SmallMargin, SmallThickness, design_from, knots_from }
+import ./samples {
+  Bowl, Moves, SmallFoot, SmallMargin, SmallThickness, block_of, design_from, knots_from,
+}
 
 // The wood that a turner gets by following a row of the table, in micrometers.
 data GluedRing { bottom: F64, top: F64, hole: F64, outer_face: F64 }
@@ -99,8 +101,8 @@ test "the table has every ring, with the numbers that were proved" (bowl: Bowl) 
   for index, row in rows {
     ring = made.rings[index]
     expect row.limits == ring.limits and row.strip == ring.strip_length
-    expect row.width == ring.block.width and row.long_edge == ring.block.long_edge
-    expect row.short_edge % 100 == 0 and (row.short_edge - ring.block.short_edge).abs() <= 50
+    expect row.width == block_of(ring).width and row.long_edge == block_of(ring).long_edge
+    expect row.short_edge % 100 == 0 and (row.short_edge - block_of(ring).short_edge).abs() <= 50
     expect row.limits.inner % 100 == 0 and row.limits.outer % 100 == 0 and row.strip % 1000 == 0
     expect row.board == (bowl.board_widths.filter(width => width >= row.width).min() else 100_000)
   }

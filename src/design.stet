@@ -25,7 +25,7 @@ pub data Design {
 pub fn Design.recipe(self, ring: Int) -> Recipe {
   @choices.recipe(ring, Recipe {
     thickness: @board_thickness,
-    count: @blocks_per_ring,
+    form: :blocks(@blocks_per_ring),
     wood: @wood,
   })
 }
@@ -92,7 +92,7 @@ pub fn Invalid.message(self) -> Text {
     :bad_board_thickness => "a board's thickness is from 0.1 to 10000 mm, as in 28x6"
     :x_as_name => "a name can't begin with the word x: write a size with no spaces, as in 28x6"
     :unknown_wood(name) => "no board is named \"{name}\""
-    :bad_setting => "a ring takes one or more of these settings: thickness, blocks, wood"
+    :bad_setting => "a ring takes one or more of these settings: thickness, blocks, disc, wood"
     :given_twice(clash) =>
       "ring {clash.ring} was already given {clash.aspect.wording}, on line {clash.earlier_line}"
     :above_the_top(count) => "the bowl has only {count.with_noun("ring", "rings")}"
@@ -194,8 +194,9 @@ fn Draft.read_setting(edit self, line: Int, words: [Str]) -> (Setting, Int) {
     }
     "blocks" => {
       count = read_count(values.first_items(1)) else fail Problem.bad_values(:blocks)
-      (:blocks(count), 2)
+      (:form(:blocks(count)), 2)
     }
+    "disc" => (:form(:disc), 1)
     "wood" => (:wood(@read_wood(line, values) else fail Problem.bad_values(:wood)), words.size)
     else => fail Problem.bad_setting
   }

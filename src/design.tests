@@ -74,6 +74,7 @@ test "a bad line is refused with its number" {
     ("ring 2 blocks", :bad_values(:blocks)),
     ("ring 2 blocks 2", :bad_values(:blocks)),
     ("ring 2 blocks 361", :bad_values(:blocks)),
+    ("ring 2 disc 12", :bad_setting),
     ("ring 2 wood", :bad_values(:wood)),
     ("ring 2 wood oak thickness 6", :unknown_wood("oak thickness 6")),
     ("point 70", :bad_values(:point)),
@@ -170,12 +171,12 @@ test "several lines, anywhere, may speak of a ring, and the design gives the res
     "ring 2-3 wood red oak\n{shortest}{woods}\nring 3-4 thickness 6\nring 5-5 blocks 3 thickness 7 wood red oak\nring 1-2 blocks 24"
   )
   expect List.filled_by(6, index => read.recipe(index + 1)) == [
-    Recipe { thickness: 19_000, count: 24, wood: "ash" },
-    Recipe { thickness: 19_000, count: 24, wood: "red oak" },
-    Recipe { thickness: 6000, count: 12, wood: "red oak" },
-    Recipe { thickness: 6000, count: 12, wood: "ash" },
-    Recipe { thickness: 7000, count: 3, wood: "red oak" },
-    Recipe { thickness: 19_000, count: 12, wood: "ash" },
+    Recipe { thickness: 19_000, form: :blocks(24), wood: "ash" },
+    Recipe { thickness: 19_000, form: :blocks(24), wood: "red oak" },
+    Recipe { thickness: 6000, form: :blocks(12), wood: "red oak" },
+    Recipe { thickness: 6000, form: :blocks(12), wood: "ash" },
+    Recipe { thickness: 7000, form: :blocks(3), wood: "red oak" },
+    Recipe { thickness: 19_000, form: :blocks(12), wood: "ash" },
   ]
 }
 
@@ -189,6 +190,15 @@ test "a setting given twice for one ring is refused on the later line" {
       "ring 3 wood oak\n\nring 1-9 wood ash",
       "line 3: ring 3 was already given its wood, on line 1",
     ),
+    (
+      "ring 1-2 blocks 16\nring 2 disc",
+      "line 2: ring 2 was already given blocks or disc, on line 1",
+    ),
+    (
+      "ring 2 disc\nring 1-2 blocks 16",
+      "line 2: ring 2 was already given blocks or disc, on line 1",
+    ),
+    ("ring 1 disc disc", "line 1: ring 1 was already given blocks or disc, on line 1"),
     ("ring 1 thickness 6 thickness 7", "line 1: ring 1 was already given its thickness, on line 1"),
   )
   expect problem_in(lines)?.message() == message

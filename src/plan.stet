@@ -1,19 +1,12 @@
-// Turns a design into a stack of rings, each with its blocks and its board.
-import ./blocks { Block, Count, Miter }
+// Turns a design into a stack of rings, each with its cut and its board.
 import ./curve { Piece }
+import ./cuts { Cut }
 import ./design { Board, Design, Invalid }
 import ./length { mm, shop_step }
-import ./safety { holds_wall, is_snug }
+import ./safety { holds_wall, is_snug, is_snug_outside }
 import ./slices { Slice }
 
-pub data Ring {
-  limits: Slice,
-  count: Count,
-  block: Block,
-  board: Board,
-  strip_length: Int,
-  unflipped_length: Int,
-}
+pub data Ring { limits: Slice, cut: Cut, board: Board, strip_length: Int, unflipped_length: Int }
 
 // The rings are listed from the bottom up.
 pub data Plan { design: Design, surface: List<Piece>, rings: List<Ring> }
@@ -58,7 +51,7 @@ pub fn make(design: Design) -> Plan {
 
   claim if succeeds {
     result.rings.size == needs.size and every index, ring in result.rings {
-      ring.block.width == needs[index].width and is_best(ring.board, design, needs[index])
+      ring.cut.width() == needs[index].width and is_best(ring.board, design, needs[index])
     }
   }
 
@@ -87,7 +80,7 @@ pub fn make(design: Design) -> Plan {
   }
 
   claim if succeeds {
-    every index, ring in result.rings { ring.count == design.recipe(index + 1).count }
+    every index, ring in result.rings { ring.cut.has_form(design.recipe(index + 1).form) }
   }
 
   // No ring starts above the rim's margin.
@@ -107,7 +100,7 @@ pub fn make(design: Design) -> Plan {
   }
 
   claim if succeeds {
-    every ring in result.rings { has_right_strip(ring, design) }
+    every ring in result.rings { ring.cut.is_right_strip(ring.strip_length, design.kerf) }
   }
 
   claim if succeeds {
@@ -125,11 +118,10 @@ pub fn make(design: Design) -> Plan {
     invariant rings.size + unmet.size == done
 
     recipe = design.recipe(done + 1)
-    miter = Miter(recipe.count)
-    block = miter.block(limits.inner, limits.outer)
+    cut = Cut(recipe.form, limits)
     need = Need {
       ring: done + 1,
-      width: block.width,
+      width: cut.width(),
       thickness: recipe.thickness,
       wood: recipe.wood,
     }
@@ -140,12 +132,11 @@ pub fn make(design: Design) -> Plan {
     }
 
     rings.push(Ring {
-      limits,
-      count: recipe.count,
-      block,
+      limits: if cut is :disc(_) { Slice { ..limits, inner: 0 } } else { limits },
+      cut,
       board,
-      strip_length: miter.strip_length(block, design.kerf),
-      unflipped_length: miter.unflipped_length(block, design.kerf),
+      strip_length: cut.strip_length(design.kerf),
+      unflipped_length: cut.unflipped_length(design.kerf),
     })
   }
 
@@ -169,8 +160,7 @@ fn needs_of(design: Design) -> List<Need> {
     slices.stack(curve.surface(design.knots), design.wall, ring => design.recipe(ring).thickness)
   List.filled_by(stack.size, index => Need {
     ring: index + 1,
-    width: Miter(design.recipe(index + 1).count)
-      .block(stack[index].inner, stack[index].outer).width,
+    width: Cut(design.recipe(index + 1).form, stack[index]).width(),
     thickness: stack[index].top - stack[index].bottom,
     wood: design.recipe(index + 1).wood,
   })
@@ -181,27 +171,22 @@ pub spec fn height_after(rings: [Ring], count: Int, design: Design) -> Int {
   if count == 0 { -design.wall.margin } else { rings[count - 1].limits.top }
 }
 
-// The wall is inside the ring's limits, and its blocks have a size and cover those limits.
+// The wall is inside the ring's limits, and its blocks or its disc have a size and cover those
+// limits.
 spec fn is_sound(ring: Ring, design: Design, surface: [Piece]) -> Bool {
   holds_wall(surface, design.wall, ring.limits)
-    and ring.block.long_edge > 0
-    and ring.block.width > 0
-    and Miter(ring.count).covers(ring.block, ring.limits.inner, ring.limits.outer)
+    and ring.cut.is_whole()
+    and ring.cut.covers(ring.limits)
 }
 
 // The ring asks for no more wood than its wall needs, so it doesn't pass over a board that would
-// do.
+// do. A disc has no hole, whatever the wall needs.
 spec fn is_lean(ring: Ring, design: Design, surface: [Piece]) -> Bool {
-  is_snug(surface, design.wall, ring.limits, shop_step)
-    and Miter(ring.count).is_smallest(ring.block, ring.limits.inner, ring.limits.outer)
-}
-
-// With the turner's saw, the strip yields the ring's blocks, and has less than 2 mm to spare.
-spec fn has_right_strip(ring: Ring, design: Design) -> Bool {
-  miter = Miter(ring.count)
-  miter.leaves_short_edge(ring.block)
-    and miter.yields(ring.strip_length, ring.block, design.kerf)
-    and not miter.yields(ring.strip_length - 2000, ring.block, design.kerf)
+  ring.cut.is_smallest(ring.limits) and match ring.cut {
+    :blocks(_, _) => is_snug(surface, design.wall, ring.limits, shop_step)
+    :disc(_) =>
+      ring.limits.inner == 0 and is_snug_outside(surface, design.wall, ring.limits, shop_step)
+  }
 }
 
 spec fn suits(board: Board, design: Design, need: Need) -> Bool {

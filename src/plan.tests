@@ -1,3 +1,6 @@
+import ./blocks { Block }
+import ./samples { block_of }
+
 // The rings of this cylinder need strips 53.2, 15.6 and 15.6 mm wide.
 fn cylinder(boards: Str) -> Plan {
   make(design.parse("wall 8\nblocks 12\nthickness 20\npoint 50 0\npoint 50 38\n{boards}"))
@@ -5,7 +8,7 @@ fn cylinder(boards: Str) -> Plan {
 
 test "each ring takes the narrowest board that is wide enough, in whatever order they're listed" {
   rings = cylinder("board 100\nboard 15.599\nboard 53.2\nboard 20\nboard 15.6").rings
-  expect rings.map(ring => ring.block.width) == [53_200, 15_600, 15_600]
+  expect rings.map(ring => block_of(ring).width) == [53_200, 15_600, 15_600]
   expect rings.map(ring => ring.board.width) == [53_200, 15_600, 15_600]
 }
 
@@ -86,7 +89,7 @@ test "a curve that hugs the axis still gets blocks that can be measured" {
   needle = "wall 3\nmargin 0\nblocks 12\nthickness 2\nboard 90\npoint 0 0\npoint 5 60\npoint 80 70"
   lowest = make(design.parse(needle)).rings[0]
   expect lowest.limits.outer == 100
-  expect lowest.block == Block { long_edge: 100, short_edge: 0, width: 200 }
+  expect block_of(lowest) == Block { long_edge: 100, short_edge: 0, width: 200 }
 }
 
 test "a ring that holds only the margin over the rim takes the narrowest board that will do" {

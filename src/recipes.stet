@@ -2,28 +2,31 @@
 import ./blocks { Count }
 import ./length { Thickness }
 
-// With no wood, a board of any name will do.
-pub data Recipe { thickness: Thickness, count: Count, wood: Text? }
+// A disc is one solid piece.
+pub type Form = blocks(Count) | disc
 
-pub type Setting = thickness(Thickness) | blocks(Count) | wood(Text)
+// With no wood, a board of any name will do.
+pub data Recipe { thickness: Thickness, form: Form, wood: Text? }
+
+pub type Setting = thickness(Thickness) | form(Form) | wood(Text)
 
 // The part of a recipe that a setting decides.
 pub table Aspect | wording: Str {
   thickness      | "its thickness"
-  form           | "its blocks"
+  form           | "blocks or disc"
   wood           | "its wood"
 }
 
 pub table Setting.aspect(self) -> Aspect {
   :thickness(_) => :thickness
-  :blocks(_)    => :form
+  :form(_)      => :form
   :wood(_)      => :wood
 }
 
 pub spec fn Recipe.has(self, setting: Setting) -> Bool {
   match setting {
     :thickness(thickness) => @thickness == thickness
-    :blocks(count) => @count == count
+    :form(form) => @form == form
     :wood(name) => @wood == name
   }
 }
@@ -82,7 +85,7 @@ pub fn Choices.recipe(self, ring: Int, usual: Recipe) -> Recipe {
   }
 
   claim decides(@all, ring, :thickness) or result.thickness == usual.thickness
-  claim decides(@all, ring, :form) or result.count == usual.count
+  claim decides(@all, ring, :form) or result.form == usual.form
   claim decides(@all, ring, :wood) or result.wood == usual.wood
 
   var recipe = usual
@@ -90,7 +93,7 @@ pub fn Choices.recipe(self, ring: Int, usual: Recipe) -> Recipe {
     if not choice.rings.has(ring) { continue }
     match choice.setting {
       :thickness(thickness) => recipe.thickness = thickness
-      :blocks(count) => recipe.count = count
+      :form(form) => recipe.form = form
       :wood(name) => recipe.wood = name
     }
   }

@@ -29,17 +29,20 @@ pub spec fn is_snug(surface: [Piece], wall: Wall, slice: Slice, slack: Int) -> B
   Slice { bottom, top, inner, outer } = slice
   if outer <= slack { return true }  // The whole slice is no wider than that.
 
-  needs_outer = any wood: Spot {
-    is_in_wall(surface, wall.thickness, wood)
-      and margin_reaches_out(wood, wall.margin, bottom, top, outer - slack)
-  }
-
   needs_inner = any wood: Spot {
     is_in_wall(surface, wall.thickness, wood)
       and margin_reaches_in(wood, wall.margin, bottom, top, inner + slack)
   }
 
-  needs_outer and needs_inner
+  is_snug_outside(surface, wall, slice, slack) and needs_inner
+}
+
+// The same, of the outer limit alone.
+pub spec fn is_snug_outside(surface: [Piece], wall: Wall, slice: Slice, slack: Int) -> Bool {
+  slice.outer <= slack or any wood: Spot {
+    is_in_wall(surface, wall.thickness, wood)
+      and margin_reaches_out(wood, wall.margin, slice.bottom, slice.top, slice.outer - slack)
+  }
 }
 
 // Some spot from `bottom` to `top` is within the margin of `wood`, and is at `radius` or outside

@@ -1,7 +1,8 @@
 // Bowls for the tests of several modules.
-import ./blocks { Count }
+import ./blocks { Block, Count }
 import ./curve { Knot, Point }
 import ./design { Board, Design }
+import ./plan { Ring }
 import ./slices { Wall }
 
 // A smooth knot, in whole millimeters.
@@ -10,6 +11,11 @@ pub fn knot(radius: Int, height: Int) -> Knot {
 }
 
 pub fn corner(radius: Int, height: Int) -> Knot { Knot { ..knot(radius, height), is_corner: true } }
+
+pub fn block_of(ring: Ring) -> Block {
+  :blocks(_, block) = ring.cut else panic("this ring is a disc")
+  block
+}
 
 // The next knot of a generated curve, in micrometers. Curves are small so that tests are quick.
 pub data Move { radius: SmallRadius, rise: SmallRise, is_corner: Bool }

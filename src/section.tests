@@ -27,6 +27,13 @@ test "each ring is drawn at its limits" {
   expect drawn.contains(`<rect x="39.0" y="-57.0" width="14.0" height="20.0"`)
 }
 
+test "each ring is drawn at its own height, and a disc from the axis out" {
+  cup = "wall 8\nblocks 12\nthickness 20\npoint 50 0\npoint 50 38\nboard 106"
+  drawn = svg(plan.make(design.parse("{cup}\nring 2 disc thickness 6")))
+  expect drawn.contains(`<rect x="0.0" y="-23.0" width="53.0" height="6.0"`)
+  expect drawn.contains(`<rect x="39.0" y="-43.0" width="14.0" height="20.0"`)
+}
+
 test "the wall is drawn with its floor, and the margin around it" {
   drawn = cup_section("")
   wall = value_after(drawn, `class="wall" points="`).words().list()

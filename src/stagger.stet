@@ -7,9 +7,10 @@ import ./plan { Ring }
 pub fn turns(rings: [Ring]) -> List<F64> {
   var found = List<F64>(), turn = 0.0
   for index, ring in rings {
-    if index > 0 {
-      (below, count) = (rings[index - 1].count, ring.count)
+    if index > 0 and rings[index - 1].cut is :blocks(below, _) and ring.cut is :blocks(count, _) {
       turn = turn * F64(count) / F64(below) + F64(count) / F64(common_multiple(below, count))
+    } else {
+      turn = 0.0  // Neither the bench nor a disc has joints.
     }
 
     found.push(turn.floor_mod(2.0))
