@@ -1,6 +1,13 @@
 // Whole runs of designs that choose for each ring.
+import math { pi, tau }
 import server/scenarios { CommandResult, run_command }
+import ./blocks { Count }
+import ./cutting_table
+import ./design
+import ./length { mm }
 import ./main
+import ./plan
+import ./samples { Bowl, SmallThickness, design_from }
 
 fn expect_table(bowl: Str, table: Str) {
   scenarios.run(main.main, autostart: false, () => {
@@ -151,4 +158,180 @@ test "a disc may be any ring, and a board of just its Width will do" with scenar
 
     """
   expect_table(bowl, table)
+}
+
+fn expect_refusal(bowl: Str, exit_code: u8, message: Str) {
+  scenarios.run(main.main, autostart: false, () => {
+    expect run_command("-", input: bowl)
+      == CommandResult { exit_code, stderr: "bowlplan: {message}\n" }
+  })
+}
+
+const cone = "wall 8\nblocks 12\nthickness 19\nboard 90 oak\npoint 40 0\npoint 57 44"
+
+test "a wood that is either too narrow or too thin gives no plan" with scenarios {
+  message = """
+    no board suits 2 rings:
+      ring 2 needs one 23.8 mm wide and 19.0 thick, of padauk
+      ring 3 needs one 19.9 mm wide and 19.0 thick, of padauk
+    """
+  expect_refusal("{cone}\nboard 15x25 padauk\nboard 90x6 padauk\nring 2-3 wood padauk", 1, message)
+}
+
+test "a bad design is refused with its line" with scenarios {
+  (lines, message) = each(
+    ("ring 1 thickness 12\nring 3-5 blocks 16", "line 8: the bowl has only 3 rings"),
+    (
+      "ring 1-2 blocks 16\nring 2 disc",
+      "line 8: ring 2 was already given blocks or disc, on line 7",
+    ),
+    ("ring 2 wood oak thickness 6", "line 7: no board is named \"oak thickness 6\""),
+    (
+      "board 40 x 6 padauk",
+      "line 7: a name can't begin with the word x: write a size with no spaces, as in 28x6",
+    ),
+  )
+  expect_refusal("{cone}\n{lines}", 2, message)
+}
+
+// A generated design, with what is wished for its lowest rings, and more boards.
+data Pattern { bowl: Bowl, wood: Wood?, wishes: Wishes, stock: Stock }
+data Wish { thickness: SmallThickness?, count: Count?, is_disc: Bool, wood: Wood? }
+data Plank { width: PlankWidth, thickness: SmallThickness?, wood: Wood }
+type PlankWidth = Int where 100 <= it <= 100_000
+type Wishes = List<Wish> where it.size <= 8
+type Stock = List<Plank> where it.size <= 8
+
+table Wood | text: Str {
+  oak      | "oak"
+  red_oak  | "red oak"
+  ash      | "ash"
+}
+
+// The last boards suit any ring, so there is always a plan.
+fn Pattern.planks(self) -> List<Plank> {
+  @stock + Wood.all.map(wood => Plank { width: 100_000, thickness: 9000, wood })
+}
+
+fn Plank.size(self) -> Text {
+  if @thickness is some(thickness) { "{mm(@width)}x{mm(thickness)}" } else { mm(@width) }
+}
+
+// The wishes for the rings that there are, with the design's own settings for the rest.
+fn Pattern.rings(self) -> List<Wish> {
+  knots = design_from(@bowl).knots
+  var rings = List<Wish>(), height = 0
+  while height < knots[knots.size - 1].at.height + 2 * @bowl.margin {
+    var wish = Wish { thickness: none, count: none, is_disc: false, wood: none }
+    if rings.size < @wishes.size { wish = @wishes[rings.size] }
+    height += wish.thickness else @bowl.board_thickness
+    rings.push(wish)
+  }
+
+  rings
+}
+
+fn Pattern.text(self) -> Text {
+  var text = ""
+  for index, wish in @rings() {
+    ring = "ring {index + 1}"
+    if wish.thickness is some(thickness) { text.add("{ring} thickness {mm(thickness)}\n") }
+    if wish.wood is some(wood) { text.add("{ring} wood {wood.text}\n") }
+    if wish.is_disc {
+      text.add("{ring} disc\n")
+    } else if wish.count is some(count) {
+      text.add("{ring} blocks {count}\n")
+    }
+  }
+
+  text.add("wall {mm(@bowl.wall)}\nmargin {mm(@bowl.margin)}\nkerf {mm(@bowl.kerf)}\n")
+  text.add("blocks {@bowl.count}\nthickness {mm(@bowl.board_thickness)}\n")
+  if @wood is some(wood) { text.add("wood {wood.text}\n") }
+  for plank in @planks() { text.add("board {plank.size()} {plank.wood.text}\n") }
+  for knot in design_from(@bowl).knots {
+    keyword = if knot.is_corner { "corner" } else { "point" }
+    text.add("{keyword} {mm(knot.at.radius)} {mm(knot.at.height)}\n")
+  }
+
+  text
+}
+
+// The board for a ring, found the slow way.
+fn Pattern.board_for(self, width: F64, thickness: Int, wood: Wood?) -> Text {
+  var best: (Int, Int, Text)? = none
+  for plank in @planks() {
+    (wide, thick) = (Int(plank.width), Int(plank.thickness else @bowl.board_thickness))
+    if F64(wide) < width or thick < thickness { continue }
+    if wood is some(asked) and asked != plank.wood { continue }
+    if best is some((best_wide, best_thick, _)) and (best_wide, best_thick) <= (wide, thick) {
+      continue
+    }
+
+    best = (wide, thick, "{plank.size()} {plank.wood.text}")
+  }
+
+  (best else panic("the last boards suit any ring")).2
+}
+
+fn micrometers(cell: Str) -> F64 {
+  (1000.0 * (cell.to_float() else panic("{cell} isn't a number"))).round()
+}
+
+// The wood that a turner gets by following a row of the table, in micrometers.
+data MadeRing { bottom: F64, top: F64, hole: F64, outer_face: F64 }
+
+test "following the table makes each ring as asked, with the curve and its margin in the wood" (
+  pattern: Pattern,
+) {
+  bowl = pattern.bowl
+  printed = cutting_table.text(plan.make(design.parse(pattern.text())))
+  rows = printed.split_text("\n\n").list()[1].lines()[1..].map(row => {
+    row.split_text("  ").map(cell => "{cell.trim()}").filter(cell => not cell.is_empty())
+  })
+
+  expect rows.size == pattern.rings().size
+  var made = List<MadeRing>(), bottom = -bowl.margin
+  for index, wish in pattern.rings() {
+    cells = rows[index]
+    thickness = wish.thickness else bowl.board_thickness
+    top = bottom + thickness
+    expect cells[1] == mm(bottom) and cells[2] == mm(top) and cells[3] == mm(thickness)
+
+    (width, strip) = (micrometers(cells[8]), micrometers(cells[11]))
+    expect cells[12] == pattern.board_for(width, thickness, wish.wood else pattern.wood)
+
+    var ring = MadeRing { bottom: F64(bottom), top: F64(top), hole: 0.0, outer_face: width / 2.0 }
+    if wish.is_disc {
+      expect cells[4] == "disc" and cells[6] == "solid" and width == 2.0 * micrometers(cells[7])
+      expect 0.0 <= strip - width - 2.0 * F64(bowl.kerf) < 1000.0
+    } else {
+      count = wish.count else bowl.count
+      expect cells[4] == "{count}" and cells[5] == cutting_table.angle_text(count)
+
+      (angle, long_edge) = (pi / F64(count), micrometers(cells[9]))
+      ring.outer_face = long_edge / 2.0 / angle.tan()
+      ring.hole = (ring.outer_face - width) / angle.cos()
+      slant = min(width * angle.tan(), long_edge / 2.0)
+      cuts = F64((count + 1) * bowl.kerf) / angle.cos()
+      expect 0.0 <= strip - cuts - slant - F64(count) * (long_edge - slant) < 2000.0
+    }
+
+    made.push(ring)
+    bottom = top
+  }
+
+  expect printed.contains(", {mm(bottom + bowl.margin)} high\nSaw ")
+  for knot in design_from(bowl).knots {
+    for depth in [0, Int(bowl.wall)] {
+      for step in 0..24 {
+        angle = tau * F64(step) / 24.0
+        radius = (F64(max(knot.at.radius - depth, 0)) + F64(bowl.margin) * angle.cos()).abs()
+        height = F64(knot.at.height) + F64(bowl.margin) * angle.sin()
+        expect made.any(ring => {
+          ring.bottom - 0.001 <= height <= ring.top + 0.001
+            and ring.hole <= radius <= ring.outer_face
+        })
+      }
+    }
+  }
 }
