@@ -40,6 +40,8 @@ pub fn Cut.strip_length(self, kerf: Length) -> Int {
 }
 
 pub fn Cut.unflipped_length(self, kerf: Length) -> Int {
+  proved require @is_whole()
+
   match self {
     :blocks(count, block) => Miter(count).unflipped_length(block, kerf)
     :disc(_) => @strip_length(kerf)

@@ -3,7 +3,7 @@ import unicode
 import ./blocks { Count }
 import ./curve { Knot, Point }
 import ./length { Length, Thickness }
-import ./recipes { Choice, Choices, Clash, Range, Recipe, Setting }
+import ./recipes { Choice, Choices, Clash, Range, Recipe, Setting, decides }
 import ./slices { Wall }
 
 // A board with no thickness of its own has the design's. The name may be empty.
@@ -23,6 +23,11 @@ pub data Design {
 
 // Rings count from 1.
 pub fn Design.recipe(self, ring: Int) -> Recipe {
+  // What a ring isn't given comes from the design's own lines.
+  claim decides(@choices.all, ring, :thickness) or result.thickness == @board_thickness
+  claim decides(@choices.all, ring, :form) or result.form == :blocks(@blocks_per_ring)
+  claim decides(@choices.all, ring, :wood) or result.wood == @wood
+
   @choices.recipe(ring, Recipe {
     thickness: @board_thickness,
     form: :blocks(@blocks_per_ring),

@@ -3,6 +3,7 @@
 import ./curve { Knot, Piece }
 import ./design { Design }
 import ./plan { Ring }
+import ./recipes { Choice }
 import ./safety { Spot, is_behind, is_in_wall, is_level, is_near, is_within }
 
 pub spec fn is_in_wood(rings: [Ring], spot: Spot) -> Bool {
@@ -42,6 +43,27 @@ proof fn some_ring_is_level(rings: [Ring], design: Design, count: Int, spot: Spo
 
   if count > 1 and spot.height <= rings[count - 1].limits.bottom {
     some_ring_is_level(rings, design, count - 1, spot)
+  }
+}
+
+// Each ring that a `ring` line speaks of is in the plan, and is made as that line says.
+pub proof fn choice_is_kept(design: Design, choice: Choice, number: Int) {
+  require design.choices.all.has(choice), choice.rings.first <= number <= choice.rings.last
+  claim if plan.make(design) returns made {
+    made.rings.get(number - 1) is some(ring) and match choice.setting {
+      :thickness(thickness) => ring.limits.top - ring.limits.bottom == thickness
+      :form(form) => ring.cut.has_form(form)
+      :wood(name) => ring.board.name == name
+    }
+  }
+}
+
+// No ring is to be sawn from a board that isn't listed, or is too small for it.
+pub proof fn board_is_large_enough(design: Design, index: Int) {
+  claim if plan.make(design) returns made and made.rings.get(index) is some(ring) {
+    design.boards.has(ring.board)
+      and ring.board.width >= ring.cut.width()
+      and (ring.board.thickness else design.board_thickness) >= ring.limits.top - ring.limits.bottom
   }
 }
 

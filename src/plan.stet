@@ -37,15 +37,16 @@ pub fn Unsuited.message(self) -> Text {
 }
 
 pub fn make(design: Design) -> Plan {
-  // A design is refused exactly when it speaks of a ring above the top, or no board suits some
-  // ring. The first of those comes first.
-  spec needs = needs_of(design)
-  spec is_too_short = any choice in design.choices.all { choice.rings.last > needs.size }
+  // A design is refused exactly when it speaks of a ring above the top, or else when no board suits
+  // some ring.
+  spec levels = stack_for(design, curve.surface(design.knots))
+  spec needs = needs_of(design, levels)
+  spec is_too_short = any choice in design.choices.all { choice.rings.last > levels.size }
   claim fails == (is_too_short or any need in needs { has_no_board(design, need) })
   claim (fails Invalid { .. }) == is_too_short
   claim if fails Invalid { line, problem } {
     problem is :above_the_top(count)
-      and count == needs.size
+      and count == levels.size
       and any choice in design.choices.all { line == choice.line and choice.rings.last > count }
   }
 
@@ -108,62 +109,95 @@ pub fn make(design: Design) -> Plan {
   }
 
   surface = curve.surface(design.knots)
-  stack = slices.stack(surface, design.wall, ring => design.recipe(ring).thickness)
+  stack = stack_for(design, surface)
   if design.choices.all.first_where(choice => choice.rings.last > stack.size) is some(choice) {
     fail Invalid { line: choice.line, problem: :above_the_top(stack.size) }
   }
 
-  var rings = List<Ring>(), unmet = List<Need>()
+  boards = choose_boards(design, needs_of(design, stack))
+  var rings = List<Ring>()
   for done, limits in stack {
-    invariant rings.size + unmet.size == done
-
-    recipe = design.recipe(done + 1)
-    cut = Cut(recipe.form, limits)
-    need = Need {
-      ring: done + 1,
-      width: cut.width(),
-      thickness: recipe.thickness,
-      wood: recipe.wood,
+    invariant rings.size == done
+    invariant every index, ring in rings {
+      ring.limits.bottom == stack[index].bottom
+        and ring.limits.top == stack[index].top
+        and ring.cut == Cut(design.recipe(index + 1).form, stack[index])
+        and ring.board == boards[index]
     }
 
-    board = best_board(design, need) else {
-      unmet.push(need)
-      continue
-    }
-
+    cut = Cut(design.recipe(done + 1).form, limits)
     rings.push(Ring {
       limits: if cut is :disc(_) { Slice { ..limits, inner: 0 } } else { limits },
       cut,
-      board,
+      board: boards[done],
       strip_length: cut.strip_length(design.kerf),
       unflipped_length: cut.unflipped_length(design.kerf),
     })
   }
 
-  if unmet.max_by(need => need.width) is some(widest) {
-    if design.is_ring_by_ring() { fail Unsuited { needs: unmet } }
-    fail NoBoard { ring: widest.ring, width: widest.width }
-  }
-
-  // This makes the proof about refusals much quicker.
-  prove every index, need in needs {
-    design.boards.has(rings[index].board) and suits(rings[index].board, design, need)
-  }
-
   Plan { design, surface, rings }
 }
 
-// What each ring needs, whatever boards there are. Only claims use this, so that
-// they don't share a slip with `make`.
-fn needs_of(design: Design) -> List<Need> {
-  stack =
-    slices.stack(curve.surface(design.knots), design.wall, ring => design.recipe(ring).thickness)
-  List.filled_by(stack.size, index => Need {
-    ring: index + 1,
-    width: Cut(design.recipe(index + 1).form, stack[index]).width(),
-    thickness: stack[index].top - stack[index].bottom,
-    wood: design.recipe(index + 1).wood,
+// Finds a board for each need, or fails if any has none.
+fn choose_boards(design: Design, needs: [Need]) -> List<Board> {
+  claim fails == any need in needs { has_no_board(design, need) }
+  claim if succeeds {
+    result.size == needs.size
+      and every index, need in needs { is_best(result[index], design, need) }
+  }
+
+  claim if fails Unsuited { needs: listed } {
+    design.is_ring_by_ring() and listed == needs.filter(need => has_no_board(design, need))
+  }
+
+  claim if fails NoBoard { ring, width } {
+    not design.is_ring_by_ring()
+      and (any need in needs { need.ring == ring and need.width == width })
+      and every need in needs { need.width <= width }
+  }
+
+  needs.map(need => best_board(design, need) else {
+    if design.is_ring_by_ring() {
+      fail Unsuited { needs: needs.filter(other => best_board(design, other) is none) }
+    }
+
+    widest = needs.max_by(other => other.width) else panic("some ring had no board")
+    fail NoBoard { ring: widest.ring, width: widest.width }
   })
+}
+
+fn stack_for(design: Design, surface: [Piece]) -> List<Slice> {
+  proved require curve.runs_from_axis(surface)
+
+  slices.stack(surface, design.wall, ring => design.recipe(ring).thickness)
+}
+
+// What each ring needs, whatever boards there are. Its claims leave no part of the result open, so
+// those of `make` can rely on it.
+fn needs_of(design: Design, stack: [Slice]) -> List<Need> {
+  proved require every limits in stack { limits.outer > 0 }
+  claim result.size == stack.size
+  claim every index, need in result { is_need_of(need, design, index + 1, stack[index]) }
+
+  var needs = List<Need>()
+  for done, limits in stack {
+    invariant needs.size == done
+
+    recipe = design.recipe(done + 1)
+    width = Cut(recipe.form, limits).width()
+    needs.push(Need { ring: done + 1, width, thickness: limits.thickness(), wood: recipe.wood })
+  }
+
+  needs
+}
+
+// Only claims use this, so that they don't share a slip with `needs_of`.
+spec fn is_need_of(need: Need, design: Design, ring: Int, limits: Slice) -> Bool {
+  limits.outer > 0
+    and need.ring == ring
+    and need.width == Cut(design.recipe(ring).form, limits).width()
+    and need.thickness == limits.top - limits.bottom
+    and need.wood == design.recipe(ring).wood
 }
 
 // How high the stack has come after this many of its rings.

@@ -72,7 +72,7 @@ pub fn Choices.add(edit self, take choice: Choice) {
   @all.push(choice)
 }
 
-spec fn decides(choices: [Choice], ring: Int, aspect: Aspect) -> Bool {
+pub spec fn decides(choices: [Choice], ring: Int, aspect: Aspect) -> Bool {
   any choice in choices {
     choice.rings.first <= ring <= choice.rings.last and choice.setting.aspect() == aspect
   }
