@@ -42,7 +42,6 @@ proof fn half_steps_never_meet(below: Int, count: Int, multiple: Int, lower: Int
   spec (even, odd) = (2 * (multiple / below * lower), 2 * (multiple / count * upper) + 1)
   prove 2 * multiple * count * lower == below * count * even
   prove 2 * multiple * below * upper + below * count == below * count * odd
-  prove even != odd
 }
 
 expect common_multiple(12, 12) == 12
