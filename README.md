@@ -13,7 +13,7 @@ are full size, so print them at 100%, tiled if need be, and measure the 100 mm l
 The three files are saved one at a time. So a killed or failed run, or two runs at once into one
 folder, can leave a mix of two plans. Running again puts it right.
 
-It exits with 1 if no board is wide enough for some ring, 2 for a bad design or command line, and 3
+It exits with 1 if no board suits some ring, 2 for a bad design or command line, and 3
 if it couldn't write the plan.
 
 ## The design file
@@ -23,9 +23,9 @@ standard input.
 
     wall 8            # measured square to the surface, and the floor is as thick
     margin 3          # spare wood on every side of the wall, 3 if left out
-    blocks 12         # in each ring, from 3 to 360
+    blocks 12         # in each ring that has no count of its own, from 3 to 360
     kerf 3            # the width of a saw cut, 3 if left out
-    thickness 19      # of every board, and so of every ring
+    thickness 19      # of each board and ring that has none of its own
     board 40 maple    # a width, and a name if you like
     board 90 walnut
     point 45 0        # the outside as radius and height, from the edge of the foot
@@ -35,7 +35,8 @@ standard input.
 
 A line lists one board, so a name can't begin with a number: a word that starts with a digit, and
 has only digits, `.`, `,` and `/`. `board 90 30 50` and `board 1 1/2 oak` are refused, while
-`2x4 offcut` and `oak 2` are good names.
+`2x4 offcut` and `oak 2` are good names. Nor can its first word be `x`, since `board 40 x 6` would
+lose its thickness.
 
 The curve may flare out or close in, but never goes down. The time taken grows with the curve's
 length times the number of rings: an instant for a real bowl, and a few seconds for one 10 m high in
@@ -43,6 +44,69 @@ length times the number of rings: an instant for a real bowl, and a few seconds 
 
 A neck or stem whose radius is no more than the wall comes out solid, as for a goblet, or a vase
 whose neck you drill.
+
+## Ring by ring
+
+examples/patterned.bowl is a maple bowl on a one-piece base, with a feature ring between two thin
+accents, and a walnut rim:
+
+    wall 8
+    blocks 12
+    thickness 19
+    wood maple
+
+    board 30 maple
+    board 50 maple
+    board 28x6 padauk
+    board 30x25 walnut
+    board 170 walnut
+
+    point 44 0
+    point 81 20
+    point 107 58
+    point 119 100
+
+    ring 1 disc wood walnut
+    ring 4 thickness 3 wood padauk
+    ring 5 thickness 25 blocks 24 wood walnut
+    ring 6 thickness 3 wood padauk
+    ring 7 thickness 10
+    ring 8 thickness 8 wood walnut
+
+A design with a `ring` line, a `wood` line or a board's thickness is *ring by ring*, and its table
+has three more columns:
+
+    Ring  From     To  Thick  Blocks  Angle  Inner  Outer  Width  Long edge  Short edge  Strip  Board
+       1  -3.0   16.0   19.0    disc      -  solid   81.0  162.0          -           -    168  170.0 walnut
+       2  16.0   35.0   19.0      12    15°   55.0   97.8   44.9       52.5        28.4    539  50.0 maple
+       3  35.0   54.0   19.0      12    15°   80.2  108.5   31.2       58.2        41.5    647  50.0 maple
+       4  54.0   57.0    3.0      12    15°   92.7  109.9   20.4       58.9        48.0    688  28.0x6.0 padauk
+       5  57.0   82.0   25.0      24   7.5°   94.2  118.7   25.5       31.3        24.6    750  30.0x25.0 walnut
+       6  82.0   85.0    3.0      12    15°  104.1  119.4   18.9       64.0        53.9    753  28.0x6.0 padauk
+       7  85.0   95.0   10.0      12    15°  104.9  121.4   20.2       65.1        54.3    763  30.0 maple
+       8  95.0  103.0    8.0      12    15°  107.1  122.0   18.6       65.4        55.4    771  30.0x25.0 walnut
+
+**Rings.** A `ring` line can go anywhere. It takes a ring's number, counted from the bottom, or a
+range such as `2-4`, and then one or more of `thickness`, `blocks`, `disc` and `wood`. They come in
+any order, except that `wood` takes the rest of the line. What a ring isn't given comes from the
+design's `thickness`, `blocks` and `wood` lines, whose limits also apply. The `wood` line is
+optional.
+
+Several lines may speak of one ring, but can't give it a setting twice, or both `disc` and `blocks`.
+A ring above the top one is refused, and so is a wood that is no board's name. Each setting is
+compared with every other, so tens of thousands of `ring` lines can take a minute.
+
+**Boards.** `28x6` is 28 wide and 6 thick. A board suits a ring if it's at least as wide and as
+thick, and its whole name is exactly the ring's wood, if the ring has one. Each ring takes the
+narrowest that suits, then the thinnest, then the first listed. If any rings have none, you get a
+list of what each of them needs, and no plan.
+
+**Discs.** A disc is one solid piece, sawn from a square of its Width, which is twice its Outer. Its
+Strip is that plus two kerfs.
+
+**Joints.** Each template is turned from the one below, by 180° divided by the least common multiple
+of their block counts, so that no joints line up. Keep the templates the same way up as you stack
+the rings. Counts with little in common, such as 23 and 24, still bring some joints very close.
 
 ## Thin brims
 
@@ -76,28 +140,38 @@ Proved, for every plan that is made:
   Its shape between two points is only tested: that it's smooth, finely traced and never turns back.
 - The rings are stacked with no gaps, from a margin under the foot to at least a margin over the rim.
   None starts above that.
+- Every ring that a `ring` line speaks of is there, and has the thickness, the blocks or disc, and
+  the wood that the line gives. What it isn't given comes from the design's own lines.
 - Every spot of the traced wall and its margin, to the micrometer, is within the limits of some ring.
   No limit has more than 0.1 mm to spare around the traced wall's margin, if the margin on the
-  inside is counted as 0.002 mm wider.
+  inside is counted as 0.002 mm wider. A disc is solid, whatever the wall needs.
 - Blocks with the rounded long edge and width cover those limits all the way around. Blocks that
   were 0.1 mm shorter, or 0.101 mm narrower, couldn't be sure to. Neither size is ever 0.
-- Each ring's board is the narrowest listed one that is as wide as its blocks.
-- Each strip yields all of its ring's blocks, with your kerf at every cut, and has less than 2 mm to
-  spare. What flipping saves, and the total for each board, are only tested.
+  A disc's radius is exactly its outer limit, and its width is twice that.
+- Each ring's board is the narrowest listed one that suits it, and the thinnest of those. That a tie
+  goes to the first listed is only tested.
+- Each strip yields its ring's blocks or its disc, with your kerf at every cut, and has less than
+  2 mm to spare. What flipping saves, and the total for each board, are only tested.
 
 What's proved of blocks and strips relies on bounds for the angle's tangent and cosine, which are
 tested for every number of blocks.
 
 Also proved:
-- A design that has been read is refused a plan exactly when some ring is wider than every board,
-  and the refusal names a ring that needs the widest. No table is then printed, and no file saved.
+- A design that has been read is refused a plan exactly when it speaks of a ring above the top one,
+  or else no board suits some ring. For want of boards, the refusal lists just the rings that have
+  none, in order, or for a design that isn't ring by ring, names one that needs the widest. No table
+  is then printed, and no file saved.
+- No design that has been read gives one ring a setting twice, or both `disc` and `blocks`.
+- The angle that a ring is turned by puts none of its joints over one of the ring below. Adding up
+  the turns, and drawing them, are only tested.
 - The saw angle closes the circle, to the four decimals that it's worked out to.
 - A brim is found to be thin whenever one of your points, or the underside, makes it so. Places
   between your points, and printing the warning, are only tested.
 
 Checked on every run: that the design's values are in range, that its curve rises and never goes
 down, that the traced curve stays between the points on either side, that no board's name begins
-with a number, and that no output would overwrite the design.
+with a number or `x`, that each wood is some board's name, and that no output would overwrite the
+design.
 
 Only tested:
 - The table has the plan's numbers. Tests read them back for generated bowls, saw up the strips,
@@ -107,5 +181,7 @@ Only tested:
 - The drawings are full size. Tests measure each template, both halves of the section and the ruler
   as they would lie on paper, and check that none is cut off. Text is measured by Helvetica's
   widths, so a much wider font could still run off the sheet.
+- On the templates, no joint lies over a joint of the ring below. Tests measure them on paper, for
+  generated block counts.
 - Each saved file is whole, even if the run is killed, the power fails or the disk fills. Running
   again then leaves all three from the new plan.

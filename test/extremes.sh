@@ -18,3 +18,6 @@ expect_plan '3 rings of 3 blocks' \
   'wall 10000' 'margin 9000' 'kerf 10000' 'blocks 3' 'thickness 10000' 'point 0 0' 'point 900 2001'
 expect_plan '1 ring of 360 blocks' \
   'wall 0.1' 'margin 0' 'kerf 0' 'blocks 360' 'thickness 0.1' 'point 0 0' 'point 0.001 0.001'
+expect_plan '2,001 rings, 10200.0 high' \
+  'wall 8' 'margin 100' 'blocks 3' 'thickness 10000' 'point 4000 0' 'point 4900 10' 'ring 2001 disc' \
+  "$(seq 2000 | awk '{ print "ring", $1, "thickness 0.1 blocks", 3 + $1 % 358 }')"

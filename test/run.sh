@@ -26,6 +26,10 @@ diff out plan/table.txt
 expect_text plan/section.svg '</svg>'
 expect_text plan/circles.svg 'Ring 6'
 
+expect_exit 0 "$PROGRAM" "$(dirname "$0")/../examples/patterned.bowl" --out plan
+expect_text out '8 rings, 106.0 high'
+expect_text plan/circles.svg 'one solid disc, 19.0 thick, board 170.0 walnut'
+
 cp "$salad" table.txt
 expect_exit 2 "$PROGRAM" - --out . < table.txt
 expect_text err 'would overwrite the design'
