@@ -1,12 +1,10 @@
 # Notes
 
 ## Open questions
-- **Should very unlike block counts in neighboring rings be warned of?** A template is turned by
-  180° over the least common multiple, so joints never line up, but they can come very close. For 23
-  blocks on 24 the nearest are 0.33° apart, which is 0.6 mm at a radius of 100. There's no warning.
-- **May the message for an unknown keyword name `wood` and `ring`?** Other designs were to keep
-  their messages, but this one lists every word that a line can start with, so it now ends with
-  those two in any design.
+- **Is it right to refuse an `edge` that is too short for its ring?** The ticket doesn't say. Such
+  blocks wouldn't reach the ring's Outer, which breaks rules 1 and 2, and lengthening them would
+  break rule 10. So it's a bad design: it exits with 2, and names the line and the shortest edge that
+  will do. In the patterned bowl, `ring 6-8 edge 65` is refused, since ring 8 needs 65.38.
 
 ## Rules that must always hold
 1. I never turn through to air: my wall and its safety margin lie inside the wood at every height,
@@ -20,6 +18,9 @@
 7. A number that I write straight after a board's width is never taken for its name.
 8. The table warns me when my brim is thin, as README.md defines that, and only then.
 9. On the templates, no joint lies over a joint of the ring below.
+10. In any plan, a ring that I gave an edge has exactly that Long edge, in the table and on its
+    template.
+11. Giving one ring an edge changes no other ring.
 
 ## Other rules
 - A design is *ring by ring* if it has a `ring` line, a `wood` line or a board with a thickness, even
@@ -38,6 +39,11 @@
 - The first point is at height 0, and only it may have a radius of 0. The underside is flat.
 - A wall, a board's width, any thickness and a ring's outer limit are at least 0.1 mm.
 - Limits, long edges and widths are rounded to 0.1 mm, and strips to 1 mm, always toward more wood.
+  An edge that was given isn't rounded.
+- An edge is long enough if its blocks are sure to reach the ring's Outer, so it may be a little
+  under the rounded one that the ring would get. Four blocks need 0.001 mm more than twice the Outer.
+- Of the lines whose edge is too short, the first is named, with the one of its rings that needs the
+  longest. That comes after a ring above the top, and before any want of boards.
 - A board is wide enough if it's at least the ring's Width, to which it is then ripped. Boards are
   taken to be as long as needed. In the totals, those of one width are in the order of first use.
 - A board is shown with a thickness whenever it was listed with one, even the design's own.
@@ -46,6 +52,7 @@
 - Any kind of space ends the first word of a board's name, so a no-break space can't hide a number
   or an `x`.
 - A setting given twice for one ring is refused even if both agree, or both are on one line.
+- The message for an unknown keyword lists every keyword, in any design. `edge` isn't one.
 - A wood that is no board's name is refused even if no ring ends up with it.
 - A thin brim is measured from the last point, and not from the widest.
 - A strip's length counts a saw cut at each end and between blocks, and nothing to hold it by.
@@ -53,7 +60,7 @@
   only the ring that needs the widest.
 - The gluing circle passes through a ring's outer corners. Each template is turned clockwise from
   the one below by 180° over the least common multiple of their block counts, so the turns add up.
-  Ring 1, and a ring straight above a disc, aren't turned.
+  Ring 1, and a ring straight above a disc, aren't turned. Joints that come close get no warning.
 - The three files needn't be saved together, and an earlier plan is never removed first.
 - The design file is never overwritten. Any file that holds exactly the same bytes counts as the
   design file, since the design may have come through a pipe.
