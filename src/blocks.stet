@@ -6,7 +6,7 @@
 part proofs/blocks
 
 import math { pi }
-import ./length { Length, shop_step }
+import ./length { Length, Thickness, shop_step }
 import ./slices { Radius }
 
 // With 360 blocks, the saw is only half a degree off square.
@@ -43,8 +43,8 @@ pub fn saw_angle(count: Count) -> Degrees {
   Degrees.units((2 * 1_800_000 + count) / (2 * count))
 }
 
-// The turner measures `long_edge` and `width`, which are whole shop steps. The short edge then
-// follows from the saw's angle, and is 0 for the wedges of a solid ring.
+// The turner measures `long_edge` and `width`, which are whole shop steps, but for an edge that he
+// chose. The short edge then follows from the saw's angle, and is 0 for the wedges of a solid ring.
 pub data Block { long_edge: Int, short_edge: Int, width: Int }
 
 // The ring has wood from `inner` to `outer` all the way around, whatever the angle's tangent and
@@ -53,14 +53,21 @@ pub spec fn Miter.covers(self, block: Block, inner: Int, outer: Int) -> Bool {
   @reaches_out(block.long_edge, outer) and @reaches_in(block.long_edge, block.width, inner)
 }
 
-// A block that was a shop step shorter, or just over a step narrower, wouldn't cover the ring.
-pub spec fn Miter.is_smallest(self, block: Block, inner: Int, outer: Int) -> Bool {
-  not @reaches_out(block.long_edge - shop_step, outer)
+// A block that was a shop step shorter, or just over a step narrower, wouldn't cover the ring. If
+// its edge was chosen, this speaks only of its width.
+pub spec fn Miter.is_smallest(
+  self,
+  block: Block,
+  inner: Int,
+  outer: Int,
+  edge: Thickness?,
+) -> Bool {
+  (edge is not none or not @reaches_out(block.long_edge - shop_step, outer))
     and not @reaches_in(block.long_edge, block.width - shop_step - 1, inner)
 }
 
 // The outer face, which is long_edge / (2 tan) from the axis, is at or beyond `outer`.
-spec fn Miter.reaches_out(self, long_edge: Int, outer: Int) -> Bool {
+pub spec fn Miter.reaches_out(self, long_edge: Int, outer: Int) -> Bool {
   long_edge * one >= 2 * @tan_high * outer
 }
 
@@ -88,16 +95,31 @@ pub spec fn Miter.yields(self, strip: Int, block: Block, kerf: Int) -> Bool {
   twice_spare * @cos_low >= 2 * cuts * kerf * one * one
 }
 
-// The smallest block whose ring holds all the wood from `inner` to `outer`.
-pub fn Miter.block(self, inner: Radius, outer: Radius) -> Block {
+// The shortest long edge, to the micrometer, with which a ring is sure to reach `outer`.
+pub fn Miter.shortest_edge(self, outer: Radius) -> Int {
+  claim every edge: Int { @reaches_out(edge, outer) == (edge >= result) }
+
+  (2 * outer * @tan_high).ceil_div(one)
+}
+
+// The smallest block whose ring holds all the wood from `inner` to `outer`, or the narrowest whose
+// long edge is `edge`.
+pub fn Miter.block(self, inner: Radius, outer: Radius, edge: Thickness? = none) -> Block {
   require inner <= outer
+  proved require if edge is some(chosen) { @reaches_out(chosen, outer) }
   claim @covers(result, inner, outer)
-  claim @is_smallest(result, inner, outer)
-  claim result.long_edge % shop_step == 0 and result.width % shop_step == 0
+  claim @is_smallest(result, inner, outer, edge)
+  claim if edge is some(chosen) {
+    result.long_edge == chosen
+  } else {
+    result.long_edge % shop_step == 0
+  }
+
+  claim result.width % shop_step == 0
   claim @leaves_short_edge(result)
   claim if outer > 0 { result.long_edge > 0 and result.width > 0 }
 
-  long_edge = (2 * outer * @tan_high).ceil_div(one).round_up(shop_step)
+  long_edge = edge else @shortest_edge(outer).round_up(shop_step)
 
   // Rounding the long edge up moves the whole block outward, by several millimeters if there are
   // many blocks. So the width is measured from where the block really sits, and not from `outer`.

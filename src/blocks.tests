@@ -23,6 +23,22 @@ test "a long edge that is rounded up makes the block wider too" {
   expect Miter(360).block(90_000, 100_000).width == 13_200
 }
 
+test "a chosen edge isn't rounded, and the width follows from it" {
+  // 60 / 2 / tan 15 = 111.96, less 80 * cos 15 is 34.69, and 60 - 2 * 34.7 * tan 15 = 41.405.
+  expect Miter(12).block(80_000, 100_000, edge: 60_000)
+    == Block { long_edge: 60_000, short_edge: 41_405, width: 34_700 }
+  expect Miter(12).block(0, 48_600, edge: 28_575)
+    == Block { long_edge: 28_575, short_edge: 0, width: 53_400 }
+}
+
+test "the shortest edge reaches the outer limit, with about a micrometer to spare at most" (
+  count: Count,
+  outer: Radius,
+) {
+  needed = 2.0 * F64(outer) * (pi / F64(count)).tan()
+  expect 0.0 <= F64(Miter(count).shortest_edge(outer)) - needed < 1.1
+}
+
 test "the bounds on a miter are true for every count" {
   for count in 3..=360 {
     miter = Miter(count)

@@ -73,7 +73,7 @@ pub spec fn Cut.covers(self, limits: Slice) -> Bool {
 
 pub spec fn Cut.is_smallest(self, limits: Slice) -> Bool {
   match self {
-    :blocks(count, block) => Miter(count).is_smallest(block, limits.inner, limits.outer)
+    :blocks(count, block) => Miter(count).is_smallest(block, limits.inner, limits.outer, none)
     :disc(radius) => radius <= limits.outer
   }
 }
