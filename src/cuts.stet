@@ -1,19 +1,19 @@
 // What is sawn from a strip to make one ring: its blocks, or a single disc.
 import ./blocks { Block, Count, Miter, whole_millimeters }
-import ./length { Length }
-import ./recipes { Form }
+import ./length { Length, Thickness }
+import ./recipes { Form, Recipe }
 import ./slices { Radius, Slice }
 
 pub type Cut = blocks(count: Count, block: Block) | disc(radius: Radius)
 
-// The smallest cut of this form that has wood all through the limits.
-pub fn Cut.new(form: Form, limits: Slice) -> Cut {
-  proved require limits.outer > 0
-  claim result.has_form(form) and result.is_whole()
-  claim result.covers(limits) and result.is_smallest(limits)
+// The smallest cut that follows the recipe and has wood all through the limits.
+pub fn Cut.new(recipe: Recipe, limits: Slice) -> Cut {
+  proved require limits.outer > 0, not falls_short(recipe, limits)
+  claim result.follows(recipe) and result.is_whole()
+  claim result.covers(limits) and result.is_smallest(limits, recipe.edge)
 
-  match form {
-    :blocks(count) => :blocks(count, Miter(count).block(limits.inner, limits.outer))
+  match recipe.form {
+    :blocks(count) => :blocks(count, Miter(count).block(limits.inner, limits.outer, recipe.edge))
     :disc => :disc(limits.outer)
   }
 }
@@ -48,6 +48,18 @@ pub fn Cut.unflipped_length(self, kerf: Length) -> Int {
   }
 }
 
+// Blocks with the edge that was chosen can't be sure to reach the outer limit.
+pub spec fn falls_short(recipe: Recipe, limits: Slice) -> Bool {
+  recipe.form is :blocks(count)
+    and recipe.edge is some(edge)
+    and not Miter(count).reaches_out(edge, limits.outer)
+}
+
+pub spec fn Cut.follows(self, recipe: Recipe) -> Bool {
+  @has_form(recipe.form)
+    and if self is :blocks(_, block) and recipe.edge is some(edge) { block.long_edge == edge }
+}
+
 pub spec fn Cut.has_form(self, form: Form) -> Bool {
   match self {
     :blocks(count, _) => form == :blocks(count)
@@ -71,9 +83,9 @@ pub spec fn Cut.covers(self, limits: Slice) -> Bool {
   }
 }
 
-pub spec fn Cut.is_smallest(self, limits: Slice) -> Bool {
+pub spec fn Cut.is_smallest(self, limits: Slice, edge: Thickness?) -> Bool {
   match self {
-    :blocks(count, block) => Miter(count).is_smallest(block, limits.inner, limits.outer, none)
+    :blocks(count, block) => Miter(count).is_smallest(block, limits.inner, limits.outer, edge)
     :disc(radius) => radius <= limits.outer
   }
 }
@@ -90,7 +102,8 @@ pub spec fn Cut.is_right_strip(self, strip: Int, kerf: Int) -> Bool {
 
 test "a disc's strip is its width and two kerfs, rounded up, and flipping saves nothing" {
   (kerf, strip) = each((0, 133_000), (3000, 139_000), (3001, 140_000))
-  disc = Cut(:disc, Slice { bottom: 0, top: 12_000, inner: 40_000, outer: 66_500 })
+  recipe = Recipe { thickness: 12_000, form: :disc, wood: none }
+  disc = Cut(recipe, Slice { bottom: 0, top: 12_000, inner: 40_000, outer: 66_500 })
   expect disc.width() == 133_000
   expect disc.strip_length(kerf) == strip and disc.unflipped_length(kerf) == strip
 }

@@ -2,7 +2,7 @@
 import unicode
 import ./blocks { Count }
 import ./curve { Knot, Point }
-import ./length { Length, Thickness }
+import ./length { Length, Thickness, mm }
 import ./recipes { Choice, Choices, Clash, Range, Recipe, Setting, decides }
 import ./slices { Wall }
 
@@ -27,6 +27,7 @@ pub fn Design.recipe(self, ring: Int) -> Recipe {
   claim decides(@choices.all, ring, :thickness) or result.thickness == @board_thickness
   claim decides(@choices.all, ring, :form) or result.form == :blocks(@blocks_per_ring)
   claim decides(@choices.all, ring, :wood) or result.wood == @wood
+  claim decides(@choices.all, ring, :edge) or result.edge is none
 
   @choices.recipe(ring, Recipe {
     thickness: @board_thickness,
@@ -74,8 +75,10 @@ pub type Problem =
   | x_as_name
   | unknown_wood(Text)
   | bad_setting
-  | given_twice(Clash)
+  | bad_edge
+  | clash(Clash)
   | above_the_top(ring_count: Int)
+  | edge_too_short(ring: Int, shortest: Int)
   | foot_off_the_ground
   | curve_goes_down
   | point_repeated
@@ -97,10 +100,15 @@ pub fn Invalid.message(self) -> Text {
     :bad_board_thickness => "a board's thickness is from 0.1 to 10000 mm, as in 28x6"
     :x_as_name => "a name can't begin with the word x: write a size with no spaces, as in 28x6"
     :unknown_wood(name) => "no board is named \"{name}\""
-    :bad_setting => "a ring takes one or more of these settings: thickness, blocks, disc, wood"
-    :given_twice(clash) =>
+    :bad_setting =>
+      "a ring takes one or more of these settings: thickness, blocks, disc, wood, edge"
+    :bad_edge => "edge takes one length, from 0.1 to 10000 mm"
+    :clash(clash) if clash.aspect != clash.earlier_aspect => "ring {clash.ring} can't have both edge and disc, and was given one on line {clash.earlier_line}"
+    :clash(clash) =>
       "ring {clash.ring} was already given {clash.aspect.wording}, on line {clash.earlier_line}"
     :above_the_top(count) => "the bowl has only {count.with_noun("ring", "rings")}"
+    :edge_too_short(ring, shortest) =>
+      "ring {ring} needs an edge of at least {mm(shortest)} mm, to hold the wall and its margin"
     :foot_off_the_ground => "the curve starts at the edge of the foot, at height 0"
     :curve_goes_down => "the curve runs from foot to rim, so it can't go down"
     :point_repeated => "this point is the same as the one before"
@@ -182,7 +190,7 @@ fn Draft.add_choices(edit self, line: Int, values: [Str]) {
   var words = values[1..]
   loop {
     (setting, used) = @read_setting(line, words)
-    @choices.add(Choice { line, rings, setting }) catch clash { fail Problem.given_twice(clash) }
+    @choices.add(Choice { line, rings, setting }) catch clash { fail Problem.clash(clash) }
     words = words[used..]
     if words.is_empty() { return }
   }
@@ -203,6 +211,7 @@ fn Draft.read_setting(edit self, line: Int, words: [Str]) -> (Setting, Int) {
     }
     "disc" => (:form(:disc), 1)
     "wood" => (:wood(@read_wood(line, values) else fail Problem.bad_values(:wood)), words.size)
+    "edge" => (:edge(read_thickness(values.first_items(1)) else fail Problem.bad_edge), 2)
     else => fail Problem.bad_setting
   }
 }

@@ -77,6 +77,13 @@ test "a bad line is refused with its number" {
     ("ring 2 disc 12", :bad_setting),
     ("ring 2 wood", :bad_values(:wood)),
     ("ring 2 wood oak thickness 6", :unknown_wood("oak thickness 6")),
+    ("edge 35", :unknown_keyword),
+    ("ring 2 edge", :bad_edge),
+    ("ring 2 edge 0.099", :bad_edge),
+    ("ring 2 edge 35.0001", :bad_edge),
+    ("ring 2 edge 10000.001", :bad_edge),
+    ("ring 2 edge 35 36", :bad_setting),
+    ("ring 2 wood oak edge 35", :unknown_wood("oak edge 35")),
     ("point 70", :bad_values(:point)),
     ("corner 70 10001", :bad_values(:corner)),
     ("point 70 49.999", :curve_goes_down),
@@ -202,6 +209,36 @@ test "a setting given twice for one ring is refused on the later line" {
     ("ring 1 thickness 6 thickness 7", "line 1: ring 1 was already given its thickness, on line 1"),
   )
   expect problem_in(lines)?.message() == message
+}
+
+test "a ring can't have both an edge and a disc, whichever comes first" {
+  (lines, later) = each(
+    ("ring 2 edge 35 disc", 1),
+    ("ring 2 disc edge 35", 1),
+    ("ring 1-3 edge 35\nring 2 disc", 2),
+    ("ring 2 disc\nring 1-3 edge 35", 2),
+  )
+  expect problem_in(lines)?.message()
+    == "line {later}: ring 2 can't have both edge and disc, and was given one on line 1"
+}
+
+test "an edge is read exactly, in any order with the other settings" (edge: Thickness) {
+  given = "edge {mm(edge)}"
+  settings = each(
+    "{given} blocks 7 thickness 6",
+    "blocks 7 {given} thickness 6",
+    "thickness 6 blocks 7 {given}",
+  )
+  expect parse("{shortest}ring 1 disc\nring 2 {settings}").recipe(2)
+    == Recipe { thickness: 6000, form: :blocks(7), wood: none, edge }
+}
+
+test "edge is listed among a ring's settings, and not among the keywords" {
+  expect problem_in("ring 1")?.message()
+    == "line 1: a ring takes one or more of these settings: thickness, blocks, disc, wood, edge"
+  expect problem_in("edge 35")?.message()
+    == "line 1: a line starts with one of: "
+      + "wall, margin, blocks, thickness, kerf, board, point, corner, wood, ring"
 }
 
 test "a ring has a whole number of blocks, from 3 to 360" {

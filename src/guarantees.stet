@@ -54,6 +54,7 @@ pub proof fn choice_is_kept(design: Design, choice: Choice, number: Int) {
       :thickness(thickness) => ring.limits.top - ring.limits.bottom == thickness
       :form(form) => ring.cut.has_form(form)
       :wood(name) => ring.board.name == name
+      :edge(edge) => ring.cut is :blocks(_, block) and block.long_edge == edge
     }
   }
 }

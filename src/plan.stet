@@ -1,8 +1,9 @@
 // Turns a design into a stack of rings, each with its cut and its board.
+import ./blocks { Miter }
 import ./curve { Piece }
-import ./cuts { Cut }
+import ./cuts { Cut, falls_short }
 import ./design { Board, Design, Invalid }
-import ./length { mm, shop_step }
+import ./length { Thickness, mm, shop_step }
 import ./safety { holds_wall, is_snug, is_snug_outside }
 import ./slices { Slice }
 
@@ -37,14 +38,15 @@ pub fn Unsuited.message(self) -> Text {
 }
 
 pub fn make(design: Design) -> Plan {
-  // A design is refused exactly when it speaks of a ring above the top, or else when no board suits
-  // some ring.
+  // A design is refused exactly when it speaks of a ring above the top, or else when it gives a
+  // ring too short an edge, or else when no board suits some ring.
   spec levels = stack_for(design, curve.surface(design.knots))
-  spec needs = needs_of(design, levels)
   spec is_too_short = any choice in design.choices.all { choice.rings.last > levels.size }
-  claim fails == (is_too_short or any need in needs { has_no_board(design, need) })
-  claim (fails Invalid { .. }) == is_too_short
-  claim if fails Invalid { line, problem } {
+  spec is_bad = is_too_short or has_short_edge(design, levels)
+  spec needs = if is_bad { [] } else { needs_of(design, levels) }
+  claim fails == (is_bad or any need in needs { has_no_board(design, need) })
+  claim (fails Invalid { .. }) == is_bad
+  claim if is_too_short and fails Invalid { line, problem } {
     problem is :above_the_top(count)
       and count == levels.size
       and any choice in design.choices.all { line == choice.line and choice.rings.last > count }
@@ -81,7 +83,7 @@ pub fn make(design: Design) -> Plan {
   }
 
   claim if succeeds {
-    every index, ring in result.rings { ring.cut.has_form(design.recipe(index + 1).form) }
+    every index, ring in result.rings { ring.cut.follows(design.recipe(index + 1)) }
   }
 
   // No ring starts above the rim's margin.
@@ -105,7 +107,9 @@ pub fn make(design: Design) -> Plan {
   }
 
   claim if succeeds {
-    every ring in result.rings { is_lean(ring, design, result.surface) }
+    every index, ring in result.rings {
+      is_lean(ring, design, result.surface, design.recipe(index + 1).edge)
+    }
   }
 
   surface = curve.surface(design.knots)
@@ -114,6 +118,7 @@ pub fn make(design: Design) -> Plan {
     fail Invalid { line: choice.line, problem: :above_the_top(stack.size) }
   }
 
+  check_edges(design, stack)
   boards = choose_boards(design, needs_of(design, stack))
   var rings = List<Ring>()
   for done, limits in stack {
@@ -121,11 +126,11 @@ pub fn make(design: Design) -> Plan {
     invariant every index, ring in rings {
       ring.limits.bottom == stack[index].bottom
         and ring.limits.top == stack[index].top
-        and ring.cut == Cut(design.recipe(index + 1).form, stack[index])
+        and ring.cut == Cut(design.recipe(index + 1), stack[index])
         and ring.board == boards[index]
     }
 
-    cut = Cut(design.recipe(done + 1).form, limits)
+    cut = Cut(design.recipe(done + 1), limits)
     rings.push(Ring {
       limits: if cut is :disc(_) { Slice { ..limits, inner: 0 } } else { limits },
       cut,
@@ -136,6 +141,30 @@ pub fn make(design: Design) -> Plan {
   }
 
   Plan { design, surface, rings }
+}
+
+// Fails if an edge is too short for its ring, since the turner would then turn through to air. Of
+// a line's rings, it names the one that needs the longest, since that will do for them all.
+fn check_edges(design: Design, stack: [Slice]) {
+  claim fails == has_short_edge(design, stack)
+
+  for choice in design.choices.all {
+    :edge(edge) = choice.setting else continue
+    var neediest = 0, needed = 0
+    for ring in choice.rings.first..=choice.rings.last {
+      :blocks(count) = design.recipe(ring).form else panic("a ring with an edge isn't a disc")
+      shortest = Miter(count).shortest_edge(stack[ring - 1].outer)
+      if shortest > needed { (neediest, needed) = (ring, shortest) }
+    }
+
+    if edge < needed {
+      fail Invalid { line: choice.line, problem: :edge_too_short(neediest, needed) }
+    }
+  }
+}
+
+spec fn has_short_edge(design: Design, stack: [Slice]) -> Bool {
+  any index, limits in stack { falls_short(design.recipe(index + 1), limits) }
 }
 
 // Finds a board for each need, or fails if any has none.
@@ -176,6 +205,7 @@ fn stack_for(design: Design, surface: [Piece]) -> List<Slice> {
 // those of `make` can rely on it.
 fn needs_of(design: Design, stack: [Slice]) -> List<Need> {
   proved require every limits in stack { limits.outer > 0 }
+  proved require not has_short_edge(design, stack)
   claim result.size == stack.size
   claim every index, need in result { is_need_of(need, design, index + 1, stack[index]) }
 
@@ -184,7 +214,7 @@ fn needs_of(design: Design, stack: [Slice]) -> List<Need> {
     invariant needs.size == done
 
     recipe = design.recipe(done + 1)
-    width = Cut(recipe.form, limits).width()
+    width = Cut(recipe, limits).width()
     needs.push(Need { ring: done + 1, width, thickness: limits.thickness(), wood: recipe.wood })
   }
 
@@ -194,8 +224,9 @@ fn needs_of(design: Design, stack: [Slice]) -> List<Need> {
 // Only claims use this, so that they don't share a slip with `needs_of`.
 spec fn is_need_of(need: Need, design: Design, ring: Int, limits: Slice) -> Bool {
   limits.outer > 0
+    and not falls_short(design.recipe(ring), limits)
     and need.ring == ring
-    and need.width == Cut(design.recipe(ring).form, limits).width()
+    and need.width == Cut(design.recipe(ring), limits).width()
     and need.thickness == limits.top - limits.bottom
     and need.wood == design.recipe(ring).wood
 }
@@ -214,9 +245,9 @@ spec fn is_sound(ring: Ring, design: Design, surface: [Piece]) -> Bool {
 }
 
 // The ring asks for no more wood than its wall needs, so it doesn't pass over a board that would
-// do. A disc has no hole, whatever the wall needs.
-spec fn is_lean(ring: Ring, design: Design, surface: [Piece]) -> Bool {
-  ring.cut.is_smallest(ring.limits) and match ring.cut {
+// do. A disc has no hole, and a chosen edge is kept, whatever the wall needs.
+spec fn is_lean(ring: Ring, design: Design, surface: [Piece], edge: Thickness?) -> Bool {
+  ring.cut.is_smallest(ring.limits, edge) and match ring.cut {
     :blocks(_, _) => is_snug(surface, design.wall, ring.limits, shop_step)
     :disc(_) =>
       ring.limits.inner == 0 and is_snug_outside(surface, design.wall, ring.limits, shop_step)

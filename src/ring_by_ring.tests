@@ -9,7 +9,7 @@ import ./main
 import ./plan
 import ./samples { Bowl, SmallThickness, design_from }
 
-fn expect_table(bowl: Str, table: Str) {
+pub fn expect_table(bowl: Str, table: Str) {
   scenarios.run(main.main, autostart: false, () => {
     expect run_command("-", input: bowl) == CommandResult { stdout: table }
   })
@@ -160,7 +160,7 @@ test "a disc may be any ring, and a board of just its Width will do" with scenar
   expect_table(bowl, table)
 }
 
-fn expect_refusal(bowl: Str, exit_code: u8, message: Str) {
+pub fn expect_refusal(bowl: Str, exit_code: u8, message: Str) {
   scenarios.run(main.main, autostart: false, () => {
     expect run_command("-", input: bowl)
       == CommandResult { exit_code, stderr: "bowlplan: {message}\n" }
