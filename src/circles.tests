@@ -199,6 +199,36 @@ test "a disc's template is a circle, and the ring above it isn't turned" {
     == [0.0, 15.0, none, 0.0, 15.0]
 }
 
+// What is drawn for each ring, wherever it lies on the sheet.
+fn templates_in(drawn: Str) -> List<Text> {
+  drawn.split_text(`<g transform="translate(`).list()[2..].map(group => {
+    (_, some(inside)) = group.cut('>') else panic("a tag is closed")
+    copy inside.cut_text("\n</g>").0
+  })
+}
+
+// The cup's rings need 51.047.
+type CupEdge = Int where 51_047 <= it <= 9_000_000
+
+test "a template has the edge that its ring was given, and the others stay as they were" (
+  edge: CupEdge,
+) {
+  cup = "wall 8\nblocks 7\nthickness 20\npoint 50 0\npoint 50 38\nboard 60x20\nboard 10000"
+  given = each(0..3)
+  made = plan.make(design.parse("{cup}\nring {given + 1} edge {mm(edge)}"))
+  expect_full_size_templates(made)
+
+  drawn = svg(made)
+  for outline in paper.print(drawn).all(:outline)[7 * given..7 * given + 7] {
+    expect (outline.points[1].distance(outline.points[2]) - F64(edge)).abs() < 2.0
+  }
+
+  before = templates_in(svg(plan.make(design.parse(cup))))
+  after = templates_in(drawn)
+  expect after[given].contains(">7 blocks, {mm(edge)} × ")
+  expect after[..given] == before[..given] and after[given + 1..] == before[given + 1..]
+}
+
 type Counts = List<Count> where 2 <= it.size <= 5
 
 fn expect_staggered(made: Plan) {

@@ -155,6 +155,11 @@ test "an edge that makes a ring too wide for its boards gives no plan" with scen
   )
 }
 
+test "the longest edge on the most blocks is only a want of boards" with scenarios {
+  message = "no board suits 1 ring:\n  ring 1 needs one 572943.4 mm wide and 19.0 thick"
+  expect_refusal("{cone}\nring 1 blocks 360 edge 10000", 1, message)
+}
+
 test "a bad edge is refused with its line" with scenarios {
   (lines, message) = each(
     (

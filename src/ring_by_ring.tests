@@ -280,15 +280,15 @@ fn micrometers(cell: Str) -> F64 {
 // The wood that a turner gets by following a row of the table, in micrometers.
 data MadeRing { bottom: F64, top: F64, hole: F64, outer_face: F64 }
 
-test "following the table makes each ring as asked, with the curve and its margin in the wood" (
-  pattern: Pattern,
-) {
-  bowl = pattern.bowl
-  printed = cutting_table.text(plan.make(design.parse(pattern.text())))
-  rows = printed.split_text("\n\n").list()[1].lines()[1..].map(row => {
+fn rows_of(printed: Str) -> List<List<Text>> {
+  printed.split_text("\n\n").list()[1].lines()[1..].map(row => {
     row.split_text("  ").map(cell => "{cell.trim()}").filter(cell => not cell.is_empty())
   })
+}
 
+fn expect_made_as_asked(pattern: Pattern, printed: Str) {
+  bowl = pattern.bowl
+  rows = rows_of(printed)
   expect rows.size == pattern.rings().size
   var made = List<MadeRing>(), bottom = -bowl.margin
   for index, wish in pattern.rings() {
@@ -334,4 +334,42 @@ test "following the table makes each ring as asked, with the curve and its margi
       }
     }
   }
+}
+
+test "following the table makes each ring as asked, with the curve and its margin in the wood" (
+  pattern: Pattern,
+) {
+  expect_made_as_asked(pattern, cutting_table.text(plan.make(design.parse(pattern.text()))))
+}
+
+// How far past its Outer a ring's blocks are to reach. The last boards are still wide enough.
+type Overhang = Int where -3000 <= it <= 50_000
+
+test "an edge is kept exactly and changes no other ring, or is refused for being too short" (
+  pattern: Pattern,
+  which: u8,
+  overhang: Overhang,
+) {
+  before = plan.make(design.parse(pattern.text()))
+  index = Int(which) % before.rings.size
+  :blocks(count, _) = before.rings[index].cut else return
+
+  outer = before.rings[index].limits.outer
+  slope = 2.0 * (pi / F64(count)).tan()
+  edge = max((slope * F64(outer + overhang)).round().to_int() else panic("it's finite"), 100)
+  wanted = design.parse("ring {index + 1} edge {mm(edge)}\n{pattern.text()}")
+
+  // With four blocks there can be a tie, which is refused.
+  if F64(edge) < slope * F64(outer) * (1.0 + 1e-12) {
+    expect plan.make(wanted) fails design.Invalid { line: 1, problem: :edge_too_short(ring, _) }
+      and ring == index + 1
+    return
+  }
+
+  printed = cutting_table.text(plan.make(wanted))
+  expect_made_as_asked(pattern, printed)
+
+  (rows, old_rows) = (rows_of(printed), rows_of(cutting_table.text(before)))
+  expect micrometers(rows[index][9]) == F64(edge) and rows[index][..8] == old_rows[index][..8]
+  expect rows[..index] == old_rows[..index] and rows[index + 1..] == old_rows[index + 1..]
 }

@@ -21,3 +21,7 @@ expect_plan '1 ring of 360 blocks' \
 expect_plan '2,001 rings, 10200.0 high' \
   'wall 8' 'margin 100' 'blocks 3' 'thickness 10000' 'point 4000 0' 'point 4900 10' 'ring 2001 disc' \
   "$(seq 2000 | awk '{ print "ring", $1, "thickness 0.1 blocks", 3 + $1 % 358 }')"
+expect_plan ' 10000.0 ' \
+  'wall 8' 'kerf 10000' 'blocks 3' 'thickness 19' 'point 50 0' 'point 50 38' 'ring 1-3 edge 10000'
+expect_plan ' 0.1 ' \
+  'wall 1' 'margin 0' 'blocks 360' 'thickness 1' 'point 1 0' 'point 1 1' 'ring 1 edge 0.1'
