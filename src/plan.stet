@@ -4,6 +4,7 @@ import ./curve { Piece }
 import ./cuts { Cut, falls_short }
 import ./design { Board, Design, Invalid }
 import ./length { Thickness, mm, shop_step }
+import ./recipes { decides }
 import ./safety { holds_wall, is_snug, is_snug_outside }
 import ./slices { Slice }
 
@@ -148,10 +149,22 @@ pub fn make(design: Design) -> Plan {
 fn check_edges(design: Design, stack: [Slice]) {
   claim fails == has_short_edge(design, stack)
 
-  for choice in design.choices.all {
+  for done, choice in design.choices.all {
+    invariant every index, limits in stack {
+      if decides(design.choices.all[..done], index + 1, :edge) {
+        not falls_short(design.recipe(index + 1), limits)
+      }
+    }
+
     :edge(edge) = choice.setting else continue
     var neediest = 0, needed = 0
-    for ring in choice.rings.first..=choice.rings.last {
+    for ring in choice.rings.first..choice.rings.last + 1 {
+      invariant edge < needed or every index, limits in stack {
+        if choice.rings.first <= index + 1 < ring {
+          not falls_short(design.recipe(index + 1), limits)
+        }
+      }
+
       :blocks(count) = design.recipe(ring).form else panic("a ring with an edge isn't a disc")
       shortest = Miter(count).shortest_edge(stack[ring - 1].outer)
       if shortest > needed { (neediest, needed) = (ring, shortest) }
