@@ -5,6 +5,7 @@ import ./design { Design }
 import ./plan { Ring }
 import ./recipes { Choice }
 import ./safety { Spot, is_behind, is_in_wall, is_level, is_near, is_within }
+import ./slices { Slice, Wall }
 
 pub spec fn is_in_wood(rings: [Ring], spot: Spot) -> Bool {
   any ring in rings {
@@ -57,6 +58,60 @@ pub proof fn choice_is_kept(design: Design, choice: Choice, number: Int) {
       :edge(edge) => ring.cut is :blocks(_, block) and block.long_edge == edge
     }
   }
+}
+
+// All that `design` chooses, `other` does too, on whatever line, but for other rings' edges.
+pub spec fn adds_only_other_edges(design: Design, other: Design, ring: Int) -> Bool {
+  every choice in design.choices.all {
+    (choice.setting is :edge(_) and not (choice.rings.first <= ring <= choice.rings.last))
+      or any same in other.choices.all {
+        same.rings == choice.rings and same.setting == choice.setting
+      }
+  }
+}
+
+// A ring is the same, whatever edges the other rings are given.
+pub proof fn other_edges_change_nothing(a: Design, b: Design, index: Size) {
+  require a == Design { ..b, choices: a.choices }
+  require adds_only_other_edges(a, b, index + 1), adds_only_other_edges(b, a, index + 1)
+  claim if plan.make(a) returns first and plan.make(b) returns second {
+    first.rings.size == second.rings.size
+      and if first.rings.get(index) is some(ring) and second.rings.get(index) is some(same) {
+        ring.limits == same.limits
+          and ring.cut == same.cut
+          and ring.strip_length == same.strip_length
+          and ring.board.width == same.board.width
+          and a.thickness_of(ring.board) == b.thickness_of(same.board)
+      }
+  }
+
+  if plan.make(a) returns first and plan.make(b) returns second {
+    prove a.recipe(index + 1) == b.recipe(index + 1)
+    prove every below: Size {
+      a.recipe(below + 1).thickness == b.recipe(below + 1).thickness
+    }
+
+    spec (ours, theirs) = (plan.stack_for(a, first.surface), plan.stack_for(b, second.surface))
+    heights_agree(ours, theirs, a.wall, min(ours.size, theirs.size))
+    prove ours.size == theirs.size
+    prove ours.get(index) == theirs.get(index)
+  }
+}
+
+// Two stacks of equally thick slices have them at the same heights.
+proof fn heights_agree(a: [Slice], b: [Slice], wall: Wall, count: Int) {
+  require 0 <= count <= min(a.size, b.size)
+  require every index in 0..count {
+    a[index].bottom == slices.height_after(a, index, wall)
+      and b[index].bottom == slices.height_after(b, index, wall)
+      and a[index].top - a[index].bottom == b[index].top - b[index].bottom
+  }
+
+  claim every index in 0..count {
+    a[index].bottom == b[index].bottom and a[index].top == b[index].top
+  }
+
+  if count > 0 { heights_agree(a, b, wall, count - 1) }
 }
 
 // No ring is to be sawn from a board that isn't listed, or is too small for it.

@@ -87,6 +87,20 @@ pub fn make(design: Design) -> Plan {
     every index, ring in result.rings { ring.cut.follows(design.recipe(index + 1)) }
   }
 
+  // A ring's sizes depend only on its own recipe and slice, and the kerf.
+  claim if succeeds {
+    result.rings.size == levels.size and every index, ring in result.rings {
+      ring.cut == Cut(design.recipe(index + 1), levels[index])
+        and ring.limits
+          == (if ring.cut is :disc(_) {
+            Slice { ..levels[index], inner: 0 }
+          } else {
+            levels[index]
+          })
+        and ring.strip_length == ring.cut.strip_length(design.kerf)
+    }
+  }
+
   // No ring starts above the rim's margin.
   claim if succeeds {
     every ring in result.rings {
@@ -208,7 +222,7 @@ fn choose_boards(design: Design, needs: [Need]) -> List<Board> {
   })
 }
 
-fn stack_for(design: Design, surface: [Piece]) -> List<Slice> {
+pub fn stack_for(design: Design, surface: [Piece]) -> List<Slice> {
   proved require curve.runs_from_axis(surface)
 
   slices.stack(surface, design.wall, ring => design.recipe(ring).thickness)

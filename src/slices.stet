@@ -34,6 +34,11 @@ pub fn stack(surface: [Piece], wall: Wall, thickness: fn(Int) -> Thickness) -> L
       and each.top == each.bottom + thickness(index + 1)
   }
 
+  // A slice's limits depend only on its heights.
+  claim every each in result {
+    each == rounded_outward(slice(surface, wall, rim_height(surface), each.bottom, each.top))
+  }
+
   claim every piece in surface {
     piece.high + wall.margin <= height_after(result, result.size, wall)
   }
@@ -58,7 +63,7 @@ pub fn stack(surface: [Piece], wall: Wall, thickness: fn(Int) -> Thickness) -> L
 }
 
 // How high the stack has come after this many of its slices.
-spec fn height_after(slices: [Slice], count: Int, wall: Wall) -> Int {
+pub spec fn height_after(slices: [Slice], count: Int, wall: Wall) -> Int {
   if count == 0 { -wall.margin } else { slices[count - 1].top }
 }
 
