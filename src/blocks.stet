@@ -127,6 +127,8 @@ pub fn Miter.block(self, inner: Radius, outer: Radius, edge: Thickness? = none) 
   inner_face = inner * @cos_low / one
   prove long_edge * one >= 2 * outer * @tan_low  // So the width isn't negative.
   width = (outer_face - inner_face).round_up(shop_step)
+
+  // This width is enough, and one that is just over a step less isn't.
   proof faces_are_close(self, long_edge, inner, outer_face, inner_face, width)
   proof faces_are_close(self, long_edge, inner, outer_face, inner_face, width - shop_step - 1)
   Block { long_edge, short_edge: max(long_edge - 2 * width * @tan_low / one, 0), width }

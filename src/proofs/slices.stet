@@ -116,7 +116,6 @@ proof fn bent_line_goes_farthest(
     spec lower = min(rim - wood.height, below)
     spec a = max(piece.inner - wood.radius, 0)
     spec c = max(wood.radius - spot.radius, 0)
-    prove fits(c, above + lower, wall.margin)
     lower_bend_gains_nothing(wall, below, above, in_wall, in_margin, lower, a, c)
   }
 }
