@@ -87,14 +87,31 @@ has three more columns:
        8  95.0  103.0    8.0      12    15°  107.1  122.0   18.6       65.4        55.4    771  30.0x25.0 walnut
 
 **Rings.** A `ring` line can go anywhere. It takes a ring's number, counted from the bottom, or a
-range such as `2-4`, and then one or more of `thickness`, `blocks`, `disc` and `wood`. They come in
-any order, except that `wood` takes the rest of the line. What a ring isn't given comes from the
-design's `thickness`, `blocks` and `wood` lines, whose limits also apply. The `wood` line is
+range such as `2-4`, and then one or more of `thickness`, `blocks`, `disc`, `edge` and `wood`. They
+come in any order, except that `wood` takes the rest of the line. What a ring isn't given comes from
+the design's `thickness`, `blocks` and `wood` lines, whose limits also apply. The `wood` line is
 optional.
 
-Several lines may speak of one ring, but can't give it a setting twice, or both `disc` and `blocks`.
-A ring above the top one is refused, and so is a wood that is no board's name. Each setting is
-compared with every other, so tens of thousands of `ring` lines can take a minute.
+Several lines may speak of one ring, but can't give it a setting twice, or `disc` with `blocks` or
+`edge`. A ring above the top one is refused, and so is a wood that is no board's name. Each setting
+is compared with every other, so tens of thousands of `ring` lines can take a minute.
+
+**Edges.** To cut several rings with one setting of the saw's stop, give them a Long edge, from 0.1
+to 10000 mm. Adding this line to the bowl above:
+
+    ring 6-8 edge 66
+
+changes these rings, and no others:
+
+    Ring  From     To  Thick  Blocks  Angle  Inner  Outer  Width  Long edge  Short edge  Strip  Board
+       6  82.0   85.0    3.0      12    15°  104.1  119.4   22.7       66.0        53.8    766  28.0x6.0 padauk
+       7  85.0   95.0   10.0      12    15°  104.9  121.4   21.9       66.0        54.3    768  30.0 maple
+       8  95.0  103.0    8.0      12    15°  107.1  122.0   19.8       66.0        55.4    775  30.0x25.0 walnut
+
+The edge is never rounded, and a solid ring of wedges can have one too. A longer edge moves the
+blocks outward, so they get wider to still reach their Inner, and may need a wider board. An edge
+too short to reach a ring's Outer is a bad design. With `edge 65` here, you get no plan, and are
+told that ring 8 needs at least 65.38 mm.
 
 **Boards.** `28x6` is 28 wide and 6 thick. A board suits a ring if it's at least as wide and as
 thick, and its whole name is exactly the ring's wood, if the ring has one. Each ring takes the
@@ -140,13 +157,17 @@ Proved, for every plan that is made:
   Its shape between two points is only tested: that it's smooth, finely traced and never turns back.
 - The rings are stacked with no gaps, from a margin under the foot to at least a margin over the rim.
   None starts above that.
-- Every ring that a `ring` line speaks of is there, and has the thickness, the blocks or disc, and
-  the wood that the line gives. What it isn't given comes from the design's own lines.
+- Every ring that a `ring` line speaks of is there, and has the thickness, the blocks or disc, the
+  wood and the exact long edge that the line gives. What it isn't given comes from the design's own
+  lines.
+- Giving a ring an edge changes neither the number of rings, nor any other ring's heights, limits,
+  blocks, strip or size of board.
 - Every spot of the traced wall and its margin, to the micrometer, is within the limits of some ring.
   No limit has more than 0.1 mm to spare around the traced wall's margin, if the margin on the
   inside is counted as 0.002 mm wider. A disc is solid, whatever the wall needs.
 - Blocks with the rounded long edge and width cover those limits all the way around. Blocks that
-  were 0.1 mm shorter, or 0.101 mm narrower, couldn't be sure to. Neither size is ever 0.
+  were 0.1 mm shorter, or 0.101 mm narrower, couldn't be sure to. Of blocks whose edge you chose,
+  that is said only of the width. Neither size is ever 0.
   A disc's radius is exactly its outer limit, and its width is twice that.
 - Each ring's board is the narrowest listed one that suits it, and the thinnest of those. That a tie
   goes to the first listed is only tested.
@@ -158,10 +179,11 @@ tested for every number of blocks.
 
 Also proved:
 - A design that has been read is refused a plan exactly when it speaks of a ring above the top one,
-  or else no board suits some ring. For want of boards, the refusal lists just the rings that have
-  none, in order, or for a design that isn't ring by ring, names one that needs the widest. No table
-  is then printed, and no file saved.
-- No design that has been read gives one ring a setting twice, or both `disc` and `blocks`.
+  or else gives a ring an edge that can't be sure to reach its Outer, or else no board suits some
+  ring. For want of boards, the refusal lists just the rings that have none, in order, or for a
+  design that isn't ring by ring, names one that needs the widest. No table is then printed, and no
+  file saved. The line, ring and length that are named for a short edge are only tested.
+- No design that has been read gives one ring a setting twice, or `disc` with `blocks` or `edge`.
 - The angle that a ring is turned by puts none of its joints over one of the ring below. Adding up
   the turns, and drawing them, are only tested.
 - The saw angle closes the circle, to the four decimals that it's worked out to.
@@ -176,6 +198,8 @@ design.
 Only tested:
 - The table has the plan's numbers. Tests read them back for generated bowls, saw up the strips,
   glue up the rings, and look for the curve in the wood.
+- The table and the template show an edge that you chose exactly, and the other rings' rows and
+  templates stay the same, though a larger template spreads them out on the sheet.
 - The table warns of a thin brim, and only of that. Tests compare it with a walk along the outside
   of generated bowls, both straight-sided and curved.
 - The drawings are full size. Tests measure each template, both halves of the section and the ruler
