@@ -151,24 +151,25 @@ To give a brim its thickness, draw its edge. With `wall 8`:
 
 The proofs start from the design once it has been read, and stop at the plan's numbers. Reading the
 file, printing the table and drawing are only tested, and so is that a run ends without crashing.
+They speak of the curve as the program traces it, in short steps between your points.
 
 Proved, for every plan that is made:
-- The traced surface runs unbroken from the axis, through each of your points in turn, to the rim.
-  Its shape between two points is only tested: that it's smooth, finely traced and never turns back.
+- The outside runs unbroken from the axis, through each of your points in turn, to the rim. Its
+  shape between two points is only tested: that it's smooth, finely traced and never turns back.
 - The rings are stacked with no gaps, from a margin under the foot to at least a margin over the rim.
-  None starts above that.
+  There is no spare ring on top.
 - Every ring that a `ring` line speaks of is there, and has the thickness, the blocks or disc, the
   wood and the exact long edge that the line gives. What it isn't given comes from the design's own
   lines.
 - Giving a ring an edge changes neither the number of rings, nor any other ring's heights, limits,
   blocks, strip or size of board.
-- Every spot of the traced wall and its margin, to the micrometer, is within the limits of some ring.
-  No limit has more than 0.1 mm to spare around the traced wall's margin, if the margin on the
-  inside is counted as 0.002 mm wider. A disc is solid, whatever the wall needs.
-- Blocks with the rounded long edge and width cover those limits all the way around. Blocks that
-  were 0.1 mm shorter, or 0.101 mm narrower, couldn't be sure to. Of blocks whose edge you chose,
-  that is said only of the width. Neither size is ever 0.
-  A disc's radius is exactly its outer limit, and its width is twice that.
+- Every spot of the wall and its margin lies between the Inner and Outer of some ring.
+- A ring's Inner and Outer have at most about 0.1 mm to spare, except that a disc is always solid.
+  But a wall or margin that only touches the ring at a glue line counts as needing its wood. So a
+  level step or shoulder there can make a ring much wider than it has to be.
+- Blocks cut to the Long edge and Width fill their ring from Inner to Outer, all the way around.
+  Neither size is ever 0, or more than about 0.1 mm over what that takes, apart from an edge that
+  you chose. A disc's radius is exactly its Outer, and its Width is twice that.
 - Each ring's board is the narrowest listed one that suits it, and the thinnest of those. That a tie
   goes to the first listed is only tested.
 - Each strip yields its ring's blocks or its disc, with your kerf at every cut, and has less than
@@ -178,28 +179,29 @@ What's proved of blocks and strips relies on bounds for the angle's tangent and 
 tested for every number of blocks.
 
 Also proved:
-- A design that has been read is refused a plan exactly when it speaks of a ring above the top one,
-  or else gives a ring an edge that can't be sure to reach its Outer, or else no board suits some
-  ring. For want of boards, the refusal lists just the rings that have none, in order, or for a
-  design that isn't ring by ring, names one that needs the widest. No table is then printed, and no
-  file saved. The line, ring and length that are named for a short edge are only tested.
+- Once a design has been read, it gets a plan unless it speaks of a ring above the top one, gives a
+  ring an edge too short to be sure of reaching its Outer, or has a ring that no board suits. Those
+  designs are always refused, with no table printed and no file saved. The line, ring and length
+  that are named for a short edge are only tested.
+- When boards are lacking, the refusal lists just the rings that have none, in order. If the design
+  isn't ring by ring, it names one that needs the widest board.
 - No design that has been read gives one ring a setting twice, or `disc` with `blocks` or `edge`.
-- The angle that a ring is turned by puts none of its joints over one of the ring below. Adding up
-  the turns, and drawing them, are only tested.
+- The rule for turning a ring puts none of its joints exactly over one of the ring below. Nothing
+  is proved of how far apart they are, and turning the templates by that rule is only tested.
 - The saw angle closes the circle, to the four decimals that it's worked out to.
 - A brim is found to be thin whenever one of your points, or the underside, makes it so. Places
   between your points, and printing the warning, are only tested.
 
 Checked on every run: that the design's values are in range, that its curve rises and never goes
 down, that the traced curve stays between the points on either side, that no board's name begins
-with a number or `x`, that each wood is some board's name, and that no output would overwrite the
-design.
+with a number or a lone `x`, that each wood is some board's name, and that no output would overwrite
+the design.
 
 Only tested:
 - The table has the plan's numbers. Tests read them back for generated bowls, saw up the strips,
   glue up the rings, and look for the curve in the wood.
 - The table and the template show an edge that you chose exactly, and the other rings' rows and
-  templates stay the same, though a larger template spreads them out on the sheet.
+  templates keep their sizes, though a larger template spreads them out on the sheet.
 - The table warns of a thin brim, and only of that. Tests compare it with a walk along the outside
   of generated bowls, both straight-sided and curved.
 - The drawings are full size. Tests measure each template, both halves of the section and the ruler
