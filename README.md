@@ -149,9 +149,9 @@ To give a brim its thickness, draw its edge. With `wall 8`:
 
 ## What's proved, and what's only tested
 
-The proofs start from the design once it has been read, and stop at the plan's numbers. Reading the
-file, printing the table and drawing are only tested, and so is that a run ends without crashing.
-They speak of the curve as the program traces it, in short steps between your points.
+The proofs start from the design once it has been read, and stop at the plan's numbers. They speak
+of the curve as the program traces it, in short steps between your points. Reading the file, printing
+the table and drawing are only tested, and so is that a run ends without crashing.
 
 Proved, for every plan that is made:
 - The outside runs unbroken from the axis, through each of your points in turn, to the rim. Its
