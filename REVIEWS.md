@@ -70,3 +70,52 @@ others have been settled before.
   on standard output. The design was never overwritten.
 - Large designs, with drawings: a 10 m bowl with edges took 8 s, and 1,677 rings or 20,000 points
   under 1 s.
+
+## 2027-01-08, at 96e20c9
+
+I looked where the review above didn't, and found no new bug. The code hasn't changed since, so its
+two bugs are still open.
+
+### For the owner to decide
+
+README.md or NOTES.md allows each of these, but they could hurt a turner. None gives a warning.
+
+- **A `#` in a wood's name can give a ring the wrong wood.** Lumber is graded that way, but `#` starts
+  a comment. With `board 90 pine #2`, `board 100 pine #1` and `ring 4 wood pine #1`, both boards were
+  named `pine`, and ring 4 got the 90 mm one, of #2.
+- **A goblet whose stem is thicker than its wall is hollow down to the foot.** Take `wall 4`,
+  `blocks 8`, `thickness 10` and `board 60`, with `point 40 0`, `corner 40 4`, `corner 10 14`,
+  `corner 10 70`, `point 34 90` and `point 40 140`. Rings 2 to 8 have an Inner of 3.0, so the cup has
+  a hole in its bottom. The section shows it, and `disc` fills those rings.
+- **A refused design leaves the last plan in the folder.** I saved salad.bowl's plan, widened the
+  bowl until no board suited it, and ran it into the same folder. It exited with 1, and the folder
+  still held the 240 mm bowl's plan, which the message didn't mention.
+- **A board whose name only looks like the wood is passed over.** With `wood maple`, a ring 25.7 wide
+  got `board 90 maple` and not `board 30 Maple`. The same goes for differences that can't be seen: a
+  no-break space after the name, or `chêne` with its accent as a separate character.
+- **Another way for a thickness to vanish into a name:** `board 90 oak thickness 6`, written as a
+  `ring` line would be, was given 19 mm rings.
+
+### What I tried
+
+- The drawings as pictures, in Chromium: the patterned bowl, the vase, two goblets, an ogee and a
+  tiny cup. They look right, though a 0.6 mm veneer's label is too small to read. The ruler measures
+  100.00 mm. No text leaves the sheet in Liberation Sans or DejaVu Sans, even with long names.
+- About 1,200 random curved designs, with 7,979 rings, against an unrounded model of the curve. It
+  checked each ring's limits both ways, both outlines in the section, and the brim's Note. No ring
+  was short of wood. 49 seemed to have over 0.5 mm to spare, all from what comes within 0.06 mm of a
+  glue line. Some are bug 1, and in others the model missed the end of an almost level curve. One
+  outline was 0.3 mm off sideways, at a place where the curve is almost exactly level.
+- Curves with a known answer. Five points on a hemisphere give it to within 0.1 mm, inside and out,
+  and unevenly spaced points on a cone give a straight side.
+- 2,000 altered examples with no `edge`, good and bad, against the program from before the ticket.
+  Exit codes, tables and messages were the same, but for the list of settings, and so were the
+  drawings in the quarter of the runs that asked for them. README.md's two tables match the program.
+- About 40 odd command lines and folders, closed streams, and a pipe or links in an output's place.
+  Paths through a missing folder and `..` didn't get the design overwritten. An output that is a
+  symbolic link is refused with 3. If it leads out of the folder, you also get bug 2's advice on
+  package.stet.
+- Exponents and signs in numbers, odd ranges, and a wood named `live edge`. A lone CR doesn't end a
+  line, so what follows it joins the comment or the board's name before it.
+- Size: a 600 mm vase of 0.6 mm veneer, or 50,000 boards, takes half a second. A 10 m bowl in 0.1 mm
+  rings takes 147 s, which README.md leads one to expect, and which no turner would ask for.
