@@ -9,12 +9,19 @@ pub data Point { radius: Length, height: Length }
 // A point that the turner gave. The curve passes through it smoothly unless it's a corner.
 pub data Knot { at: Point, is_corner: Bool = false }
 
-// A short piece of the bowl's outer surface, known only to lie somewhere in this box.
-pub data Piece { inner: Length, outer: Length, low: Length, high: Length }
+// A short piece of the bowl's outer surface, known only to lie somewhere in this box. If it `dips`,
+// it starts a hair under `low`, which was rounded up. That tells a gentle rise from a level step.
+pub data Piece { inner: Length, outer: Length, low: Length, high: Length, dips: Bool = false }
   where inner <= outer, low <= high
+
+// A place on the curve, to the nearest micrometer. If it `dips`, its height was rounded up.
+data Sample { at: Point, dips: Bool = false }
 
 // How far apart the curve is sampled, in micrometers. Finer pieces waste less wood.
 const piece_length = 50.0
+
+// More than floats can be off by in any height, in micrometers.
+const float_error = 1e-7
 
 // A rate of change of radius and of height, for each micrometer along the curve.
 data Direction { radius: F64, height: F64 }
@@ -57,22 +64,25 @@ pub spec fn visits(pieces: [Piece], knots: [Knot]) -> Bool {
 pub fn surface(knots: [Knot]) -> List<Piece> {
   claim follows(result, knots)
 
-  points = trace(knots)
-  var pieces = List<Piece>(), previous = Point { radius: 0, height: 0 }
-  for done, point in points {
+  samples = trace(knots)
+  var pieces = List<Piece>(), previous = Sample { at: Point { radius: 0, height: 0 } }
+  for done, sample in samples {
     invariant pieces.size == done and is_unbroken(pieces)
-    invariant every index, piece in pieces { piece.has(points[index].radius, points[index].height) }
-    invariant if done == 0 {
-      previous == Point { radius: 0, height: 0 }
-    } else {
-      previous == points[done - 1] and pieces[0].has(0, 0)
+    invariant every index, piece in pieces {
+      piece.has(samples[index].at.radius, samples[index].at.height)
     }
 
-    pieces.push(piece_between(previous, point))
-    previous = point
+    invariant if done == 0 {
+      previous.at == Point { radius: 0, height: 0 }
+    } else {
+      previous == samples[done - 1] and pieces[0].has(0, 0)
+    }
+
+    pieces.push(Piece { ..piece_between(previous.at, sample.at), dips: previous.dips })
+    previous = sample
   }
 
-  proof pieces_visit_knots(pieces, points, knots)
+  proof pieces_visit_knots(pieces, samples, knots)
   pieces
 }
 
@@ -87,15 +97,15 @@ fn piece_between(a: Point, b: Point) -> Piece {
 
 // Samples a monotone cubic spline through the knots. Between two knots it never turns back, so it
 // can't bulge past what the turner gave, and it stays in the box between each two samples.
-fn trace(knots: [Knot]) -> List<Point> {
+fn trace(knots: [Knot]) -> List<Sample> {
   claim has_in_order(result, knots)
-  claim result.last() == knots.last()?.at
+  claim result.last()?.at == knots.last()?.at
 
   first = knots.first() else return []
-  var points: List<Point> = [first.at]
+  var samples: List<Sample> = [Sample { at: first.at }]
   for index in 1..knots.size {
     // Each span starts on the knot where the last one ended.
-    invariant has_in_order(points, knots[..index]) and points.last() == knots[index - 1].at
+    invariant has_in_order(samples, knots[..index]) and samples.last()?.at == knots[index - 1].at
 
     from = knots[index - 1].at
     to = knots[index].at
@@ -103,19 +113,23 @@ fn trace(knots: [Knot]) -> List<Point> {
     (leaving, arriving) = end_directions(knots, index)
     steps = (span / piece_length).ceil().to_int() else panic("a span has a finite length")
     for step in 1..steps {
-      invariant has_in_order(points, knots[..index])
+      invariant has_in_order(samples, knots[..index])
 
       t = F64(step) / F64(steps)
-      points.push(Point {
+      at = Point {
         radius: cubic(from.radius, to.radius, leaving.radius * span, arriving.radius * span, t),
         height: cubic(from.height, to.height, leaving.height * span, arriving.height * span, t),
-      })
+      }
+
+      risen =
+        cubic_change(to.height - from.height, leaving.height * span, arriving.height * span, t)
+      samples.push(Sample { at, dips: risen + float_error < F64(at.height - from.height) })
     }
 
-    points.push(to)
+    samples.push(Sample { at: to })
   }
 
-  points
+  samples
 }
 
 // How near the axis the outer surface comes above a height. What's exactly at that height doesn't

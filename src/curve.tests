@@ -1,5 +1,7 @@
 import ./samples { Moves, SmallFoot, corner, knot, knots_from }
 
+fn traced_points(knots: [Knot]) -> List<Point> { trace(knots).map(sample => sample.at) }
+
 test "the surface starts with the underside of the foot" {
   pieces = surface([knot(40, 0), knot(40, 10)])
   expect pieces[0] == Piece { inner: 0, outer: 40_000, low: 0, high: 0 }
@@ -8,14 +10,14 @@ test "the surface starts with the underside of the foot" {
 }
 
 test "corners are joined by straight lines" {
-  for point in trace([knot(10, 0), corner(30, 20), knot(30, 50)]) {
+  for point in traced_points([knot(10, 0), corner(30, 20), knot(30, 50)]) {
     expect point.radius == min(10_000 + point.height, 30_000)
   }
 }
 
 test "a few points on a circle give a curve close to that circle" {
   // The circle has a radius of 65 mm, and its center is on the axis, 60 mm up.
-  for point in trace([knot(25, 0), knot(39, 8), knot(52, 21), knot(63, 44), knot(65, 60)]) {
+  for point in traced_points([knot(25, 0), knot(39, 8), knot(52, 21), knot(63, 44), knot(65, 60)]) {
     expect (F64(point.radius).hypot(F64(point.height - 60_000)) - 65_000.0).abs() < 100.0
   }
 }
@@ -25,7 +27,7 @@ test "the curve meets every knot, and never turns back between two" (
   moves: Moves,
 ) {
   knots = knots_from(foot, moves)
-  points = trace(knots)
+  points = traced_points(knots)
   expect points[0] == knots[0].at
 
   var reached = 0
@@ -51,11 +53,24 @@ test "above the underside, no piece is over 0.15 mm wide or high" (foot: SmallFo
   }
 }
 
+test "a piece dips where the curve is really under it, and only there" {
+  // This rises 2 micrometers in 40 mm, so it's traced as level at 19.001 from a radius of 60 to 80.
+  gentle =
+    surface([corner(50, 0), corner(50, 19), Knot { at: Point { radius: 90_000, height: 19_002 } }])
+  for piece in gentle.filter(each => each.low == 19_001) {
+    expect piece.dips == (piece.inner < 70_000)
+  }
+
+  // Each sample of these falls on a whole micrometer.
+  exact = surface([corner(50, 0), corner(80, 40), corner(90, 40), corner(90, 9000)])
+  expect not exact.any(piece => piece.dips)
+}
+
 test "a bend, worked by hand" {
   // The spans are 50 and 25 long, heading (0.8, 0.6) and (0.28, 0.96). The shorter counts double at
   // the knot between them, which gives (0.4533, 0.84). Each span is then a parabola, whose middle
   // is off its chord by a quarter of its length times the difference in heading.
-  points = trace([knot(10, 0), knot(50, 30), knot(57, 54)])
+  points = traced_points([knot(10, 0), knot(50, 30), knot(57, 54)])
   expect points.size == 1501
   expect points[500] == Point { radius: 34_333, height: 12_000 }
   expect points[1250] == Point { radius: 54_583, height: 41_250 }

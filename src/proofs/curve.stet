@@ -1,24 +1,27 @@
 // The lemmas behind the claims in curve.stet.
 part of curve
 
-// The knots are among the points, in the same order.
-spec fn has_in_order(points: [Point], knots: [Knot]) -> Bool {
+// The knots are among the samples, in the same order.
+spec fn has_in_order(samples: [Sample], knots: [Knot]) -> Bool {
   knot = knots.last() else return true
-  point = points.last() else return false
-  earlier = points[..points.size - 1]
+  sample = samples.last() else return false
+  earlier = samples[..samples.size - 1]
   has_in_order(earlier, knots)
-    or (point == knot.at and has_in_order(earlier, knots[..knots.size - 1]))
+    or (sample.at == knot.at and has_in_order(earlier, knots[..knots.size - 1]))
 }
 
-proof fn pieces_visit_knots(pieces: [Piece], points: [Point], knots: [Knot]) {
-  require pieces.size == points.size
-  require every index, piece in pieces { piece.has(points[index].radius, points[index].height) }
-  claim if has_in_order(points, knots) { visits(pieces, knots) }
+proof fn pieces_visit_knots(pieces: [Piece], samples: [Sample], knots: [Knot]) {
+  require pieces.size == samples.size
+  require every index, piece in pieces {
+    piece.has(samples[index].at.radius, samples[index].at.height)
+  }
 
-  if points.size > 0 and knots.size > 0 {
-    spec last = points.size - 1
-    pieces_visit_knots(pieces[..last], points[..last], knots)
-    pieces_visit_knots(pieces[..last], points[..last], knots[..knots.size - 1])
+  claim if has_in_order(samples, knots) { visits(pieces, knots) }
+
+  if samples.size > 0 and knots.size > 0 {
+    spec last = samples.size - 1
+    pieces_visit_knots(pieces[..last], samples[..last], knots)
+    pieces_visit_knots(pieces[..last], samples[..last], knots[..knots.size - 1])
   }
 }
 
