@@ -5,7 +5,7 @@ import ./cuts { Cut, falls_short }
 import ./design { Board, Design, Invalid }
 import ./length { Thickness, mm, shop_step }
 import ./recipes { decides }
-import ./safety { holds_wall, is_snug, is_snug_outside }
+import ./safety { holds_wall, is_snug, is_snug_outside, needs_its_inner, needs_its_outer }
 import ./slices { Slice }
 
 pub data Ring { limits: Slice, cut: Cut, board: Board, strip_length: Int, unflipped_length: Int }
@@ -124,6 +124,13 @@ pub fn make(design: Design) -> Plan {
   claim if succeeds {
     every index, ring in result.rings {
       is_lean(ring, design, result.surface, design.recipe(index + 1).edge)
+    }
+  }
+
+  // No ring is widened for wood that only the ring above needs.
+  claim if succeeds {
+    every index, ring in result.rings {
+      needs_its_limits(ring, design, result.surface, levels.get(index + 1))
     }
   }
 
@@ -279,6 +286,12 @@ spec fn is_lean(ring: Ring, design: Design, surface: [Piece], edge: Thickness?) 
     :disc(_) =>
       ring.limits.inner == 0 and is_snug_outside(surface, design.wall, ring.limits, shop_step)
   }
+}
+
+spec fn needs_its_limits(ring: Ring, design: Design, surface: [Piece], above: Slice?) -> Bool {
+  needs_its_outer(surface, design.wall, ring.limits, above, shop_step)
+    and (ring.cut is :disc(_)
+      or needs_its_inner(surface, design.wall, ring.limits, above, shop_step))
 }
 
 spec fn suits(board: Board, design: Design, need: Need) -> Bool {

@@ -45,6 +45,48 @@ pub spec fn is_snug_outside(surface: [Piece], wall: Wall, slice: Slice, slack: I
   }
 }
 
+// The outer limit isn't there for wood that only the slice above needs. The margin of some piece
+// comes within `slack` of it, and either dips under the top face or isn't held above it.
+pub spec fn needs_its_outer(
+  surface: [Piece],
+  wall: Wall,
+  slice: Slice,
+  above: Slice?,
+  slack: Int,
+) -> Bool {
+  slice.outer <= slack or any piece in surface {
+    reaches_out(piece, wall.margin, slice.bottom, slice.top, slice.outer - slack)
+      and (dips_under(piece, wall.margin, slice.top) or not is_held_by(above, piece))
+  }
+}
+
+// The same of the inner limit, which is set by a piece's wall as well as its margin.
+pub spec fn needs_its_inner(
+  surface: [Piece],
+  wall: Wall,
+  slice: Slice,
+  above: Slice?,
+  slack: Int,
+) -> Bool {
+  slice.outer <= slack or any piece in surface {
+    (dips_under(piece, wall.thickness + wall.margin, slice.top) or not is_held_by(above, piece))
+      and any wood: Spot {
+        is_near(piece, wood, wall.thickness)
+          and margin_reaches_in(wood, wall.margin, slice.bottom, slice.top, slice.inner + slack)
+      }
+  }
+}
+
+// Something within `reach` of the piece is under that height, and doesn't just touch it.
+pub spec fn dips_under(piece: Piece, reach: Int, height: Int) -> Bool {
+  piece.low - reach < height or piece.dips
+}
+
+// The slice has wood at every radius that the piece has.
+pub spec fn is_held_by(slice: Slice?, piece: Piece) -> Bool {
+  slice is some(limits) and limits.inner <= piece.inner and piece.outer <= limits.outer
+}
+
 // Some spot from `bottom` to `top` is within the margin of `wood`, and is at `radius` or outside
 // it.
 pub spec fn margin_reaches_out(

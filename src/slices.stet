@@ -5,7 +5,7 @@ import ./curve { Piece, runs_from_axis }
 import ./length { Length, Thickness, max_length, shop_step }
 import ./safety {
   Spot, beyond, fits, holds_wall, is_behind, is_in_wall, is_level, is_near, is_snug, is_within,
-  margin_reaches_in, margin_reaches_out, reaches_in, reaches_out,
+  margin_reaches_in, margin_reaches_out, needs_its_inner, needs_its_outer, reaches_in, reaches_out,
 }
 
 // The finished wall is all of the bowl that lies within `thickness` of its outer surface, so it's
@@ -28,6 +28,11 @@ pub fn stack(surface: [Piece], wall: Wall, thickness: fn(Int) -> Thickness) -> L
   proved require runs_from_axis(surface)
   claim every each in result { holds_wall(surface, wall, each) }
   claim every each in result { is_snug(surface, wall, each, shop_step) }
+  claim every index, each in result {
+    needs_its_outer(surface, wall, each, result.get(index + 1), shop_step)
+      and needs_its_inner(surface, wall, each, result.get(index + 1), shop_step)
+  }
+
   claim every each in result { each.outer > 0 }
   claim every index, each in result {
     each.bottom == height_after(result, index, wall)

@@ -111,3 +111,61 @@ test "just over the rim of a shallow bowl, the margin still follows the slope of
   slices = stack(curve.surface([knot(50, 0), knot(200, 34)]), usual_wall, _ => 19_000)
   expect slices[2] == Slice { bottom: 35_000, top: 54_000, inner: 154_600, outer: 202_900 }
 }
+
+// A bowl whose sizes are all whole millimeters, and small, so that it often meets a glue line.
+data Stepped { foot: GridRadius, steps: Steps, wall: GridSize, margin: GridRise, board: GridSize }
+data Step { radius: GridRadius, rise: GridRise }
+type Steps = List<Step> where 1 <= it.size <= 8
+type GridRadius = Int where 1 <= it <= 20
+type GridRise = Int where 0 <= it <= 3
+type GridSize = Int where 1 <= it <= 3
+
+// Each step goes level to its radius, and then upright or on a slope.
+fn Stepped.knots(self, lean: Int) -> List<curve.Knot> {
+  var knots: List<curve.Knot> = [corner(@foot, 0)], height = 0
+  for step in @steps {
+    knots.push(corner(step.radius, height))
+    height += step.rise
+    knots.push(corner(step.radius + lean * step.rise, height))
+  }
+
+  knots.dedup()
+  knots
+}
+
+test "a ring holds what dips into it, and of its top face, just what the ring above doesn't" (
+  bowl: Stepped,
+) {
+  surface = curve.surface(bowl.knots(each(0, 2)))
+  wall = Wall { thickness: 1000 * bowl.wall, margin: 1000 * bowl.margin }
+  slices = stack(surface, wall, _ => 1000 * bowl.board)
+  rim = rim_height(surface)
+  for index, ring in slices {
+    under_face = slice(surface, wall, rim, ring.bottom, ring.top - 1)
+    with_face = slice(surface, wall, rim, ring.bottom, ring.top)
+    above = slices.get(index + 1)
+    outer = if above is some(next) and with_face.outer <= next.outer {
+      under_face.outer
+    } else {
+      with_face.outer
+    }
+
+    // That allows for a step of rounding, and for the last micrometer under the face.
+    expect outer <= ring.outer <= outer + shop_step
+    expect under_face.inner - shop_step <= ring.inner <= under_face.inner
+    expect min(ring.inner, above?.inner else ring.inner) <= with_face.inner
+  }
+}
+
+test "a rise that ends on a glue line dips into the ring below, however gentle it is" (
+  dip: Dip,
+  is_corner: Bool,
+) {
+  start = curve.Knot { at: curve.Point { radius: 50_000, height: 19_000 - dip }, is_corner: true }
+  end = curve.Knot { ..knot(90, 19), is_corner }
+  surface = curve.surface([knot(50, 0), start, end, corner(95, 19), knot(95, 38)])
+  lowest = stack(surface, Wall { thickness: 8000, margin: each(0, 3000) }, _ => 19_000)[0]
+  expect 90_000 <= lowest.outer <= 90_100
+}
+
+type Dip = Int where 1 <= it <= 200
