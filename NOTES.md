@@ -21,12 +21,16 @@
 10. In any plan, a ring that I gave an edge has exactly that Long edge, in the table and on its
     template.
 11. Giving one ring an edge changes no other ring.
+12. No ring is widened for wood that only the ring above needs.
 
 ## Other rules
 - A design is *ring by ring* if it has a `ring` line, a `wood` line or a board with a thickness, even
   one that changes nothing. Only such a design gets the wider table, the thickness in its templates'
   captions, and the list of rings that have no board.
 - A ring of blocks that holds the floor is solid, made of wedges that meet in the center.
+- Wall or margin that only touches a ring's top face is left to the ring above if it lies between
+  that ring's Inner and Outer, whatever its blocks reach. Otherwise the ring below holds it, as it
+  does a level brim on the blank's top face, or a level fin with no margin. Any dip counts in full.
 - A disc is solid in the table and the section, even where the bowl is hollow.
 - A sealed form is not refused, since a goblet's stem and a vase with a drilled neck are made that
   way.

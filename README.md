@@ -165,8 +165,9 @@ Proved, for every plan that is made:
   blocks, strip or size of board.
 - Every spot of the wall and its margin lies between the Inner and Outer of some ring.
 - A ring's Inner and Outer have at most about 0.1 mm to spare, except that a disc is always solid.
-  But a wall or margin that only touches the ring at a glue line counts as needing its wood. So a
-  level step or shoulder there can make a ring much wider than it has to be.
+- No ring is widened for wall or margin that only touches its top face and lies in the ring above.
+  The proof takes a disc above to be as hollow as blocks would be. The curve is traced to 0.001 mm,
+  and telling a rise that dips into a ring by less than that from a level step is only tested.
 - Blocks cut to the Long edge and Width fill their ring from Inner to Outer, all the way around.
   Neither size is ever 0, or more than about 0.1 mm over what that takes, apart from an edge that
   you chose. A disc's radius is exactly its Outer, and its Width is twice that.

@@ -4,7 +4,7 @@ import ./curve { Knot, Piece }
 import ./design { Design }
 import ./plan { Ring }
 import ./recipes { Choice }
-import ./safety { Spot, is_behind, is_in_wall, is_level, is_near, is_within }
+import ./safety { Spot, holds_wall, is_behind, is_in_wall, is_level, is_near, is_within }
 import ./slices { Slice, Wall }
 
 pub spec fn is_in_wood(rings: [Ring], spot: Spot) -> Bool {
@@ -29,6 +29,76 @@ pub proof fn never_turns_through(design: Design, wood: Spot, spot: Spot) {
 
     prove -margin <= spot.height - wood.height <= margin
     some_ring_is_level(made.rings, design, made.rings.size, spot)
+    if made.rings.find_where(ring => is_level(spot, ring.limits.bottom, ring.limits.top))
+        is some(index) {
+      neighbors_overlap(design, index)
+    }
+  }
+}
+
+// Each ring has some wood straight under the next one's, so their faces leave no gap between them.
+proof fn neighbors_overlap(design: Design, index: Size) {
+  claim if plan.make(design) returns made and index + 1 < made.rings.size {
+    made.rings[index].limits.inner <= made.rings[index + 1].limits.outer
+      and made.rings[index + 1].limits.inner <= made.rings[index].limits.outer
+  }
+
+  if plan.make(design) returns made and index + 1 < made.rings.size {
+    spec (lower, upper) = (made.rings[index].limits, made.rings[index + 1].limits)
+    starts_over_underside(made.rings, design, index)
+    wall_crosses_glue_line(
+      made.surface,
+      design.wall,
+      lower,
+      upper,
+      made.rings.get(index + 2)?.limits,
+    )
+  }
+}
+
+proof fn starts_over_underside(rings: [Ring], design: Design, index: Int) {
+  require 0 <= index < rings.size,
+    every at, ring in rings {
+      ring.limits.bottom == plan.height_after(rings, at, design)
+        and ring.limits.bottom <= ring.limits.top
+    }
+
+  claim -design.wall.margin <= rings[index].limits.bottom
+
+  if index > 0 { starts_over_underside(rings, design, index - 1) }
+}
+
+// At some radius, there is wall or margin both just under a glue line and just over it.
+proof fn wall_crosses_glue_line(
+  surface: [Piece],
+  wall: Wall,
+  lower: Slice,
+  upper: Slice,
+  above: Slice?,
+) {
+  require curve.runs_from_axis(surface)
+  require holds_wall(surface, wall, lower, upper), holds_wall(surface, wall, upper, above)
+  require lower.bottom + 1 < lower.top, lower.top == upper.bottom, upper.bottom + 1 < upper.top
+  require -wall.margin < lower.top, any piece in surface { lower.top < piece.high + wall.margin }
+  claim lower.inner <= upper.outer and upper.inner <= lower.outer
+
+  if surface.first_where(piece => lower.top < piece.high + wall.margin) is some(tall) {
+    spec (under, over) =
+      (min(max(lower.top - 1, 0), tall.high), min(max(lower.top + 1, 0), tall.high))
+    curve.no_height_is_skipped(surface, under)
+    curve.no_height_is_skipped(surface, over)
+    if surface.first_where(piece => piece.low <= under <= piece.high) is some(a)
+        and surface.first_where(piece => piece.low <= over <= piece.high) is some(b) {
+      spec radius = min(a.outer, b.outer)
+      spec nearer = if a.outer <= b.outer { a } else { b }
+      spec (low, high) = (Spot { radius, height: under }, Spot { radius, height: over })
+      prove is_near(nearer, low, wall.thickness) and is_behind(a, low)
+      prove is_near(nearer, high, wall.thickness) and is_behind(b, high)
+      prove is_within(low, Spot { radius, height: lower.top - 1 }, wall.margin)
+      prove is_within(high, Spot { radius, height: lower.top + 1 }, wall.margin)
+      prove lower.inner <= radius <= lower.outer
+      prove upper.inner <= radius <= upper.outer
+    }
   }
 }
 
@@ -93,7 +163,10 @@ pub proof fn other_edges_change_nothing(a: Design, b: Design, index: Size) {
 
     spec (ours, theirs) = (plan.stack_for(a, first.surface), plan.stack_for(b, second.surface))
     heights_agree(ours, theirs, a.wall, min(ours.size, theirs.size))
-    prove ours.size == theirs.size
+    is_no_taller(first.surface, a.wall, ours, theirs)
+    is_no_taller(first.surface, a.wall, theirs, ours)
+    prove ours.map(each => each.level()) == theirs.map(each => each.level())
+    prove ours == theirs
     prove ours.get(index) == theirs.get(index)
   }
 }
@@ -112,6 +185,20 @@ proof fn heights_agree(a: [Slice], b: [Slice], wall: Wall, count: Int) {
   }
 
   if count > 0 { heights_agree(a, b, wall, count - 1) }
+}
+
+// A stack that is at the same heights as one that clears the rim has no slice on top of those.
+proof fn is_no_taller(surface: [Piece], wall: Wall, a: [Slice], b: [Slice]) {
+  require every piece in surface {
+    piece.high + wall.margin <= slices.height_after(b, b.size, wall)
+  }
+
+  require if a.size > b.size {
+    a[b.size].bottom == slices.height_after(b, b.size, wall)
+      and any piece in surface { a[b.size].bottom < piece.high + wall.margin }
+  }
+
+  claim a.size <= b.size
 }
 
 // No ring is to be sawn from a board that isn't listed, or is too small for it.

@@ -113,8 +113,16 @@ pub fn make(design: Design) -> Plan {
   }
 
   claim if succeeds { curve.follows(result.surface, design.knots) }
+
+  // The wall is inside each ring's limits, and its blocks or its disc have a size and cover those.
   claim if succeeds {
-    every ring in result.rings { is_sound(ring, design, result.surface) }
+    every index, ring in result.rings {
+      holds_wall(result.surface, design.wall, ring.limits, result.rings.get(index + 1)?.limits)
+    }
+  }
+
+  claim if succeeds {
+    every ring in result.rings { ring.cut.is_whole() and ring.cut.covers(ring.limits) }
   }
 
   claim if succeeds {
@@ -268,14 +276,6 @@ spec fn is_need_of(need: Need, design: Design, ring: Int, limits: Slice) -> Bool
 // How high the stack has come after this many of its rings.
 pub spec fn height_after(rings: [Ring], count: Int, design: Design) -> Int {
   if count == 0 { -design.wall.margin } else { rings[count - 1].limits.top }
-}
-
-// The wall is inside the ring's limits, and its blocks or its disc have a size and cover those
-// limits.
-spec fn is_sound(ring: Ring, design: Design, surface: [Piece]) -> Bool {
-  holds_wall(surface, design.wall, ring.limits)
-    and ring.cut.is_whole()
-    and ring.cut.covers(ring.limits)
 }
 
 // The ring asks for no more wood than its wall needs, so it doesn't pass over a board that would

@@ -11,15 +11,24 @@ pub spec fn is_in_wall(surface: [Piece], thickness: Int, spot: Spot) -> Bool {
     and (any piece in surface { is_behind(piece, spot) })
 }
 
-// No spot of the wall or of its margin that is level with this slice is outside the slice's limits.
-pub spec fn holds_wall(surface: [Piece], wall: Wall, slice: Slice) -> Bool {
+// No spot of the wall or of its margin that is level with this slice is outside its limits.
+pub spec fn holds_wall(surface: [Piece], wall: Wall, slice: Slice, above: Slice?) -> Bool {
   every wood: Spot, spot: Spot {
     if is_in_wall(surface, wall.thickness, wood)
         and is_within(wood, spot, wall.margin)
         and spot.radius >= 0
         and is_level(spot, slice.bottom, slice.top) {
-      slice.inner <= spot.radius <= slice.outer
+      is_between_limits(slice, above, spot)
     }
+  }
+}
+
+// The top face is shared with the slice above, so either one's limit will do there.
+pub spec fn is_between_limits(slice: Slice, above: Slice?, spot: Spot) -> Bool {
+  if spot.height == slice.top and above is some(next) {
+    min(slice.inner, next.inner) <= spot.radius <= max(slice.outer, next.outer)
+  } else {
+    slice.inner <= spot.radius <= slice.outer
   }
 }
 

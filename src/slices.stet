@@ -4,8 +4,9 @@ part proofs/slices
 import ./curve { Piece, runs_from_axis }
 import ./length { Length, Thickness, max_length, shop_step }
 import ./safety {
-  Spot, beyond, fits, holds_wall, is_behind, is_in_wall, is_level, is_near, is_snug, is_within,
-  margin_reaches_in, margin_reaches_out, needs_its_inner, needs_its_outer, reaches_in, reaches_out,
+  Spot, beyond, dips_under, fits, holds_wall, is_behind, is_between_limits, is_held_by, is_in_wall,
+  is_level, is_near, is_snug, is_within, margin_reaches_in, margin_reaches_out, needs_its_inner,
+  needs_its_outer, reaches_in, reaches_out,
 }
 
 // The finished wall is all of the bowl that lies within `thickness` of its outer surface, so it's
@@ -13,7 +14,8 @@ import ./safety {
 pub data Wall { thickness: Thickness, margin: Length }
 
 // Wide enough for the widest curve with the widest margin, and the tallest with a ring above it.
-pub type Radius = Int where 0 <= it <= 2 * max_length
+const max_radius = 2 * max_length
+pub type Radius = Int where 0 <= it <= max_radius
 pub type Height = Int where -2 * max_length <= it <= 3 * max_length
 type Reach = Int where 0 <= it <= 2 * max_length
 
@@ -22,11 +24,16 @@ pub data Slice { bottom: Height, top: Height, inner: Radius, outer: Radius } whe
 
 pub fn Slice.thickness(self) -> Int { @top - @bottom }
 
+// A slice's heights, without its limits.
+pub data Level { bottom: Height, top: Height } where bottom <= top
+
+pub spec fn Slice.level(self) -> Level { Level { bottom: @bottom, top: @top } }
+
 // Stacks slices from a margin below the foot until they are at least a margin above the rim.
 // `thickness` is given each one's number, from 1.
 pub fn stack(surface: [Piece], wall: Wall, thickness: fn(Int) -> Thickness) -> List<Slice> {
   proved require runs_from_axis(surface)
-  claim every each in result { holds_wall(surface, wall, each) }
+  claim every index, each in result { holds_wall(surface, wall, each, result.get(index + 1)) }
   claim every each in result { is_snug(surface, wall, each, shop_step) }
   claim every index, each in result {
     needs_its_outer(surface, wall, each, result.get(index + 1), shop_step)
@@ -39,10 +46,8 @@ pub fn stack(surface: [Piece], wall: Wall, thickness: fn(Int) -> Thickness) -> L
       and each.top == each.bottom + thickness(index + 1)
   }
 
-  // A slice's limits depend only on its heights.
-  claim every each in result {
-    each == rounded_outward(slice(surface, wall, rim_height(surface), each.bottom, each.top))
-  }
+  // The limits depend only on the heights.
+  claim result == fit(surface, wall, result.map(each => each.level()))
 
   claim every piece in surface {
     piece.high + wall.margin <= height_after(result, result.size, wall)
@@ -53,18 +58,68 @@ pub fn stack(surface: [Piece], wall: Wall, thickness: fn(Int) -> Thickness) -> L
   }
 
   rim = rim_height(surface)
-  var slices = List<Slice>(), bottom: Height = -wall.margin
+  var levels = List<Level>(), bottom: Height = -wall.margin
   while bottom < rim + wall.margin {
-    invariant bottom == height_after(slices, slices.size, wall)
+    invariant bottom == (levels.last()?.top else -wall.margin)
 
-    exact = slice(surface, wall, rim, bottom, bottom + thickness(slices.size + 1))
-    rounded = rounded_outward(exact)
-    proof safety.stays_snug(surface, wall, exact, rounded, shop_step)
-    slices.push(rounded)
-    bottom = exact.top
+    top = bottom + thickness(levels.size + 1)
+    levels.push(Level { bottom, top })
+    bottom = top
+  }
+
+  slices = fit(surface, wall, levels)
+  prove slices.map(each => each.level()) == levels
+  slices
+}
+
+// Finds the limits at each level. A slice may leave some of its top face to the one above, so this
+// works from the top down.
+pub fn fit(surface: [Piece], wall: Wall, levels: [Level]) -> List<Slice> {
+  proved require runs_from_axis(surface)
+  claim result.size == levels.size
+  claim every index, each in result {
+    each.bottom == levels[index].bottom and each.top == levels[index].top
+  }
+
+  claim every index, each in result { is_fitted(surface, wall, each, result.get(index + 1)) }
+
+  rim = rim_height(surface)
+  var slices =
+    levels.map(level => Slice { bottom: level.bottom, top: level.top, inner: 0, outer: 0 })
+  for index, level in reverse levels {
+    invariant slices.size == levels.size and every at, each in slices {
+      each.bottom == levels[at].bottom and each.top == levels[at].top
+    }
+
+    invariant every at in index..slices.size {
+      is_fitted(surface, wall, slices[at], slices.get(at + 1))
+    }
+
+    slices[index] = rounded_slice(surface, wall, rim, level, slices.get(index + 1))
   }
 
   slices
+}
+
+fn rounded_slice(surface: [Piece], wall: Wall, rim: Length, level: Level, above: Slice?) -> Slice {
+  proved require runs_from_axis(surface), rim == rim_height(surface)
+  claim result.level() == level
+  claim is_fitted(surface, wall, result, above)
+
+  exact = slice(surface, wall, rim, level.bottom, level.top, above)
+  rounded = rounded_outward(exact)
+  proof safety.stays_snug(surface, wall, exact, rounded, shop_step)
+  rounded
+}
+
+// The slice holds the wall, with no more than a shop step to spare.
+spec fn is_fitted(surface: [Piece], wall: Wall, limits: Slice, above: Slice?) -> Bool {
+  limits.outer > 0
+    and limits.outer % shop_step == 0
+    and holds_wall(surface, wall, limits, above)
+    and is_snug(surface, wall, limits, shop_step)
+    and needs_its_outer(surface, wall, limits, above, shop_step)
+    and needs_its_inner(surface, wall, limits, above, shop_step)
 }
 
 // How high the stack has come after this many of its slices.
@@ -81,36 +136,64 @@ pub fn rim_height(surface: [Piece]) -> Length {
   rim
 }
 
-// The limits of the wall and its margin between two heights.
-pub fn slice(surface: [Piece], wall: Wall, rim: Length, bottom: Height, top: Height) -> Slice {
+// The limits of the wall and its margin between two heights, but for what is left to `above`.
+pub fn slice(
+  surface: [Piece],
+  wall: Wall,
+  rim: Length,
+  bottom: Height,
+  top: Height,
+  above: Slice? = none,
+) -> Slice {
   proved require rim == rim_height(surface)
   require bottom <= top
   claim result.bottom == bottom and result.top == top
-  claim holds_wall(surface, wall, result)
+  claim holds_wall(surface, wall, result, above)
+  claim needs_its_outer(surface, wall, result, above, 1)
+  claim needs_its_inner(surface, wall, result, above, 1)
   claim if runs_from_axis(surface) { is_snug(surface, wall, result, 1) }
 
-  var outer: Radius = 0
-  for piece in surface {
-    invariant outer == 0
-      or any each in surface { wall_reaches_in(each, wall, rim, bottom, top, outer + 1) }
+  // A large bowl's pieces don't fit in the cache, so both limits are found in one pass.
+  var outer: Radius = 0, inner: Radius = max_radius
+  for done, piece in surface {
+    invariant every each in surface[..done] {
+      is_clear_inside(each, wall, rim, bottom, top, inner)
+        or (not dips_under(each, wall.thickness + wall.margin, top) and is_held_by(above, each))
+    }
 
-    if sideways_reach(piece, wall.margin, bottom, top) is some(sideways) {
+    invariant outer == 0 or any each in surface {
+      wall_reaches_in(each, wall, rim, bottom, top, outer + 1)
+        and dips_under(each, wall.thickness + wall.margin, top)
+    }
+
+    invariant inner == max_radius or any each in surface {
+      wall_reaches_in(each, wall, rim, bottom, top, inner + 1)
+        and (dips_under(each, wall.thickness + wall.margin, top) or not is_held_by(above, each))
+    }
+
+    if sideways_reach(piece, wall.margin, bottom, top) is some(sideways)
+        and not is_left_to(above, piece, wall.margin, top) {
       proof surface_reaches(piece, wall, rim, bottom, top, piece.outer + sideways + 1)
       outer = max(outer, piece.outer + sideways)
     }
-  }
 
-  var inner: Radius = outer
-  for piece in surface {
-    if inward_reach(piece, wall, rim, bottom, top) is some(inward) {
+    if inward_reach(piece, wall, rim, bottom, top) is some(inward)
+        and not is_left_to(above, piece, wall.thickness + wall.margin, top) {
       inner = min(inner, max(piece.inner - inward, 0))  // At 0, the ring is solid.
     }
   }
 
-  limits = Slice { bottom, top, inner, outer }
-  proof clear_limits_hold_wall(surface, wall, rim, limits)
+  limits = Slice { bottom, top, inner: min(inner, outer), outer }
+  proof clear_limits_hold_wall(surface, wall, rim, limits, above)
   proof reached_limits_are_snug(surface, wall, rim, limits)
   limits
+}
+
+// Whether what is within `reach` of a piece only touches the top face, and lies in the slice above.
+fn is_left_to(above: Slice?, piece: Piece, reach: Reach, top: Height) -> Bool {
+  if piece.low - reach < top or piece.dips { return false }
+
+  above is some(limits) and limits.inner <= piece.inner and piece.outer <= limits.outer
 }
 
 // How far in from a piece its wall and margin reach, between `bottom` and `top`. Returns none if
@@ -161,8 +244,8 @@ fn sideways_reach(piece: Piece, reach: Reach, bottom: Height, top: Height) -> Re
       and reaches_in(piece, reach, bottom, top, piece.inner - sideways + 1)
   }
 
-  // What only touches a glue line is left to the ring below, so that a floor which exactly fills
-  // one ring doesn't make the next one solid too.
+  // What only touches the bottom face is left to the ring below, so that a floor which exactly
+  // fills one ring doesn't make the next one solid too.
   is_below = piece.high + reach <= bottom and bottom > 0
   if is_below or piece.low - reach > top { return none }
 

@@ -112,6 +112,13 @@ test "just over the rim of a shallow bowl, the margin still follows the slope of
   expect slices[2] == Slice { bottom: 35_000, top: 54_000, inner: 154_600, outer: 202_900 }
 }
 
+test "with no margin, a level fin on a glue line is held by the ring below, unless the next has it" {
+  (rim, lowest_outer) = each((50, 90_000), (89, 90_000), (90, 50_000))
+  fin = [corner(50, 0), corner(50, 19), corner(90, 19), corner(50, 19), corner(rim, 38)]
+  slices = stack(curve.surface(fin), Wall { thickness: 8000, margin: 0 }, _ => 19_000)
+  expect slices.map(ring => ring.outer) == [lowest_outer, 1000 * rim]
+}
+
 // A bowl whose sizes are all whole millimeters, and small, so that it often meets a glue line.
 data Stepped { foot: GridRadius, steps: Steps, wall: GridSize, margin: GridRise, board: GridSize }
 data Step { radius: GridRadius, rise: GridRise }

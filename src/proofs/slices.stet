@@ -50,25 +50,40 @@ spec fn is_clear_inside(
   }
 }
 
-proof fn clear_limits_hold_wall(surface: [Piece], wall: Wall, rim: Int, limits: Slice) {
+proof fn clear_limits_hold_wall(
+  surface: [Piece],
+  wall: Wall,
+  rim: Int,
+  limits: Slice,
+  above: Slice?,
+) {
   require every piece in surface {
     is_clear_outside(piece, wall.margin, limits.bottom, limits.top, limits.outer)
+      or (not dips_under(piece, wall.margin, limits.top) and is_held_by(above, piece))
   }
 
   require every piece in surface {
-    piece.high <= rim and is_clear_inside(piece, wall, rim, limits.bottom, limits.top, limits.inner)
+    piece.high <= rim
+      and (is_clear_inside(piece, wall, rim, limits.bottom, limits.top, limits.inner)
+        or (not dips_under(piece, wall.thickness + wall.margin, limits.top)
+          and is_held_by(above, piece)))
   }
 
-  claim holds_wall(surface, wall, limits)
+  claim holds_wall(surface, wall, limits, above)
 
   prove every wood: Spot, spot: Spot {
     if is_in_wall(surface, wall.thickness, wood)
         and is_within(wood, spot, wall.margin)
         and spot.radius >= 0
         and is_level(spot, limits.bottom, limits.top) {
-      limits.inner <= spot.radius <= limits.outer
+      is_between_limits(limits, above, spot)
     }
   } by {
+    if surface.first_where(piece => is_near(piece, wood, wall.thickness)) is some(near) {
+      safety.distances_add(near, wood, spot, wall.thickness, wall.margin)
+      only_touches(near, wall.thickness + wall.margin, spot)
+    }
+
     // Slide both spots outward until the wood is on the surface.
     if surface.first_where(piece => is_behind(piece, wood)) is some(level) {
       spec slide = level.outer - wood.radius
@@ -79,8 +94,16 @@ proof fn clear_limits_hold_wall(surface: [Piece], wall: Wall, rim: Int, limits: 
         0,
         wall.margin,
       )
-      prove spot.radius <= limits.outer
+      only_touches(level, wall.margin, Spot { radius: spot.radius + slide, height: spot.height })
     }
+  }
+}
+
+// All that is a whole `reach` under a piece is straight under it.
+proof fn only_touches(piece: Piece, reach: Int, spot: Spot) {
+  require reach >= 0, is_near(piece, spot, reach)
+  claim if spot.height <= piece.low - reach {
+    spot.height == piece.low - reach and piece.inner <= spot.radius <= piece.outer
   }
 }
 
