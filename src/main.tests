@@ -138,6 +138,18 @@ test "a number after a board's width is refused, with no table and no files" wit
   })
 }
 
+test "a lumber grade that would start a comment is refused, with no table and no files"
+    with scenarios {
+  bowl = "wall 8\nblocks 12\nthickness 19\npoint 50 0\npoint 50 30\n"
+    + "board 90 pine #2\nboard 100 pine #1\nring 2 wood pine #1\n"
+  advice = "write a grade as no. 2, or put a space after the # of a comment"
+  with_tool(() => {
+    expect run_command("- --out plan", input: bowl)
+      == refusal(2, "line 6: # starts a comment, so it can't be part of a name: {advice}")
+    expect saved_files().all(saved => saved is none)
+  })
+}
+
 test "a board's name may have digits in it" with scenarios {
   boards = "board 30 2x4 offcut\nboard 90 oak 2"
   bowl = "wall 8\nblocks 12\nthickness 19\n{boards}\npoint 40 0\npoint 55 40\n"
