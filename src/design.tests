@@ -137,6 +137,39 @@ test "a number straight after a board's width is never taken for its name" (
   }
 }
 
+table Line   | text: Str          | refuses_grade: Bool {
+  board      | "board 90 pine"    | true
+  bare_board | "\tboard 90"       | true
+  wood       | "wood pine"        | true
+  ring_wood  | "ring 2 wood pine" | true
+  ring_disc  | "ring 2 disc"      | true
+  margin     | "margin 6"         | false
+  kerf       | "kerf 2"           | false
+  point      | "point 70 60"      | false
+  corner     | "corner 70 60"     | false
+  blank      | ""                 | false
+}
+
+test "a comment that could be a grade is refused, and any other changes nothing" (
+  line: Line,
+  digit: Digit,
+  rest: List<Char>,
+) {
+  (start, is_grade) = each(("", true), (" ", false), ("#", false), ("no. ", false), ("٢", false))
+  var comment = "{each("", " ")}#{start}{digit}"
+  for c in rest.filter(c => c is not '\n' | '\r') { comment.push_char(c) }
+
+  bare = "{shortest}{line.text}"
+  commented = "{bare}{comment}\nboard 30 pine"
+  if is_grade and line.refuses_grade {
+    expect problem_in(commented) is some(invalid)
+      and invalid.line == 7
+      and invalid.message().contains("no. 2")
+  } else {
+    expect parse(commented) == parse("{bare}\nboard 30 pine")
+  }
+}
+
 test "a name that doesn't begin with a number is kept as it was written" (
   width: Thickness,
   number: Numeral,
