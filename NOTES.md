@@ -55,6 +55,7 @@
 - A number starts with a digit, so `board 90 .5` and `board 1 ½ oak` are boards with names.
 - Any kind of space ends the first word of a board's name, so a no-break space can't hide a number
   or an `x`.
+- A comment that could be a grade is refused before anything else on its line is read.
 - A setting given twice for one ring is refused even if both agree, or both are on one line.
 - The message for an unknown keyword lists every keyword, in any design. `edge` isn't one.
 - A wood that is no board's name is refused even if no ring ends up with it.

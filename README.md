@@ -38,6 +38,10 @@ has only digits, `.`, `,` and `/`. `board 90 30 50` and `board 1 1/2 oak` are re
 `2x4 offcut` and `oak 2` are good names. Nor can its first word be `x`, since `board 40 x 6` would
 lose its thickness.
 
+`#` starts a comment, so write a lumber grade as `pine no. 2`. On a `board`, `wood` or `ring` line,
+a comment whose `#` is directly followed by a digit is refused. Put a space after the `#` if you
+do mean a comment.
+
 The curve may flare out or close in, but never goes down. The time taken grows with the curve's
 length times the number of rings: an instant for a real bowl, and a few seconds for one 10 m high in
 19 mm boards.
@@ -195,7 +199,7 @@ Also proved:
 
 Checked on every run: that the design's values are in range, that its curve rises and never goes
 down, that the traced curve stays between the points on either side, that no board's name begins
-with a number or a lone `x`, that each wood is some board's name, and that no output would overwrite
+with a number or a lone `x`, that no comment could be a grade, that each wood is some board's name, and that no output would overwrite
 the design.
 
 Only tested:

@@ -73,6 +73,7 @@ pub type Problem =
   | number_as_name
   | bad_board_thickness
   | x_as_name
+  | grade_as_comment
   | unknown_wood(Text)
   | bad_setting
   | bad_edge
@@ -99,6 +100,8 @@ pub fn Invalid.message(self) -> Text {
       + "a board takes one width, and each board needs its own line"
     :bad_board_thickness => "a board's thickness is from 0.1 to 10000 mm, as in 28x6"
     :x_as_name => "a name can't begin with the word x: write a size with no spaces, as in 28x6"
+    :grade_as_comment => "# starts a comment, so it can't be part of a name: "
+      + "write a grade as no. 2, or put a space after the # of a comment"
     :unknown_wood(name) => "no board is named \"{name}\""
     :bad_setting =>
       "a ring takes one or more of these settings: thickness, blocks, disc, wood, edge"
@@ -139,10 +142,10 @@ type Draft {
 pub fn parse(text: Str) -> Design {
   var draft = Draft {}
   for index, line in text.trim_prefix("\u{feff}").lines() {
-    (content, _comment) = line.cut('#')
+    (content, comment) = line.cut('#')
     words = content.words().list()
     if words.is_empty() { continue }
-    draft.add(index + 1, words[0], words[1..]) catch problem {
+    draft.add(index + 1, words[0], words[1..], comment) catch problem {
       fail Invalid { line: index + 1, problem }
     }
   }
@@ -157,8 +160,14 @@ pub fn parse(text: Str) -> Design {
   design
 }
 
-fn Draft.add(edit self, line: Int, first_word: Str, values: [Str]) {
+fn Draft.add(edit self, line: Int, first_word: Str, values: [Str], comment: Str?) {
   keyword = Keyword.from_name(first_word) else fail Problem.unknown_keyword
+
+  // Lumber is graded as in `pine #2`, which would be read as any other pine.
+  if keyword is :board | :wood | :ring and comment?.get(0) is some('0'..='9') {
+    fail Problem.grade_as_comment
+  }
+
   match keyword {
     :wall => set_once(edit @wall, keyword, read_thickness(values))
     :margin => set_once(edit @margin, keyword, read_length(values))
