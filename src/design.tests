@@ -36,6 +36,36 @@ test "a file from Windows reads the same" {
   expect parse("\u{feff}{shortest.replace("\n", "\r\n")}") == parse(shortest)
 }
 
+table Ending | text: Str {
+  lf         | "\n"
+  cr_lf      | "\r\n"
+  cr         | "\r"
+}
+
+// How a line is saved: with a comment or not, and then with one or more line endings.
+data LineEnd { has_comment: Bool, endings: Endings }
+type Endings = List<Ending> where 1 <= it.size <= 3
+
+test "any mix of line endings gives the same design, and the same line numbers" (
+  ends: [LineEnd; 8],
+) {
+  var saved = "", plain = ""
+  for index, line in "{shortest}board 90 oak\nring 1 wood oak".lines() {
+    comment = if ends[index].has_comment { " # dry" } else { "" }
+    saved.add("{line}{comment}")
+    plain.add(line)
+    for ending in ends[index].endings {
+      if ending is :lf and saved.ends_with("\r") { saved.add(" ") }  // Or they'd be one ending.
+      saved.add(ending.text)
+      plain.add("\n")
+    }
+  }
+
+  expect parse(saved) == parse(plain)
+  expect problem_in("{saved}walls")
+    == Invalid { line: plain.count("\n") + 1, problem: :unknown_keyword }
+}
+
 fn problem_in(text: Str) -> Invalid? {
   _ = parse(text) catch invalid { return invalid }
   none
