@@ -19,7 +19,7 @@ if it couldn't write the plan.
 ## The design file
 
 Lengths are in millimeters, up to 10,000, with up to three decimals. A file name of `-` reads
-standard input.
+standard input. A line ends with a line feed, a carriage return, or the two as a pair.
 
     wall 8            # measured square to the surface, and the floor is as thick
     margin 3          # spare wood on every side of the wall, 3 if left out

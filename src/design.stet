@@ -141,7 +141,8 @@ type Draft {
 
 pub fn parse(text: Str) -> Design {
   var draft = Draft {}
-  for index, line in text.trim_prefix("\u{feff}").lines() {
+  with_line_feeds = text.trim_prefix("\u{feff}").replace("\r\n", "\n").replace("\r", "\n")
+  for index, line in with_line_feeds.lines() {
     (content, comment) = line.cut('#')
     words = content.words().list()
     if words.is_empty() { continue }
