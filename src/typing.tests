@@ -26,3 +26,46 @@ test "a lone carriage return ends a line, and its comment" with scenarios {
     """
   expect_table(bowl, table)
 }
+
+test "a board isn't passed over for its kind of space or accent, but is for its capitals"
+    with scenarios {
+  bowl = """
+    wall 8
+    margin 3
+    blocks 12
+    kerf 3
+    thickness 19
+    wood red maple
+    board 20 Red Maple
+    board 30 red\u{a0}maple\u{a0}
+    board 90 red maple
+    board 25 che\u{302}ne
+    board 80 ch\u{ea}ne
+    point 50 0
+    point 50 48
+    ring 3 wood ch\u{ea}ne
+    """
+  table = """
+    Bowl   100.0 mm across, 48.0 high, wall 8.0, margin 3.0
+    Blank  3 rings, 57.0 high
+    Saw    each ring's Angle off square at both ends, kerf 3.0
+
+    Ring  From    To  Thick  Blocks  Angle  Inner  Outer  Width  Long edge  Short edge  Strip  Board
+       1  -3.0  16.0   19.0      12    15°  solid   53.0   53.2       28.5         0.0    226  90.0 red maple
+       2  16.0  35.0   19.0      12    15°   39.0   53.0   15.6       28.5        20.1    337  30.0 red maple
+       3  35.0  54.0   19.0      12    15°   39.0   53.0   15.6       28.5        20.1    337  25.0 chêne
+
+    Heights are from the foot, and Inner and Outer are radii. Rip each strip to its Width, cut to
+    the Long edge, and flip the strip after every cut. Add to each Strip what you need to hold it.
+    Plane each strip to its ring's thickness. Saw a disc from a square of its Width.
+
+    Board           Length
+    25.0 chêne         337
+    30.0 red maple     337
+    90.0 red maple     226
+
+    That is 900 mm of strip in all. Flipping saves 249 mm.
+
+    """
+  expect_table(bowl, table)
+}
