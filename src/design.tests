@@ -1,3 +1,4 @@
+import sim
 import ./samples { corner, knot }
 
 const shortest = "wall 8\nblocks 12\nthickness 19\nboard 60\npoint 40 0\npoint 60 50\n"
@@ -223,6 +224,79 @@ test "a wood is the whole name of a board, which may be listed later" {
   name = each("red", "oak", "Red oak", "red oak 2", "60")
   expect problem_in("wood {name}\n{shortest}board 30 red oak")
     == Invalid { line: 1, problem: :unknown_wood(name) }
+}
+
+// Each letter as it's shown, and two other ways to save it that Unicode calls the same.
+table Letter  | shown: Str | split: Str                 | other: Str {
+  plain       | "o"        | "o"                        | "o"
+  capital     | "K"        | "K"                        | "\u{212a}"
+  accent      | "\u{ea}"   | "e\u{302}"                 | "\u{ea}"
+  ring        | "\u{c5}"   | "A\u{30a}"                 | "\u{212b}"
+  two_accents | "\u{1ec7}" | "e\u{323}\u{302}"          | "e\u{302}\u{323}"
+  hangul      | "\u{c194}" | "\u{1109}\u{1169}\u{11af}" | "\u{c18c}\u{11af}"
+}
+
+// Unicode's spaces, and the tab.
+const spaces = " \t\u{a0}\u{1680}\u{2000}\u{2001}\u{2002}\u{2003}\u{2004}\u{2005}\u{2006}\u{2007}"
+  + "\u{2008}\u{2009}\u{200a}\u{202f}\u{205f}\u{3000}"
+
+type Word = List<Letter> where 1 <= it.size <= 3
+type Words = List<Word> where 1 <= it.size <= 3
+
+fn some_spaces(at_least: Int) -> Text {
+  kinds = spaces.char_list()
+  var text = ""
+  for _ in 0..at_least + Sim.below(3) { text.push_char(kinds[Sim.below(kinds.size)]) }
+  text
+}
+
+fn saved_any_way(name: Words) -> Text {
+  var text = some_spaces(0)
+  for index, word in name {
+    if index > 0 { text.add(some_spaces(1)) }
+    for letter in word {
+      text.add([letter.shown, letter.split, letter.other][Sim.below(3)])
+    }
+  }
+
+  text + some_spaces(0)
+}
+
+test "a name is read the same however its spaces and accents were saved" (name: Words) {
+  shown = name.map(word => word.map(letter => letter.shown).join("")).join(" ")
+  read = parse(
+    "{shortest}board 30 {saved_any_way(name)}\nwood {saved_any_way(name)}\n"
+      + "ring 1 wood {saved_any_way(name)}"
+  )
+  expect read.boards[1].name == shown and read.wood == shown
+  expect read == parse("{shortest}board 30 {shown}\nwood {shown}\nring 1 wood {shown}")
+}
+
+test "spaces alone are no name" {
+  expect parse("{shortest}board 30 {spaces}").boards[1] == Board { width: 30_000 }
+  expect problem_in("{shortest}{each("wood", "ring 1 wood")} {spaces}")
+    == Invalid { line: 7, problem: :bad_values(:wood) }
+}
+
+test "any other difference makes another name" {
+  (listed, asked) = each(
+    ("Maple", "maple"),
+    ("ch\u{ea}ne", "chene"),
+    ("\u{fb01}r", "fir"),
+    ("red\u{200b}oak", "red oak"),
+    ("red\u{200b}oak", "redoak"),
+    ("red\u{a0}oak", "redoak"),
+  )
+  expect problem_in("{shortest}board 30 {listed}\nwood {asked}")
+    == Invalid { line: 8, problem: :unknown_wood(asked) }
+}
+
+test "what can't be printed is refused, even if Unicode counts it as white space" {
+  c = each("\u{b}", "\u{85}", "\u{2028}", "\u{2029}")
+  name = each("{c}red oak", "red{c}oak", "red oak{c}")
+  expect problem_in("{shortest}board 30 {name}") == Invalid { line: 7, problem: :unprintable_name }
+  expect problem_in("{shortest}board 30 red oak\n{each("wood", "ring 1 wood")} {name}")
+    == Invalid { line: 8, problem: :unknown_wood(name) }
 }
 
 test "a second wood line is refused, even if it agrees with the first" {
