@@ -22,6 +22,7 @@
     template.
 11. Giving one ring an edge changes no other ring.
 12. No ring is widened for wood that only the ring above needs.
+13. My plan is the same whichever line endings, spaces in names and forms of accents my editor saves.
 
 ## Other rules
 - A design is *ring by ring* if it has a `ring` line, a `wood` line or a board with a thickness, even
@@ -51,10 +52,11 @@
 - A board is wide enough if it's at least the ring's Width, to which it is then ripped. Boards are
   taken to be as long as needed. In the totals, those of one width are in the order of first use.
 - A board is shown with a thickness whenever it was listed with one, even the design's own.
-- A wood matches a name letter for letter, capitals included. Runs of spaces count as one in both.
+- In a name, a run of spaces counts as one, those at either end are dropped, and spaces alone are no
+  name. A space is any printable character that Unicode calls white space, so not a zero-width one.
+- Outside a name, only plain spaces and tabs separate words. A no-break space straight after a
+  keyword or a board's size is refused.
 - A number starts with a digit, so `board 90 .5` and `board 1 ½ oak` are boards with names.
-- Any kind of space ends the first word of a board's name, so a no-break space can't hide a number
-  or an `x`.
 - A comment that could be a grade is refused before anything else on its line is read.
 - A setting given twice for one ring is refused even if both agree, or both are on one line.
 - The message for an unknown keyword lists every keyword, in any design. `edge` isn't one.

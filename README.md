@@ -38,6 +38,11 @@ has only digits, `.`, `,` and `/`. `board 90 30 50` and `board 1 1/2 oak` are re
 `2x4 offcut` and `oak 2` are good names. Nor can its first word be `x`, since `board 40 x 6` would
 lose its thickness.
 
+In a board's or a wood's name, every kind of space counts as a plain one, and an accent is the same
+whether it's saved with its letter or after it. Names are shown with plain spaces and joined accents
+(Unicode's NFC). Capitals and all other differences still count, so `Maple` isn't `maple`, and nor is
+one with a zero-width character in it. A character that can't be printed is refused.
+
 `#` starts a comment, so write a lumber grade as `pine no. 2`. On a `board`, `wood` or `ring` line,
 a comment whose `#` is directly followed by a digit is refused. Put a space after the `#` if you
 do mean a comment.
@@ -118,7 +123,7 @@ too short to reach a ring's Outer is a bad design. With `edge 65` here, you get 
 told that ring 8 needs at least 65.38 mm.
 
 **Boards.** `28x6` is 28 wide and 6 thick. A board suits a ring if it's at least as wide and as
-thick, and its whole name is exactly the ring's wood, if the ring has one. Each ring takes the
+thick, and its whole name is the ring's wood, if the ring has one. Each ring takes the
 narrowest that suits, then the thinnest, then the first listed. If any rings have none, you get a
 list of what each of them needs, and no plan.
 

@@ -228,9 +228,9 @@ fn Draft.read_setting(edit self, line: Int, words: [Str]) -> (Setting, Int) {
 
 // Keeps the name with its line too, to be checked once all the boards are known.
 fn Draft.read_wood(edit self, line: Int, words: [Str]) -> Text? {
-  if words.is_empty() { return none }
+  name = read_name(words)
+  if name.is_empty() { return none }
 
-  name = words.join(" ")
   @woods_asked.push(WoodAsked { line, name })
   name
 }
@@ -293,7 +293,7 @@ fn read_board(values: [Str]) -> Board {
   size = values.first() else fail Problem.bad_values(:board)
   (before_x, after_x) = size.cut('x')
   width = read_thickness([before_x]) else fail Problem.bad_values(:board)
-  var board = Board { width, name: values[1..].join(" ") }
+  var board = Board { width, name: read_name(values[1..]) }
   if after_x is some(text) {
     thickness = read_thickness([text]) else fail Problem.bad_board_thickness
     board.thickness = thickness
@@ -303,14 +303,20 @@ fn read_board(values: [Str]) -> Board {
   board
 }
 
+// Names that differ only in their kinds of space or forms of accent look alike, so they're all read
+// with plain spaces and in NFC. White space that can't be printed is kept, to be refused.
+fn read_name(words: [Str]) -> Text {
+  written = words.join(" ")
+  parts = unicode.split_where(written, c => c.is_space() and not is_unprintable(c))
+  unicode.nfc(parts.filter(part => not part.is_empty()).join(" "))
+}
+
 // A name that begins with a number is likely another board's width, or the rest of this one's, as
-// in `board 1 1/2`, and one that begins with x is likely its thickness. Any kind of space ends that
-// word, since they all look alike to the turner.
+// in `board 1 1/2`, and one that begins with x is likely its thickness.
 fn check_name(name: Str) {
   if name.char_list().any(c => is_unprintable(c)) { fail Problem.unprintable_name }
 
-  words = unicode.words(name)
-  word = words.first() else return
+  word = name.words().first() else return
   if is_number(word) { fail Problem.number_as_name }
   if word == "x" { fail Problem.x_as_name }
 }
