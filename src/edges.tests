@@ -142,6 +142,41 @@ test "wedges take an edge too, and it's shown unrounded" with scenarios {
   expect_table(bowl, table)
 }
 
+test "four blocks fit a board and an edge that are exactly enough" with scenarios {
+  bowl = """
+    wall 8
+    margin 3
+    blocks 4
+    kerf 3
+    thickness 19
+    board 53
+    board 60
+    point 50 0
+    point 50 30
+    ring 2 edge 106
+    """
+  table = """
+    Bowl   100.0 mm across, 30.0 high, wall 8.0, margin 3.0
+    Blank  2 rings, 38.0 high
+    Saw    each ring's Angle off square at both ends, kerf 3.0
+
+    Ring  From    To  Thick  Blocks  Angle  Inner  Outer  Width  Long edge  Short edge  Strip  Board
+       1  -3.0  16.0   19.0       4    45°  solid   53.0   53.0      106.0         0.0    287  53.0
+       2  16.0  35.0   19.0       4    45°   39.0   53.0   25.5      106.0        55.0    369  53.0
+
+    Heights are from the foot, and Inner and Outer are radii. Rip each strip to its Width, cut to
+    the Long edge, and flip the strip after every cut. Add to each Strip what you need to hold it.
+    Plane each strip to its ring's thickness. Saw a disc from a square of its Width.
+
+    Board  Length
+    53.0      656
+
+    That is 656 mm of strip in all. Flipping saves 236 mm.
+
+    """
+  expect_table(bowl, table)
+}
+
 // Its rings have Outers of 48.6, 57.3 and 61, which take edges of 26.045, 30.707 and 32.69.
 const cone = "wall 8\nblocks 12\nthickness 19\nboard 130 oak\npoint 38 0\npoint 58 44"
 
