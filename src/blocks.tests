@@ -39,6 +39,14 @@ test "the shortest edge reaches the outer limit, with about a micrometer to spar
   expect 0.0 <= F64(Miter(count).shortest_edge(outer)) - needed < 1.1
 }
 
+test "four blocks make a square that is exactly twice the outer limit" (outer: Radius, edge: Thickness) {
+  expect Miter(4).shortest_edge(outer) == 2 * outer
+
+  rounded = outer - outer % 100
+  expect Miter(4).block(0, rounded) == Block { long_edge: 2 * rounded, short_edge: 0, width: rounded }
+  expect Miter(4).block(0, edge / 2, edge).width == 100 * edge.ceil_div(200)
+}
+
 test "the bounds on a miter are true for every count" {
   for count in 3..=360 {
     miter = Miter(count)

@@ -1,9 +1,11 @@
 // What a turner can count on, said of the whole blank and not of one ring at a time. These follow
 // from the claims of `plan.make`, and show that those leave no height out.
 import ./curve { Knot, Piece }
+import ./cuts { falls_short }
 import ./design { Design }
+import ./length { shop_step }
 import ./plan { Ring }
-import ./recipes { Choice }
+import ./recipes { Choice, Recipe }
 import ./safety { Spot, holds_wall, is_behind, is_in_wall, is_level, is_near, is_within }
 import ./slices { Slice, Wall }
 
@@ -199,6 +201,24 @@ proof fn is_no_taller(surface: [Piece], wall: Wall, a: [Slice], b: [Slice]) {
   }
 
   claim a.size <= b.size
+}
+
+// Four blocks make a square, so their sizes follow from the Outer with nothing to allow for.
+pub proof fn four_blocks_are_exact(design: Design, index: Size) {
+  claim if plan.make(design) returns made
+      and made.rings.get(index) is some(ring)
+      and ring.cut is :blocks(4, block) {
+    block.long_edge == (design.recipe(index + 1).edge else (2 * ring.limits.outer))
+      and if ring.limits.inner == 0 {
+        block.width % shop_step == 0 and 0 <= 2 * block.width - block.long_edge < 2 * shop_step
+      }
+  }
+}
+
+// An edge for four blocks is too short just if it's under the side of that square.
+pub proof fn four_blocks_take_twice_the_outer(recipe: Recipe, limits: Slice) {
+  require recipe.form == :blocks(4)
+  claim falls_short(recipe, limits) == (recipe.edge is some(edge) and edge < 2 * limits.outer)
 }
 
 // No ring is to be sawn from a board that isn't listed, or is too small for it.
