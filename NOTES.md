@@ -46,7 +46,7 @@
 - Limits, long edges and widths are rounded to 0.1 mm, and strips to 1 mm, always toward more wood.
   An edge that was given isn't rounded.
 - An edge is long enough if its blocks are sure to reach the ring's Outer, so it may be a little
-  under the rounded one that the ring would get. Four blocks need 0.001 mm more than twice the Outer.
+  under the rounded one that the ring would get. Four blocks need exactly twice the Outer.
 - Of the lines whose edge is too short, the first is named, with the one of its rings that needs the
   longest. That comes after a ring above the top, and before any want of boards.
 - A board is wide enough if it's at least the ring's Width, to which it is then ripped. Boards are

@@ -180,6 +180,9 @@ Proved, for every plan that is made:
 - Blocks cut to the Long edge and Width fill their ring from Inner to Outer, all the way around.
   Neither size is ever 0, or more than about 0.1 mm over what that takes, apart from an edge that
   you chose. A disc's radius is exactly its Outer, and its Width is twice that.
+- With four blocks, the Long edge is exactly twice the Outer, unless you chose one, and just the
+  edges under that are too short. A solid ring's Width is then half its Long edge, rounded up to
+  0.1 mm.
 - Each ring's board is the narrowest listed one that suits it, and the thinnest of those. That a tie
   goes to the first listed is only tested.
 - Each strip yields its ring's blocks or its disc, with your kerf at every cut, and has less than

@@ -21,14 +21,16 @@ type Ratio = Int where 0 < it <= 2 * one
 // The angle at each end of a block. Its tangent and cosine are seldom exact, so this keeps a bound
 // on each side that matters, and every size is worked out from the bound that gives more wood.
 pub type Miter { pub readonly count: Count, tan_low: Ratio, tan_high: Ratio, cos_low: Ratio }
-  where tan_low < tan_high, cos_low < one
+  where tan_low <= tan_high, cos_low < one
 
 pub fn Miter.new(count: Count) -> Miter {
   claim result.count == count
 
+  // The tangent of 45 degrees is exactly 1. No other count has one that is a fraction.
   angle = pi / F64(count)
   tan = billionths(angle.tan())
-  Miter { count, tan_low: tan - 1, tan_high: tan + 1, cos_low: billionths(angle.cos()) - 1 }
+  (tan_low, tan_high) = if count == 4 { (one, one) } else { (tan - 1, tan + 1) }
+  Miter { count, tan_low, tan_high, cos_low: billionths(angle.cos()) - 1 }
 }
 
 fn billionths(ratio: F64) -> Int {

@@ -1,3 +1,5 @@
+import ./samples { saw_tangent }
+
 expect saw_angle(12) == 15
 expect saw_angle(64) == 2.8125
 expect saw_angle(7) == 25.7143
@@ -35,15 +37,19 @@ test "the shortest edge reaches the outer limit, with about a micrometer to spar
   count: Count,
   outer: Radius,
 ) {
-  needed = 2.0 * F64(outer) * (pi / F64(count)).tan()
+  needed = 2.0 * F64(outer) * saw_tangent(count)
   expect 0.0 <= F64(Miter(count).shortest_edge(outer)) - needed < 1.1
 }
 
-test "four blocks make a square that is exactly twice the outer limit" (outer: Radius, edge: Thickness) {
+test "four blocks make a square that is exactly twice the outer limit" (
+  outer: Radius,
+  edge: Thickness,
+) {
   expect Miter(4).shortest_edge(outer) == 2 * outer
 
   rounded = outer - outer % 100
-  expect Miter(4).block(0, rounded) == Block { long_edge: 2 * rounded, short_edge: 0, width: rounded }
+  expect Miter(4).block(0, rounded)
+    == Block { long_edge: 2 * rounded, short_edge: 0, width: rounded }
   expect Miter(4).block(0, edge / 2, edge).width == 100 * edge.ceil_div(200)
 }
 
@@ -51,7 +57,12 @@ test "the bounds on a miter are true for every count" {
   for count in 3..=360 {
     miter = Miter(count)
     angle = (180.0 / F64(count)).to_radians()
-    expect F64(miter.tan_low) < 1e9 * angle.sin() / angle.cos() < F64(miter.tan_high)
+    if count == 4 {
+      expect miter.tan_low == 1_000_000_000 and miter.tan_high == 1_000_000_000
+    } else {
+      expect F64(miter.tan_low) < 1e9 * angle.sin() / angle.cos() < F64(miter.tan_high)
+    }
+
     expect F64(miter.cos_low) < 1e9 * angle.cos()
   }
 }
@@ -64,11 +75,11 @@ test "blocks cut to size and glued up cover the ring, and smaller ones wouldn't"
   (inner, outer) = (min(a, b), max(a, b))
   block = Miter(count).block(inner, outer)
   angle = pi / F64(count)
-  outer_face = F64(block.long_edge) / 2.0 / angle.tan()
+  outer_face = F64(block.long_edge) / 2.0 / saw_tangent(count)
   hole = (outer_face - F64(block.width)) / angle.cos()
   expect block.long_edge % 100 == 0 and block.width % 100 == 0
   expect outer_face >= F64(outer) and hole <= F64(inner)
-  expect F64(block.long_edge - 101) / 2.0 / angle.tan() < F64(outer)
+  expect F64(block.long_edge - 101) / 2.0 / saw_tangent(count) < F64(outer)
   expect (outer_face - F64(block.width - 105)) / angle.cos() > F64(inner)
 }
 
@@ -82,7 +93,7 @@ test "the blocks can be laid out along their strip" (
   block = miter.block(min(a, b), max(a, b))
   angle = pi / F64(count)
   long = F64(block.long_edge)
-  short = max(long - 2.0 * F64(block.width) * angle.tan(), 0.0)
+  short = max(long - 2.0 * F64(block.width) * saw_tangent(count), 0.0)
   cut = F64(kerf) / angle.cos()
 
   // How much is used along each edge of the strip, which starts with a square end.

@@ -2,6 +2,7 @@ import math { pi, tau }
 import ./design { Design }
 import ./samples {
   Bowl, Moves, SmallFoot, SmallMargin, SmallThickness, block_of, design_from, knots_from,
+  saw_tangent,
 }
 
 // The wood that a turner gets by following a row of the table, in micrometers.
@@ -12,7 +13,7 @@ fn glue_up(printed: Str, count: Count) -> List<GluedRing> {
   rows = printed.split_text("\n\n").list()[1].lines()
   rows[1..].map(row => {
     cells = row.words().list()
-    outer_face = micrometers(cells[6]) / 2.0 / angle.tan()
+    outer_face = micrometers(cells[6]) / 2.0 / saw_tangent(count)
     GluedRing {
       bottom: micrometers(cells[1]),
       top: micrometers(cells[2]),
@@ -120,7 +121,7 @@ test "each printed strip can be sawn into its ring's blocks" (bowl: Bowl) {
   cut = F64(bowl.kerf) / angle.cos()
   for row in read_rows(printed) {
     // After a flip, the next long edge starts back at the heel of the last cut.
-    slant = min(F64(row.width) * angle.tan(), F64(row.long_edge) / 2.0)
+    slant = min(F64(row.width) * saw_tangent(bowl.count), F64(row.long_edge) / 2.0)
     var left = F64(row.strip) - cut - slant
     for _ in 0..bowl.count { left += slant - F64(row.long_edge) - cut }
     expect 0.0 <= left < 2000.0

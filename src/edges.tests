@@ -215,7 +215,7 @@ test "an edge that is too short is refused, with one that would do for its whole
     ("ring 2 edge 30.706", 2, "30.707"),
     ("ring 1-3 edge 27", 3, "32.69"),
     ("ring 1-3 edge 27\nring 2 blocks 6", 2, "66.165"),
-    ("ring 3 edge 122 blocks 4", 3, "122.001"),
+    ("ring 3 edge 121.999 blocks 4", 3, "122.0"),
     ("ring 2 edge 1\nring 1 edge 1\nring 3 edge 1", 2, "30.707"),
     ("ring 3 edge 32\nring 1 edge 10000", 3, "32.69"),
   )

@@ -1,5 +1,6 @@
 // What a turner can count on, said of the whole blank and not of one ring at a time. These follow
 // from the claims of `plan.make`, and show that those leave no height out.
+import ./blocks { Miter }
 import ./curve { Knot, Piece }
 import ./cuts { falls_short }
 import ./design { Design }
@@ -218,7 +219,9 @@ pub proof fn four_blocks_are_exact(design: Design, index: Size) {
 // An edge for four blocks is too short just if it's under the side of that square.
 pub proof fn four_blocks_take_twice_the_outer(recipe: Recipe, limits: Slice) {
   require recipe.form == :blocks(4)
-  claim falls_short(recipe, limits) == (recipe.edge is some(edge) and edge < 2 * limits.outer)
+  claim if Miter(4) returns _ {
+    falls_short(recipe, limits) == (recipe.edge is some(edge) and edge < 2 * limits.outer)
+  }
 }
 
 // No ring is to be sawn from a board that isn't listed, or is too small for it.

@@ -7,7 +7,7 @@ import ./design
 import ./length { mm }
 import ./main
 import ./plan
-import ./samples { Bowl, SmallThickness, design_from }
+import ./samples { Bowl, SmallThickness, design_from, saw_tangent }
 
 pub fn expect_table(bowl: Str, table: Str) {
   scenarios.run(main.main, autostart: false, () => {
@@ -309,9 +309,9 @@ fn expect_made_as_asked(pattern: Pattern, printed: Str) {
       expect cells[4] == "{count}" and cells[5] == cutting_table.angle_text(count)
 
       (angle, long_edge) = (pi / F64(count), micrometers(cells[9]))
-      ring.outer_face = long_edge / 2.0 / angle.tan()
+      ring.outer_face = long_edge / 2.0 / saw_tangent(count)
       ring.hole = (ring.outer_face - width) / angle.cos()
-      slant = min(width * angle.tan(), long_edge / 2.0)
+      slant = min(width * saw_tangent(count), long_edge / 2.0)
       cuts = F64((count + 1) * bowl.kerf) / angle.cos()
       expect 0.0 <= strip - cuts - slant - F64(count) * (long_edge - slant) < 2000.0
     }
@@ -355,12 +355,11 @@ test "an edge is kept exactly and changes no other ring, or is refused for being
   :blocks(count, _) = before.rings[index].cut else return
 
   outer = before.rings[index].limits.outer
-  slope = 2.0 * (pi / F64(count)).tan()
+  slope = 2.0 * saw_tangent(count)
   edge = max((slope * F64(outer + overhang)).round().to_int() else panic("it's finite"), 100)
   wanted = design.parse("ring {index + 1} edge {mm(edge)}\n{pattern.text()}")
 
-  // With four blocks there can be a tie, which is refused.
-  if F64(edge) < slope * F64(outer) * (1.0 + 1e-12) {
+  if F64(edge) < slope * F64(outer) {
     expect plan.make(wanted) fails design.Invalid { line: 1, problem: :edge_too_short(ring, _) }
       and ring == index + 1
     return

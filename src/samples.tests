@@ -1,4 +1,5 @@
 // Bowls for the tests of several modules.
+import math { pi }
 import ./blocks { Block, Count }
 import ./curve { Knot, Point }
 import ./design { Board, Design }
@@ -11,6 +12,11 @@ pub fn knot(radius: Int, height: Int) -> Knot {
 }
 
 pub fn corner(radius: Int, height: Int) -> Knot { Knot { ..knot(radius, height), is_corner: true } }
+
+// The tangent of a ring's saw angle. In floats, that of 45 degrees comes out a hair under 1.
+pub fn saw_tangent(count: Count) -> F64 {
+  if count == 4 { 1.0 } else { (pi / F64(count)).tan() }
+}
 
 pub fn block_of(ring: Ring) -> Block {
   :blocks(_, block) = ring.cut else panic("this ring is a disc")

@@ -40,7 +40,7 @@ pub fn stack(surface: [Piece], wall: Wall, thickness: fn(Int) -> Thickness) -> L
       and needs_its_inner(surface, wall, each, result.get(index + 1), shop_step)
   }
 
-  claim every each in result { each.outer > 0 }
+  claim every each in result { each.outer > 0 and each.outer % shop_step == 0 }
   claim every index, each in result {
     each.bottom == height_after(result, index, wall)
       and each.top == each.bottom + thickness(index + 1)
