@@ -1,10 +1,7 @@
 # Notes
 
 ## Open questions
-- **Is it right to refuse an `edge` that is too short for its ring?** The ticket doesn't say. Such
-  blocks wouldn't reach the ring's Outer, which breaks rules 1 and 2, and lengthening them would
-  break rule 10. So it's a bad design: it exits with 2, and names the line and the shortest edge that
-  will do. In the patterned bowl, `ring 6-8 edge 65` is refused, since ring 8 needs 65.38.
+None.
 
 ## Rules that must always hold
 1. I never turn through to air: my wall and its safety margin lie inside the wood at every height,

@@ -11,7 +11,10 @@ the number of blocks per ring, and it finds each ring's limits, blocks, board an
 are full size, so print them at 100%, tiled if need be, and measure the 100 mm line on each.
 
 The three files are saved one at a time. So a killed or failed run, or two runs at once into one
-folder, can leave a mix of two plans. Running again puts it right.
+folder, can leave a mix of two plans. Running again puts it right. A refused design leaves any
+earlier plan in the folder, so check that the run succeeded before you cut.
+
+A design that is a link out of the `--out` folder is refused, so give the real file.
 
 It exits with 1 if no board suits some ring, 2 for a bad design or command line, and 3
 if it couldn't write the plan.
@@ -36,7 +39,8 @@ standard input. A line ends with a line feed, a carriage return, or the two as a
 A line lists one board, so a name can't begin with a number: a word that starts with a digit, and
 has only digits, `.`, `,` and `/`. `board 90 30 50` and `board 1 1/2 oak` are refused, while
 `2x4 offcut` and `oak 2` are good names. Nor can its first word be `x`, since `board 40 x 6` would
-lose its thickness.
+lose its thickness. Whatever follows a board's size, unless refused, is its name, and never a
+thickness: `board 90 oak thickness 6` has the design's thickness, so write `board 90x6 oak`.
 
 In a board's or a wood's name, every kind of space counts as a plain one, and an accent is the same
 whether it's saved with its letter or after it. Names are shown with plain spaces and joined accents
@@ -52,7 +56,7 @@ length times the number of rings: an instant for a real bowl, and a few seconds 
 19 mm boards.
 
 A neck or stem whose radius is no more than the wall comes out solid, as for a goblet, or a vase
-whose neck you drill.
+whose neck you drill. A stem whose radius is more than the wall is hollow, unless you ask for discs.
 
 ## Ring by ring
 
