@@ -99,8 +99,9 @@ proof fn wall_crosses_glue_line(
       prove is_near(nearer, high, wall.thickness) and is_behind(b, high)
       prove is_within(low, Spot { radius, height: lower.top - 1 }, wall.margin)
       prove is_within(high, Spot { radius, height: lower.top + 1 }, wall.margin)
-      prove lower.inner <= radius <= lower.outer
-      prove upper.inner <= radius <= upper.outer
+
+      // Neither of those spots is on a face, so each slice has to hold its own.
+      prove lower.inner <= radius <= lower.outer and upper.inner <= radius <= upper.outer
     }
   }
 }
@@ -170,7 +171,6 @@ pub proof fn other_edges_change_nothing(a: Design, b: Design, index: Size) {
     is_no_taller(first.surface, a.wall, theirs, ours)
     prove ours.map(each => each.level()) == theirs.map(each => each.level())
     prove ours == theirs
-    prove ours.get(index) == theirs.get(index)
   }
 }
 
