@@ -44,8 +44,8 @@ thickness: `board 90 oak thickness 6` has the design's thickness, so write `boar
 
 In a board's or a wood's name, every kind of space counts as a plain one, and an accent is the same
 whether it's saved with its letter or after it. Names are shown with plain spaces and joined accents
-(Unicode's NFC). Capitals and all other differences still count, so `Maple` isn't `maple`, and nor is
-one with a zero-width character in it. A character that can't be printed is refused.
+(Unicode's NFC). Capitals and all other differences still count, so `Maple` isn't `maple`, and a
+zero-width character makes another name. A character that can't be printed is refused.
 
 `#` starts a comment, so write a lumber grade as `pine no. 2`. On a `board`, `wood` or `ring` line,
 a comment whose `#` is directly followed by a digit is refused. Put a space after the `#` if you
@@ -211,10 +211,12 @@ Also proved:
 
 Checked on every run: that the design's values are in range, that its curve rises and never goes
 down, that the traced curve stays between the points on either side, that no board's name begins
-with a number or a lone `x`, that no comment could be a grade, that each wood is some board's name, and that no output would overwrite
-the design.
+with a number or a lone `x`, that no comment could be a grade, that each wood is some board's name,
+and that no output would overwrite the design.
 
 Only tested:
+- A design reads the same whichever line endings, spaces in names and forms of accents it has. Tests
+  save generated lines and names in each of those ways.
 - The table has the plan's numbers. Tests read them back for generated bowls, saw up the strips,
   glue up the rings, and look for the curve in the wood.
 - The table and the template show an edge that you chose exactly, and the other rings' rows and

@@ -83,6 +83,7 @@ test "a bad line is refused with its number" {
     ("board 0 oak", :bad_values(:board)),
     ("board 30 oak\u{1b}", :unprintable_name),
     ("board 30 oak\u{ffff}", :unprintable_name),
+    ("board 30\u{a0}oak", :bad_values(:board)),
     ("board x6", :bad_values(:board)),
     ("board box 40", :bad_values(:board)),
     ("board 28x", :bad_board_thickness),

@@ -13,8 +13,9 @@ import ./safety {
 // measured square to the surface. The margin surrounds it in every direction.
 pub data Wall { thickness: Thickness, margin: Length }
 
-// Wide enough for the widest curve with the widest margin, and the tallest with a ring above it.
 const max_radius = 2 * max_length
+
+// Wide enough for the widest curve with the widest margin, and the tallest with a ring above it.
 pub type Radius = Int where 0 <= it <= max_radius
 pub type Height = Int where -2 * max_length <= it <= 3 * max_length
 type Reach = Int where 0 <= it <= 2 * max_length
