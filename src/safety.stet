@@ -23,15 +23,6 @@ pub spec fn holds_wall(surface: [Piece], wall: Wall, slice: Slice, above: Slice?
   }
 }
 
-// The top face is shared with the slice above, so either one's limit will do there.
-pub spec fn is_between_limits(slice: Slice, above: Slice?, spot: Spot) -> Bool {
-  if spot.height == slice.top and above is some(next) {
-    min(slice.inner, next.inner) <= spot.radius <= max(slice.outer, next.outer)
-  } else {
-    slice.inner <= spot.radius <= slice.outer
-  }
-}
-
 // Neither limit has more than `slack` to spare: at the slice's heights, the margin of some spot of
 // the wall comes that close to it.
 pub spec fn is_snug(surface: [Piece], wall: Wall, slice: Slice, slack: Int) -> Bool {
@@ -65,7 +56,7 @@ pub spec fn needs_its_outer(
 ) -> Bool {
   slice.outer <= slack or any piece in surface {
     reaches_out(piece, wall.margin, slice.bottom, slice.top, slice.outer - slack)
-      and (dips_under(piece, wall.margin, slice.top) or not is_held_by(above, piece))
+      and not is_left_above(piece, wall.margin, slice.top, above)
   }
 }
 
@@ -78,22 +69,43 @@ pub spec fn needs_its_inner(
   slack: Int,
 ) -> Bool {
   slice.outer <= slack or any piece in surface {
-    (dips_under(piece, wall.thickness + wall.margin, slice.top) or not is_held_by(above, piece))
-      and any wood: Spot {
-        is_near(piece, wood, wall.thickness)
-          and margin_reaches_in(wood, wall.margin, slice.bottom, slice.top, slice.inner + slack)
-      }
+    not is_left_above(piece, wall.thickness + wall.margin, slice.top, above) and any wood: Spot {
+      is_near(piece, wood, wall.thickness)
+        and margin_reaches_in(wood, wall.margin, slice.bottom, slice.top, slice.inner + slack)
+    }
   }
 }
 
-// Something within `reach` of the piece is under that height, and doesn't just touch it.
-pub spec fn dips_under(piece: Piece, reach: Int, height: Int) -> Bool {
-  piece.low - reach < height or piece.dips
+// The rule for glue lines. A glue line is the top face of one slice and the bottom face of the
+// next, so either could hold the wall or margin that lies on it.
+// - The slice below answers for it, and the slice above ignores its bottom face (`is_level`).
+// - The slice below is let off where the slice above has wood anyway (`is_between_limits`).
+// - It has to take that offer for a piece that only touches the line (`is_left_above`).
+// In slices.stet, `is_left_to_slice_below` and `is_left_to_slice_above` carry this out.
+
+// The slice answers for the spot. The blank's underside is no glue line, so from the foot down, a
+// slice also answers for its own bottom face.
+pub spec fn is_level(spot: Spot, bottom: Int, top: Int) -> Bool {
+  (bottom < spot.height or (bottom == spot.height and bottom <= 0)) and spot.height <= top
 }
 
-// The slice has wood at every radius that the piece has.
-pub spec fn is_held_by(slice: Slice?, piece: Piece) -> Bool {
-  slice is some(limits) and limits.inner <= piece.inner and piece.outer <= limits.outer
+// On the top face, either slice's limit will do.
+pub spec fn is_between_limits(slice: Slice, above: Slice?, spot: Spot) -> Bool {
+  if spot.height == slice.top and above is some(next) {
+    min(slice.inner, next.inner) <= spot.radius <= max(slice.outer, next.outer)
+  } else {
+    slice.inner <= spot.radius <= slice.outer
+  }
+}
+
+// Nothing within `reach` of the piece dips under `top`, and the slice above has wood at every
+// radius that the piece has.
+pub spec fn is_left_above(piece: Piece, reach: Int, top: Int, above: Slice?) -> Bool {
+  piece.low - reach >= top
+    and not piece.dips
+    and above is some(next)
+    and next.inner <= piece.inner
+    and piece.outer <= next.outer
 }
 
 // Some spot from `bottom` to `top` is within the margin of `wood`, and is at `radius` or outside
@@ -127,12 +139,6 @@ pub spec fn reaches_in(piece: Piece, reach: Int, bottom: Int, top: Int, radius: 
 
 spec fn height_apart(piece: Piece, bottom: Int, top: Int) -> Int {
   max(max(bottom - piece.high, piece.low - top), 0)
-}
-
-// A glue line belongs to the ring below it. The blank's underside has none, so from the foot down,
-// a ring also has the spots on its own bottom face.
-pub spec fn is_level(spot: Spot, bottom: Int, top: Int) -> Bool {
-  (bottom < spot.height or (bottom == spot.height and bottom <= 0)) and spot.height <= top
 }
 
 // The spot is level with the piece, and no farther from the axis.

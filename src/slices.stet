@@ -4,8 +4,8 @@ part proofs/slices
 import ./curve { Piece, runs_from_axis }
 import ./length { Length, Thickness, max_length, shop_step }
 import ./safety {
-  Spot, beyond, dips_under, fits, holds_wall, is_behind, is_between_limits, is_held_by, is_in_wall,
-  is_level, is_near, is_snug, is_within, margin_reaches_in, margin_reaches_out, needs_its_inner,
+  Spot, beyond, fits, holds_wall, is_behind, is_between_limits, is_in_wall, is_left_above, is_level,
+  is_near, is_snug, is_within, margin_reaches_in, margin_reaches_out, needs_its_inner,
   needs_its_outer, reaches_in, reaches_out,
 }
 
@@ -159,27 +159,27 @@ pub fn slice(
   for done, piece in surface {
     invariant every each in surface[..done] {
       is_clear_inside(each, wall, rim, bottom, top, inner)
-        or (not dips_under(each, wall.thickness + wall.margin, top) and is_held_by(above, each))
+        or is_left_above(each, wall.thickness + wall.margin, top, above)
     }
 
     invariant outer == 0 or any each in surface {
       wall_reaches_in(each, wall, rim, bottom, top, outer + 1)
-        and dips_under(each, wall.thickness + wall.margin, top)
+        and not is_left_above(each, wall.thickness + wall.margin, top, above)
     }
 
     invariant inner == max_radius or any each in surface {
       wall_reaches_in(each, wall, rim, bottom, top, inner + 1)
-        and (dips_under(each, wall.thickness + wall.margin, top) or not is_held_by(above, each))
+        and not is_left_above(each, wall.thickness + wall.margin, top, above)
     }
 
     if sideways_reach(piece, wall.margin, bottom, top) is some(sideways)
-        and not is_left_to(above, piece, wall.margin, top) {
+        and not is_left_to_slice_above(piece, wall.margin, top, above) {
       proof surface_reaches(piece, wall, rim, bottom, top, piece.outer + sideways + 1)
       outer = max(outer, piece.outer + sideways)
     }
 
     if inward_reach(piece, wall, rim, bottom, top) is some(inward)
-        and not is_left_to(above, piece, wall.thickness + wall.margin, top) {
+        and not is_left_to_slice_above(piece, wall.thickness + wall.margin, top, above) {
       inner = min(inner, max(piece.inner - inward, 0))  // At 0, the ring is solid.
     }
   }
@@ -190,8 +190,15 @@ pub fn slice(
   limits
 }
 
-// Whether what is within `reach` of a piece only touches the top face, and lies in the slice above.
-fn is_left_to(above: Slice?, piece: Piece, reach: Reach, top: Height) -> Bool {
+// These two follow the rule for glue lines in safety.stet. What only touches the bottom face is
+// left to the slice below, so that a floor which exactly fills one ring doesn't make the next one
+// solid.
+fn is_left_to_slice_below(piece: Piece, reach: Reach, bottom: Height) -> Bool {
+  piece.high + reach <= bottom and bottom > 0
+}
+
+// What only touches the top face is left to the slice above, but only if that holds it anyway.
+fn is_left_to_slice_above(piece: Piece, reach: Reach, top: Height, above: Slice?) -> Bool {
   if piece.low - reach < top or piece.dips { return false }
 
   above is some(limits) and limits.inner <= piece.inner and piece.outer <= limits.outer
@@ -245,10 +252,7 @@ fn sideways_reach(piece: Piece, reach: Reach, bottom: Height, top: Height) -> Re
       and reaches_in(piece, reach, bottom, top, piece.inner - sideways + 1)
   }
 
-  // What only touches the bottom face is left to the ring below, so that a floor which exactly
-  // fills one ring doesn't make the next one solid too.
-  is_below = piece.high + reach <= bottom and bottom > 0
-  if is_below or piece.low - reach > top { return none }
+  if is_left_to_slice_below(piece, reach, bottom) or piece.low - reach > top { return none }
 
   climb = max(max(bottom - piece.high, piece.low - top), 0)
   run_for_climb(reach, climb)

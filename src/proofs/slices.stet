@@ -59,14 +59,13 @@ proof fn clear_limits_hold_wall(
 ) {
   require every piece in surface {
     is_clear_outside(piece, wall.margin, limits.bottom, limits.top, limits.outer)
-      or (not dips_under(piece, wall.margin, limits.top) and is_held_by(above, piece))
+      or is_left_above(piece, wall.margin, limits.top, above)
   }
 
   require every piece in surface {
     piece.high <= rim
       and (is_clear_inside(piece, wall, rim, limits.bottom, limits.top, limits.inner)
-        or (not dips_under(piece, wall.thickness + wall.margin, limits.top)
-          and is_held_by(above, piece)))
+        or is_left_above(piece, wall.thickness + wall.margin, limits.top, above))
   }
 
   claim holds_wall(surface, wall, limits, above)
