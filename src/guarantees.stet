@@ -2,7 +2,7 @@
 // from the claims of `plan.make`, and show that those leave no height out.
 import ./blocks { Miter }
 import ./curve { Knot, Piece }
-import ./cuts { falls_short }
+import ./cuts { Cut, falls_short }
 import ./design { Design }
 import ./length { shop_step }
 import ./plan { Ring }
@@ -211,6 +211,20 @@ pub proof fn four_blocks_are_exact(design: Design, index: Size) {
       and ring.cut is :blocks(4, block) {
     block.long_edge == (design.recipe(index + 1).edge else (2 * ring.limits.outer))
       and if ring.limits.inner == 0 {
+        block.width % shop_step == 0 and 0 <= 2 * block.width - block.long_edge < 2 * shop_step
+      }
+  }
+
+  if plan.make(design) returns made and index < made.rings.size {
+    four_blocks_make_a_square(design.recipe(index + 1), plan.stack_for(design, made.surface)[index])
+  }
+}
+
+proof fn four_blocks_make_a_square(recipe: Recipe, limits: Slice) {
+  require limits.outer > 0, limits.outer % shop_step == 0, not falls_short(recipe, limits)
+  claim if Cut(recipe, limits) returns cut and cut is :blocks(4, block) {
+    block.long_edge == (recipe.edge else (2 * limits.outer))
+      and if limits.inner == 0 {
         block.width % shop_step == 0 and 0 <= 2 * block.width - block.long_edge < 2 * shop_step
       }
   }

@@ -5,13 +5,18 @@ import ./cuts { Cut, falls_short }
 import ./design { Board, Design, Invalid }
 import ./length { Thickness, mm, shop_step }
 import ./recipes { decides }
-import ./safety { holds_wall, is_snug, is_snug_outside, needs_its_inner, needs_its_outer }
-import ./slices { Slice }
+import ./safety { holds_wall, is_snug_outside }
+import ./slices { Slice, Wall }
 
 pub data Ring { limits: Slice, cut: Cut, board: Board, strip_length: Int, unflipped_length: Int }
 
 // The rings are listed from the bottom up.
-pub data Plan { design: Design, surface: List<Piece>, rings: List<Ring> }
+pub type Plan {
+  pub readonly design: Design,
+  pub readonly surface: List<Piece>,
+  pub readonly rings: List<Ring>,
+}
+  claim curve.runs_from_axis(@surface)
 
 // What a ring asks of its board. Rings count from 1.
 pub data Need { ring: Int, width: Int, thickness: Int, wood: Text? }
@@ -129,16 +134,11 @@ pub fn make(design: Design) -> Plan {
     every ring in result.rings { ring.cut.is_right_strip(ring.strip_length, design.kerf) }
   }
 
+  // No ring asks for more wood than it needs, so none passes over a board that would do.
   claim if succeeds {
     every index, ring in result.rings {
-      is_lean(ring, design, result.surface, design.recipe(index + 1).edge)
-    }
-  }
-
-  // No ring is widened for wood that only the ring above needs.
-  claim if succeeds {
-    every index, ring in result.rings {
-      needs_its_limits(ring, design, result.surface, levels.get(index + 1))
+      ring.is_snug(result.surface, design.wall, levels.get(index + 1))
+        and ring.cut.is_smallest(ring.limits, design.recipe(index + 1).edge)
     }
   }
 
@@ -278,20 +278,12 @@ pub spec fn height_after(rings: [Ring], count: Int, design: Design) -> Int {
   if count == 0 { -design.wall.margin } else { rings[count - 1].limits.top }
 }
 
-// The ring asks for no more wood than its wall needs, so it doesn't pass over a board that would
-// do. A disc has no hole, and a chosen edge is kept, whatever the wall needs.
-spec fn is_lean(ring: Ring, design: Design, surface: [Piece], edge: Thickness?) -> Bool {
-  ring.cut.is_smallest(ring.limits, edge) and match ring.cut {
-    :blocks(_, _) => is_snug(surface, design.wall, ring.limits, shop_step)
-    :disc(_) =>
-      ring.limits.inner == 0 and is_snug_outside(surface, design.wall, ring.limits, shop_step)
+// A disc has no hole, whatever the wall needs.
+spec fn Ring.is_snug(self, surface: [Piece], wall: Wall, above: Slice?) -> Bool {
+  match @cut {
+    :blocks(_, _) => safety.is_snug(surface, wall, @limits, above, shop_step)
+    :disc(_) => @limits.inner == 0 and is_snug_outside(surface, wall, @limits, above, shop_step)
   }
-}
-
-spec fn needs_its_limits(ring: Ring, design: Design, surface: [Piece], above: Slice?) -> Bool {
-  needs_its_outer(surface, design.wall, ring.limits, above, shop_step)
-    and (ring.cut is :disc(_)
-      or needs_its_inner(surface, design.wall, ring.limits, above, shop_step))
 }
 
 spec fn suits(board: Board, design: Design, need: Need) -> Bool {

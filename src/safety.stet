@@ -23,31 +23,15 @@ pub spec fn holds_wall(surface: [Piece], wall: Wall, slice: Slice, above: Slice?
   }
 }
 
-// Neither limit has more than `slack` to spare: at the slice's heights, the margin of some spot of
-// the wall comes that close to it.
-pub spec fn is_snug(surface: [Piece], wall: Wall, slice: Slice, slack: Int) -> Bool {
-  Slice { bottom, top, inner, outer } = slice
-  if outer <= slack { return true }  // The whole slice is no wider than that.
-
-  needs_inner = any wood: Spot {
-    is_in_wall(surface, wall.thickness, wood)
-      and margin_reaches_in(wood, wall.margin, bottom, top, inner + slack)
-  }
-
-  is_snug_outside(surface, wall, slice, slack) and needs_inner
+// The slice has no wood to spare. Each limit is within `slack` of the margin of some spot of the
+// wall, and that spot goes with a piece that can't be left to the slice above.
+pub spec fn is_snug(surface: [Piece], wall: Wall, slice: Slice, above: Slice?, slack: Int) -> Bool {
+  is_snug_outside(surface, wall, slice, above, slack)
+    and is_snug_inside(surface, wall, slice, above, slack)
 }
 
-// The same, of the outer limit alone.
-pub spec fn is_snug_outside(surface: [Piece], wall: Wall, slice: Slice, slack: Int) -> Bool {
-  slice.outer <= slack or any wood: Spot {
-    is_in_wall(surface, wall.thickness, wood)
-      and margin_reaches_out(wood, wall.margin, slice.bottom, slice.top, slice.outer - slack)
-  }
-}
-
-// The outer limit isn't there for wood that only the slice above needs. The margin of some piece
-// comes within `slack` of it, and either dips under the top face or isn't held above it.
-pub spec fn needs_its_outer(
+// For the outer limit, that spot is on the piece itself.
+pub spec fn is_snug_outside(
   surface: [Piece],
   wall: Wall,
   slice: Slice,
@@ -55,13 +39,15 @@ pub spec fn needs_its_outer(
   slack: Int,
 ) -> Bool {
   slice.outer <= slack or any piece in surface {
-    reaches_out(piece, wall.margin, slice.bottom, slice.top, slice.outer - slack)
-      and not is_left_above(piece, wall.margin, slice.top, above)
+    not is_left_above(piece, wall.margin, slice.top, above) and any wood: Spot {
+      piece.has(wood.radius, wood.height)
+        and margin_reaches_out(wood, wall.margin, slice.bottom, slice.top, slice.outer - slack)
+    }
   }
 }
 
-// The same of the inner limit, which is set by a piece's wall as well as its margin.
-pub spec fn needs_its_inner(
+// For the inner limit, it's up to a wall's thickness from the piece.
+pub spec fn is_snug_inside(
   surface: [Piece],
   wall: Wall,
   slice: Slice,
@@ -71,6 +57,7 @@ pub spec fn needs_its_inner(
   slice.outer <= slack or any piece in surface {
     not is_left_above(piece, wall.thickness + wall.margin, slice.top, above) and any wood: Spot {
       is_near(piece, wood, wall.thickness)
+        and is_in_wall(surface, wall.thickness, wood)
         and margin_reaches_in(wood, wall.margin, slice.bottom, slice.top, slice.inner + slack)
     }
   }
@@ -169,10 +156,18 @@ pub spec fn fits(across: Int, up: Int, distance: Int) -> Bool {
 }
 
 // Moving exact limits by less than `step` leaves at most that much to spare.
-pub proof fn stays_snug(surface: [Piece], wall: Wall, exact: Slice, rounded: Slice, step: Int) {
-  require is_snug(surface, wall, exact, 1), rounded.bottom == exact.bottom, rounded.top == exact.top
+pub proof fn stays_snug(
+  surface: [Piece],
+  wall: Wall,
+  exact: Slice,
+  rounded: Slice,
+  above: Slice?,
+  step: Int,
+) {
+  require is_snug(surface, wall, exact, above, 1)
+  require rounded.bottom == exact.bottom, rounded.top == exact.top
   require exact.inner - rounded.inner < step, rounded.outer < max(exact.outer, 1) + step
-  claim is_snug(surface, wall, rounded, step)
+  claim is_snug(surface, wall, rounded, above, step)
 }
 
 // The triangle inequality: the margin of a wall is within thickness + margin of the surface.

@@ -74,6 +74,8 @@ fn label(ring: Ring, text: Str, x: Int) -> Html {
 
 // The corners of a polygon around the wall and its margin: up the outside, and down the inside.
 fn outline(surface: [Piece], wall: Wall) -> Text {
+  proved require curve.runs_from_axis(surface)
+
   rim = slices.rim_height(surface)
   (low, high) = (-wall.margin, rim + wall.margin)
   step = max(shop_step, (high - low).ceil_div(most_steps))

@@ -5,8 +5,8 @@ import ./curve { Piece, runs_from_axis }
 import ./length { Length, Thickness, max_length, shop_step }
 import ./safety {
   Spot, beyond, fits, holds_wall, is_behind, is_between_limits, is_in_wall, is_left_above, is_level,
-  is_near, is_snug, is_within, margin_reaches_in, margin_reaches_out, needs_its_inner,
-  needs_its_outer, reaches_in, reaches_out,
+  is_near, is_snug, is_snug_inside, is_within, margin_reaches_in, margin_reaches_out, reaches_in,
+  reaches_out,
 }
 
 // The finished wall is all of the bowl that lies within `thickness` of its outer surface, so it's
@@ -34,14 +34,7 @@ pub spec fn Slice.level(self) -> Level { Level { bottom: @bottom, top: @top } }
 // `thickness` is given each one's number, from 1.
 pub fn stack(surface: [Piece], wall: Wall, thickness: fn(Int) -> Thickness) -> List<Slice> {
   proved require runs_from_axis(surface)
-  claim every index, each in result { holds_wall(surface, wall, each, result.get(index + 1)) }
-  claim every each in result { is_snug(surface, wall, each, shop_step) }
-  claim every index, each in result {
-    needs_its_outer(surface, wall, each, result.get(index + 1), shop_step)
-      and needs_its_inner(surface, wall, each, result.get(index + 1), shop_step)
-  }
-
-  claim every each in result { each.outer > 0 and each.outer % shop_step == 0 }
+  claim every index, each in result { is_fitted(surface, wall, each, result.get(index + 1)) }
   claim every index, each in result {
     each.bottom == height_after(result, index, wall)
       and each.top == each.bottom + thickness(index + 1)
@@ -109,18 +102,16 @@ fn rounded_slice(surface: [Piece], wall: Wall, rim: Length, level: Level, above:
 
   exact = slice(surface, wall, rim, level.bottom, level.top, above)
   rounded = rounded_outward(exact)
-  proof safety.stays_snug(surface, wall, exact, rounded, shop_step)
+  proof safety.stays_snug(surface, wall, exact, rounded, above, shop_step)
   rounded
 }
 
 // The slice holds the wall, with no more than a shop step to spare.
-spec fn is_fitted(surface: [Piece], wall: Wall, limits: Slice, above: Slice?) -> Bool {
+pub spec fn is_fitted(surface: [Piece], wall: Wall, limits: Slice, above: Slice?) -> Bool {
   limits.outer > 0
     and limits.outer % shop_step == 0
     and holds_wall(surface, wall, limits, above)
-    and is_snug(surface, wall, limits, shop_step)
-    and needs_its_outer(surface, wall, limits, above, shop_step)
-    and needs_its_inner(surface, wall, limits, above, shop_step)
+    and is_snug(surface, wall, limits, above, shop_step)
 }
 
 // How high the stack has come after this many of its slices.
@@ -146,13 +137,11 @@ pub fn slice(
   top: Height,
   above: Slice? = none,
 ) -> Slice {
-  proved require rim == rim_height(surface)
+  proved require runs_from_axis(surface), rim == rim_height(surface)
   require bottom <= top
   claim result.bottom == bottom and result.top == top
   claim holds_wall(surface, wall, result, above)
-  claim needs_its_outer(surface, wall, result, above, 1)
-  claim needs_its_inner(surface, wall, result, above, 1)
-  claim if runs_from_axis(surface) { is_snug(surface, wall, result, 1) }
+  claim is_snug(surface, wall, result, above, 1)
 
   // A large bowl's pieces don't fit in the cache, so both limits are found in one pass.
   var outer: Radius = 0, inner: Radius = max_radius
@@ -186,7 +175,7 @@ pub fn slice(
 
   limits = Slice { bottom, top, inner: min(inner, outer), outer }
   proof clear_limits_hold_wall(surface, wall, rim, limits, above)
-  proof reached_limits_are_snug(surface, wall, rim, limits)
+  proof reached_limits_are_snug(surface, wall, rim, limits, above)
   limits
 }
 

@@ -294,23 +294,35 @@ proof fn share_fits(across: Int, up: Int, whole: Int, a: Int, b: Int, share: Int
   safety.products_grow(across * across + up * up, share * share, whole * whole, share * share)
 }
 
-proof fn reached_limits_are_snug(surface: [Piece], wall: Wall, rim: Int, limits: Slice) {
-  require limits.bottom <= limits.top, rim == 0 or any piece in surface { piece.high == rim }
+proof fn reached_limits_are_snug(
+  surface: [Piece],
+  wall: Wall,
+  rim: Int,
+  limits: Slice,
+  above: Slice?,
+) {
+  require runs_from_axis(surface), rim == 0 or any piece in surface { piece.high == rim }
+  require limits.bottom <= limits.top
   require limits.outer == 0 or any piece in surface {
     reaches_out(piece, wall.margin, limits.bottom, limits.top, limits.outer - 1)
+      and not is_left_above(piece, wall.margin, limits.top, above)
   }
 
   require limits.outer == 0 or any piece in surface {
     wall_reaches_in(piece, wall, rim, limits.bottom, limits.top, limits.inner + 1)
+      and not is_left_above(piece, wall.thickness + wall.margin, limits.top, above)
   }
 
-  claim if runs_from_axis(surface) { is_snug(surface, wall, limits, 1) }
+  claim is_snug(surface, wall, limits, above, 1)
 
   spec (bottom, top, inner, outer) = (limits.bottom, limits.top, limits.inner, limits.outer)
-  if surface.first_where(piece => reaches_out(piece, wall.margin, bottom, top, outer - 1))
-      is some(widest) {
+  if surface.first_where(piece => {
+    reaches_out(piece, wall.margin, bottom, top, outer - 1)
+      and not is_left_above(piece, wall.margin, top, above)
+  }) is some(widest) {
     spec edge = Spot { radius: widest.outer, height: min(max(bottom, widest.low), widest.high) }
-    surface_is_in_wall(surface, wall, widest, edge)
+    prove widest.has(edge.radius, edge.height)
+    prove margin_reaches_out(edge, wall.margin, bottom, top, outer - 1)
     safety.side_is_shorter(
       beyond(bottom, top, edge.height),
       max(outer - 1 - edge.radius, 0),
@@ -321,27 +333,25 @@ proof fn reached_limits_are_snug(surface: [Piece], wall: Wall, rim: Int, limits:
   prove every piece in surface {
     every wood: Spot {
       if outer > 0
-          and runs_from_axis(surface)
+          and not is_left_above(piece, wall.thickness + wall.margin, top, above)
           and is_near(piece, wood, wall.thickness)
           and wood.height <= rim
           and margin_reaches_in(wood, wall.margin, bottom, top, inner + 1) {
-        any found: Spot {
-          is_in_wall(surface, wall.thickness, found)
-            and margin_reaches_in(found, wall.margin, bottom, top, inner + 1)
-        }
+        is_snug_inside(surface, wall, limits, above, 1)
       }
     }
   } by {
-    wall_is_no_farther_out(surface, wall, rim, piece, wood, limits)
+    wall_is_no_farther_out(surface, wall, rim, piece, wood, limits, above)
   }
 }
 
 proof fn surface_is_in_wall(surface: [Piece], wall: Wall, piece: Piece, spot: Spot) {
   require surface.has(piece), piece.has(spot.radius, spot.height)
-  claim is_in_wall(surface, wall.thickness, spot)
+  claim is_near(piece, spot, wall.thickness) and is_in_wall(surface, wall.thickness, spot)
 }
 
 // A spot near the surface may be outside the bowl, but then the surface is nearer the axis still.
+// It's low enough there for its wall to dip into the slice, so it isn't left to the one above.
 proof fn wall_is_no_farther_out(
   surface: [Piece],
   wall: Wall,
@@ -349,15 +359,14 @@ proof fn wall_is_no_farther_out(
   piece: Piece,
   wood: Spot,
   limits: Slice,
+  above: Slice?,
 ) {
   require runs_from_axis(surface), surface.has(piece), is_near(piece, wood, wall.thickness)
+  require not is_left_above(piece, wall.thickness + wall.margin, limits.top, above)
   require wood.height <= rim, rim == 0 or any each in surface { each.high == rim }
   require margin_reaches_in(wood, wall.margin, limits.bottom, limits.top, limits.inner + 1)
   require limits.bottom <= limits.top, limits.top >= -wall.margin
-  claim any found: Spot {
-    is_in_wall(surface, wall.thickness, found)
-      and margin_reaches_in(found, wall.margin, limits.bottom, limits.top, limits.inner + 1)
-  }
+  claim is_snug_inside(surface, wall, limits, above, 1)
 
   if wood.height <= 0 {
     spec center = Spot { radius: 0, height: 0 }
@@ -368,6 +377,11 @@ proof fn wall_is_no_farther_out(
       if wood.radius > level.outer {
         spec edge = Spot { radius: level.outer, height: wood.height }
         surface_is_in_wall(surface, wall, level, edge)
+        safety.side_is_shorter(
+          beyond(limits.bottom, limits.top, wood.height),
+          max(wood.radius - limits.inner - 1, 0),
+          wall.margin + 2,
+        )
       }
     }
   }
