@@ -78,8 +78,6 @@ pub type Problem =
   | bad_setting
   | bad_edge
   | clash(Clash)
-  | above_the_top(ring_count: Int)
-  | edge_too_short(ring: Int, shortest: Int)
   | foot_off_the_ground
   | curve_goes_down
   | point_repeated
@@ -109,9 +107,6 @@ pub fn Invalid.message(self) -> Text {
     :clash(clash) if clash.aspect != clash.earlier_aspect => "ring {clash.ring} can't have both edge and disc, and was given one on line {clash.earlier_line}"
     :clash(clash) =>
       "ring {clash.ring} was already given {clash.aspect.wording}, on line {clash.earlier_line}"
-    :above_the_top(count) => "the bowl has only {count.with_noun("ring", "rings")}"
-    :edge_too_short(ring, shortest) =>
-      "ring {ring} needs an edge of at least {mm(shortest)} mm, to hold the wall and its margin"
     :foot_off_the_ground => "the curve starts at the edge of the foot, at height 0"
     :curve_goes_down => "the curve runs from foot to rim, so it can't go down"
     :point_repeated => "this point is the same as the one before"

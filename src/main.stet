@@ -6,6 +6,7 @@ import ./circles
 import ./cutting_table
 import ./design
 import ./plan
+import ./ring_lines
 import ./section
 
 // A design that is refused leaves nothing to cut from.
@@ -65,7 +66,7 @@ fn run(options: Options) {
   wanted = source.parse()
   made = plan.make(wanted) catch e {
     match e {
-      design.Invalid(invalid) => fail Failure.bad_input(invalid.message())
+      ring_lines.Misfit(misfit) => fail Failure.bad_input(misfit.message())
       plan.NoBoard(widest) => fail Failure.no_plan(widest.message())
       plan.Unsuited(rings) => fail Failure.no_plan(rings.message())
     }

@@ -1,10 +1,9 @@
 // Turns a design into a stack of rings, each with its cut and its board.
-import ./blocks { Miter }
 import ./curve { Piece }
 import ./cuts { Cut, falls_short }
-import ./design { Board, Design, Invalid }
+import ./design { Board, Design }
 import ./length { Thickness, mm, shop_step }
-import ./recipes { decides }
+import ./ring_lines { Misfit, has_misfit, has_short_edge }
 import ./safety { holds_wall, is_snug_outside }
 import ./slices { Slice, Wall }
 
@@ -47,16 +46,11 @@ pub fn make(design: Design) -> Plan {
   // A design is refused exactly when it speaks of a ring above the top, or else when it gives a
   // ring too short an edge, or else when no board suits some ring.
   spec levels = stack_for(design, curve.surface(design.knots))
-  spec is_too_short = any choice in design.choices.all { choice.rings.last > levels.size }
-  spec is_bad = is_too_short or has_short_edge(design, levels)
+  spec is_bad = has_misfit(design, levels)
   spec needs = if is_bad { [] } else { needs_of(design, levels) }
   claim fails == (is_bad or any need in needs { has_no_board(design, need) })
-  claim (fails Invalid { .. }) == is_bad
-  claim if is_too_short and fails Invalid { line, problem } {
-    problem is :above_the_top(count)
-      and count == levels.size
-      and any choice in design.choices.all { line == choice.line and choice.rings.last > count }
-  }
+  claim (fails Misfit { .. }) == is_bad
+  claim if fails Misfit(misfit) { misfit.reports_any_ring_above_top(design, levels) }
 
   claim if succeeds {
     result.rings.size == needs.size and every index, ring in result.rings {
@@ -144,11 +138,7 @@ pub fn make(design: Design) -> Plan {
 
   surface = curve.surface(design.knots)
   stack = stack_for(design, surface)
-  if design.choices.all.first_where(choice => choice.rings.last > stack.size) is some(choice) {
-    fail Invalid { line: choice.line, problem: :above_the_top(stack.size) }
-  }
-
-  check_edges(design, stack)
+  ring_lines.check(design, stack)
   boards = choose_boards(design, needs_of(design, stack))
   var rings = List<Ring>()
   for done, limits in stack {
@@ -171,42 +161,6 @@ pub fn make(design: Design) -> Plan {
   }
 
   Plan { design, surface, rings }
-}
-
-// Fails if an edge is too short for its ring, since the turner would then turn through to air. Of
-// a line's rings, it names the one that needs the longest, since that will do for them all.
-fn check_edges(design: Design, stack: [Slice]) {
-  claim fails == has_short_edge(design, stack)
-
-  for done, choice in design.choices.all {
-    invariant every index, limits in stack {
-      if decides(design.choices.all[..done], index + 1, :edge) {
-        not falls_short(design.recipe(index + 1), limits)
-      }
-    }
-
-    :edge(edge) = choice.setting else continue
-    var neediest = 0, needed = 0
-    for ring in choice.rings.first..choice.rings.last + 1 {
-      invariant edge < needed or every index, limits in stack {
-        if choice.rings.first <= index + 1 < ring {
-          not falls_short(design.recipe(index + 1), limits)
-        }
-      }
-
-      :blocks(count) = design.recipe(ring).form else panic("a ring with an edge isn't a disc")
-      shortest = Miter(count).shortest_edge(stack[ring - 1].outer)
-      if shortest > needed { (neediest, needed) = (ring, shortest) }
-    }
-
-    if edge < needed {
-      fail Invalid { line: choice.line, problem: :edge_too_short(neediest, needed) }
-    }
-  }
-}
-
-spec fn has_short_edge(design: Design, stack: [Slice]) -> Bool {
-  any index, limits in stack { falls_short(design.recipe(index + 1), limits) }
 }
 
 // Finds a board for each need, or fails if any has none.

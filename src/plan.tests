@@ -52,8 +52,8 @@ test "a ring above the top is refused before any want of boards" {
     ("ring 2-3 thickness 24", 2),
     ("ring 2-99999999999999999999 thickness 1", 25),
   )
-  expect cylinder("board 1\n{lines}") fails Invalid(invalid)
-    and invalid == Invalid { line: 7, problem: :above_the_top(count) }
+  expect cylinder("board 1\n{lines}") fails Misfit(misfit)
+    and misfit == Misfit { line: 7, reason: :above_the_top(count) }
 }
 
 test "there's no plan if a ring has no board" {

@@ -7,6 +7,7 @@ import ./design
 import ./length { mm }
 import ./main
 import ./plan
+import ./ring_lines { Misfit }
 import ./samples { Bowl, SmallThickness, design_from, saw_tangent }
 
 pub fn expect_table(bowl: Str, table: Str) {
@@ -360,7 +361,7 @@ test "an edge is kept exactly and changes no other ring, or is refused for being
   wanted = design.parse("ring {index + 1} edge {mm(edge)}\n{pattern.text()}")
 
   if F64(edge) < slope * F64(outer) {
-    expect plan.make(wanted) fails design.Invalid { line: 1, problem: :edge_too_short(ring, _) }
+    expect plan.make(wanted) fails Misfit { line: 1, reason: :edge_too_short(ring, _) }
       and ring == index + 1
     return
   }
