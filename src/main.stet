@@ -2,6 +2,7 @@
 import cli
 import io
 import system
+import ./boards
 import ./circles
 import ./cutting_table
 import ./design
@@ -67,8 +68,7 @@ fn run(options: Options) {
   made = plan.make(wanted) catch e {
     match e {
       ring_lines.Misfit(misfit) => fail Failure.bad_input(misfit.message())
-      plan.NoBoard(widest) => fail Failure.no_plan(widest.message())
-      plan.Unsuited(rings) => fail Failure.no_plan(rings.message())
+      boards.NoBoard(refusal) => fail Failure.no_plan(refusal.message())
     }
   }
 

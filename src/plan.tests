@@ -1,4 +1,5 @@
 import ./blocks { Block }
+import ./boards { Need }
 import ./samples { block_of }
 
 // The rings of this cylinder need strips 53.2, 15.6 and 15.6 mm wide.
@@ -57,18 +58,18 @@ test "a ring above the top is refused before any want of boards" {
 }
 
 test "there's no plan if a ring has no board" {
-  expect cylinder("board 53.199") fails NoBoard { ring: 1, width: 53_200 }
+  expect cylinder("board 53.199") fails :for_widest(Need { ring: 1, width: 53_200, .. })
 }
 
 test "the refusal names the widest ring, even if a lower one has no board either" {
   flared = "wall 8\nblocks 12\nthickness 20\npoint 20 0\ncorner 20 25\npoint 120 30\nboard 10"
-  expect make(design.parse(flared)) fails NoBoard { ring: 2, width: 114_500 }
+  expect make(design.parse(flared)) fails :for_widest(Need { ring: 2, width: 114_500, .. })
 }
 
 test "a ring-by-ring refusal lists each ring that has no board, and no other" {
   flared = "wall 8\nblocks 12\nthickness 20\npoint 50 0\ncorner 50 50\npoint 120 52\nboard 20x25"
-  expect make(design.parse(flared)) fails Unsuited(refusal)
-    and refusal.needs.map(need => need.ring) == [1, 3]
+  expect make(design.parse(flared)) fails :for_rings(needs)
+    and needs.map(need => need.ring) == [1, 3]
 }
 
 test "strips allow for the design's kerf" {
@@ -80,8 +81,8 @@ test "strips allow for the design's kerf" {
 }
 
 test "a board of the width that a refusal asks for is enough, and a narrower one isn't" {
-  expect cylinder("board 15") fails NoBoard { ring: 1, width: 53_200 }
-  expect cylinder("board 15\nboard 53.199") fails NoBoard { ring: 1, width: 53_200 }
+  expect cylinder("board 15") fails :for_widest(Need { ring: 1, width: 53_200, .. })
+  expect cylinder("board 15\nboard 53.199") fails :for_widest(Need { ring: 1, width: 53_200, .. })
   expect cylinder("board 15\nboard 53.2").rings.all(ring => ring.board.width == 53_200)
 }
 
