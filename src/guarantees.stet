@@ -216,7 +216,10 @@ pub proof fn four_blocks_are_exact(design: Design, index: Size) {
   }
 
   if plan.make(design) returns made and index < made.rings.size {
-    four_blocks_make_a_square(design.recipe(index + 1), plan.stack_for(design, made.surface)[index])
+    spec (ring, slice) = (made.rings[index], plan.stack_for(design, made.surface)[index])
+    prove ring.cut is :disc(_) or ring.limits == slice
+    prove ring.has_right_cut(design.recipe(index + 1), slice, design.kerf)
+    four_blocks_make_a_square(design.recipe(index + 1), slice)
   }
 }
 

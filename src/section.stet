@@ -79,12 +79,12 @@ fn outline(surface: [Piece], wall: Wall) -> Text {
   rim = slices.rim_height(surface)
   (low, high) = (-wall.margin, rim + wall.margin)
   step = max(shop_step, (high - low).ceil_div(most_steps))
-  levels = List.filled_by((high - low).ceil_div(step) + 1, index => {
+  slivers = List.filled_by((high - low).ceil_div(step) + 1, index => {
     height = min(low + index * step, high)
     slices.slice(surface, wall, rim, height - 1, height)
   })
 
-  outside = levels.map(level => "{mm(level.outer)},{mm(-level.top)}")
-  inside = levels.reversed().map(level => "{mm(level.inner)},{mm(-level.top)}")
+  outside = slivers.map(sliver => "{mm(sliver.outer)},{mm(-sliver.top)}")
+  inside = slivers.reversed().map(sliver => "{mm(sliver.inner)},{mm(-sliver.top)}")
   (outside + inside).join(" ")
 }
