@@ -4,6 +4,7 @@ import ./cutting_table
 import ./design { Board, Design }
 import ./length { Thickness }
 import ./plan
+import ./runs { instructions }
 import ./samples { Bowl, SmallRadius, SmallRise, SmallThickness, design_from }
 import ./slices { Wall }
 
@@ -23,8 +24,7 @@ test "a level brim gets its plan, with a warning" {
        1  -3.0  16.0  solid   59.6   59.8       32.0         0.0    249  60.0 maple
        2  16.0  35.0   40.6  113.0   73.9       60.6        21.0    550  130.0 walnut
 
-    Heights are from the foot, and Inner and Outer are radii. Rip each strip to its Width, cut to
-    the Long edge, and flip the strip after every cut. Add to each Strip what you need to hold it.
+    {instructions}
 
     Board         Length
     60.0 maple       249
@@ -46,8 +46,7 @@ test "a brim whose edge is drawn gets no warning" {
        2  16.0  35.0   40.6  113.0   73.9       60.6        21.0    550  130.0 walnut
        3  35.0  54.0   57.8  113.0   57.3       60.6        29.9    599  60.0 maple
 
-    Heights are from the foot, and Inner and Outer are radii. Rip each strip to its Width, cut to
-    the Long edge, and flip the strip after every cut. Add to each Strip what you need to hold it.
+    {instructions}
 
     Board         Length
     60.0 maple       848
@@ -70,8 +69,7 @@ test "a brim can be thin between two points" {
        1  -3.0  16.0  solid   98.4   98.6       52.8         0.0    384  130.0 walnut
        2  16.0  35.0   53.4  110.0   58.6       59.0        27.6    576  60.0 maple
 
-    Heights are from the foot, and Inner and Outer are radii. Rip each strip to its Width, cut to
-    the Long edge, and flip the strip after every cut. Add to each Strip what you need to hold it.
+    {instructions}
 
     Board         Length
     60.0 maple       576
@@ -93,8 +91,7 @@ test "a slightly steeper cone gets no warning" {
        1  -3.0  16.0  solid   95.0   95.2       51.0         0.0    372  130.0 walnut
        2  16.0  35.0   52.4  106.0   55.6       56.9        27.1    560  60.0 maple
 
-    Heights are from the foot, and Inner and Outer are radii. Rip each strip to its Width, cut to
-    the Long edge, and flip the strip after every cut. Add to each Strip what you need to hold it.
+    {instructions}
 
     Board         Length
     60.0 maple       560

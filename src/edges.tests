@@ -2,7 +2,7 @@
 import server/scenarios
 import ./design
 import ./plan
-import ./ring_by_ring { expect_refusal, expect_table }
+import ./runs { expect_refusal, expect_table, ring_by_ring_instructions }
 import ./samples { block_of }
 
 test "several rings share an edge" with scenarios {
@@ -46,9 +46,7 @@ test "several rings share an edge" with scenarios {
        7  85.0   95.0   10.0      12    15°  104.9  121.4   21.9       66.0        54.3    768  30.0 maple
        8  95.0  103.0    8.0      12    15°  107.1  122.0   19.8       66.0        55.4    775  30.0x25.0 walnut
 
-    Heights are from the foot, and Inner and Outer are radii. Rip each strip to its Width, cut to
-    the Long edge, and flip the strip after every cut. Add to each Strip what you need to hold it.
-    Plane each strip to its ring's thickness. Saw a disc from a square of its Width.
+    {ring_by_ring_instructions}
 
     Board             Length
     28.0x6.0 padauk     1461
@@ -89,9 +87,7 @@ test "an edge goes with a ring's other settings" with scenarios {
        2  16.0  35.0   19.0      12    15°   33.1   57.3   29.7       33.0        17.1    349  35.0 oak
        3  35.0  54.0   19.0      24   7.5°   41.8   61.0   23.2       17.0        10.9    414  24.0 red elm
 
-    Heights are from the foot, and Inner and Outer are radii. Rip each strip to its Width, cut to
-    the Long edge, and flip the strip after every cut. Add to each Strip what you need to hold it.
-    Plane each strip to its ring's thickness. Saw a disc from a square of its Width.
+    {ring_by_ring_instructions}
 
     Board         Length
     24.0 red elm     414
@@ -128,9 +124,7 @@ test "wedges take an edge too, and it's shown unrounded" with scenarios {
        2  16.0  35.0   19.0      12    15°   33.1   57.3   25.6       30.8        17.1    335  90.0 oak
        3  35.0  54.0   19.0      12    15°   41.8   61.0   20.7       32.7        21.6    372  25.0 oak
 
-    Heights are from the foot, and Inner and Outer are radii. Rip each strip to its Width, cut to
-    the Long edge, and flip the strip after every cut. Add to each Strip what you need to hold it.
-    Plane each strip to its ring's thickness. Saw a disc from a square of its Width.
+    {ring_by_ring_instructions}
 
     Board     Length
     25.0 oak     372
@@ -164,9 +158,7 @@ test "four blocks fit a board and an edge that are exactly enough" with scenario
        1  -3.0  16.0   19.0       4    45°  solid   53.0   53.0      106.0         0.0    287  53.0
        2  16.0  35.0   19.0       4    45°   39.0   53.0   25.5      106.0        55.0    369  53.0
 
-    Heights are from the foot, and Inner and Outer are radii. Rip each strip to its Width, cut to
-    the Long edge, and flip the strip after every cut. Add to each Strip what you need to hold it.
-    Plane each strip to its ring's thickness. Saw a disc from a square of its Width.
+    {ring_by_ring_instructions}
 
     Board  Length
     53.0      656

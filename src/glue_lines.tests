@@ -1,6 +1,6 @@
 // Bowls with a level step or shoulder whose wall or margin ends on a glue line.
 import server/scenarios
-import ./ring_by_ring { expect_table }
+import ./runs { expect_table, instructions }
 
 test "a step whose margin ends on a glue line doesn't widen the ring below" with scenarios {
   bowl = """
@@ -25,8 +25,7 @@ test "a step whose margin ends on a glue line doesn't widen the ring below" with
        2  16.0  35.0   39.0   93.0   55.5       49.9        20.2    476  60.0 oak
        3  35.0  54.0   79.0   93.0   16.9       49.9        40.8    590  60.0 oak
 
-    Heights are from the foot, and Inner and Outer are radii. Rip each strip to its Width, cut to
-    the Long edge, and flip the strip after every cut. Add to each Strip what you need to hold it.
+    {instructions}
 
     Board     Length
     60.0 oak    1292
@@ -62,8 +61,7 @@ test "nor does a shoulder, on the inside" with scenarios {
        3  35.0  54.0   19.0  103.0   84.7       55.2         9.8    454  130.0 oak
        4  54.0  73.0   19.0   33.0   14.7       17.7         9.8    210  30.0 oak
 
-    Heights are from the foot, and Inner and Outer are radii. Rip each strip to its Width, cut to
-    the Long edge, and flip the strip after every cut. Add to each Strip what you need to hold it.
+    {instructions}
 
     Board      Length
     30.0 oak      863
@@ -100,8 +98,7 @@ test "a level brim on the blank's top face is held by the top ring" with scenari
        1   0.0  19.0  solid   50.0   50.1       26.8         0.0    215  60.0 oak
        2  19.0  38.0   42.0  120.0   79.7       64.4        21.7    579  130.0 oak
 
-    Heights are from the foot, and Inner and Outer are radii. Rip each strip to its Width, cut to
-    the Long edge, and flip the strip after every cut. Add to each Strip what you need to hold it.
+    {instructions}
 
     Board      Length
     60.0 oak      215
@@ -137,8 +134,7 @@ test "a step whose margin dips into a ring widens it" with scenarios {
        2  16.0  35.0   39.0   93.0   55.5       49.9        20.2    476  60.0 oak
        3  35.0  54.0   79.0   93.0   16.9       49.9        40.8    590  60.0 oak
 
-    Heights are from the foot, and Inner and Outer are radii. Rip each strip to its Width, cut to
-    the Long edge, and flip the strip after every cut. Add to each Strip what you need to hold it.
+    {instructions}
 
     Board      Length
     60.0 oak     1066

@@ -1,5 +1,9 @@
-// These tests run the real main on a simulated machine.
+// The command line, its files and its exit codes.
 import server/scenarios { CommandResult, read_file, run_command, write_file }
+import ./runs {
+  expect_refusal, expect_table, instructions, refusal, ring_by_ring_instructions, saved_files,
+  with_tool,
+}
 
 const cup = """
   wall 8
@@ -21,8 +25,7 @@ const cup_table = """
      2  17.0  37.0   39.0   53.0   15.6       28.5        20.1    337  20.0
      3  37.0  57.0   39.0   53.0   15.6       28.5        20.1    337  20.0
 
-  Heights are from the foot, and Inner and Outer are radii. Rip each strip to its Width, cut to
-  the Long edge, and flip the strip after every cut. Add to each Strip what you need to hold it.
+  {instructions}
 
   Board     Length
   20.0         674
@@ -32,16 +35,16 @@ const cup_table = """
 
   """
 
-fn with_tool(scene: fn()) {
-  scenarios.run(main, autostart: false, files: [("cup", cup)], scene)
-}
-
-fn refusal(exit_code: u8, message: Str) -> CommandResult {
-  CommandResult { exit_code, stderr: "bowlplan: {message}\n" }
+// The machine has the cup's design in a file named cup.
+fn with_cup(scene: fn()) {
+  with_tool(() => {
+    write_file("cup", cup)
+    scene()
+  })
 }
 
 test "the table is printed for a file or for standard input" with scenarios {
-  with_tool(() => {
+  with_cup(() => {
     expect run_command("cup") == CommandResult { stdout: cup_table }
     expect run_command("-", input: cup) == CommandResult { stdout: cup_table }
   })
@@ -58,9 +61,7 @@ test "a board with a thickness brings the wider table, even if no ring uses it" 
        2  17.0  37.0   20.0      12    15°   39.0   53.0   15.6       28.5        20.1    337  20.0
        3  37.0  57.0   20.0      12    15°   39.0   53.0   15.6       28.5        20.1    337  20.0
 
-    Heights are from the foot, and Inner and Outer are radii. Rip each strip to its Width, cut to
-    the Long edge, and flip the strip after every cut. Add to each Strip what you need to hold it.
-    Plane each strip to its ring's thickness. Saw a disc from a square of its Width.
+    {ring_by_ring_instructions}
 
     Board     Length
     20.0         674
@@ -69,16 +70,12 @@ test "a board with a thickness brings the wider table, even if no ring uses it" 
     That is 900 mm of strip in all. Flipping saves 249 mm.
 
     """
-  with_tool(() => {
-    expect run_command("-", input: "{cup}\nboard 18x6") == CommandResult { stdout: table }
-  })
+  expect_table("{cup}\nboard 18x6", table)
 }
 
 test "boards that are too narrow give no table" with scenarios {
-  with_tool(() => {
-    expect run_command("-", input: cup.replace("60 oak", "53 oak"))
-      == refusal(1, "no board is wide enough: ring 1 needs one of 53.2 mm")
-  })
+  message = "no board is wide enough: ring 1 needs one of 53.2 mm"
+  expect_refusal(cup.replace("60 oak", "53 oak"), 1, message)
 }
 
 test "boards that are too thin give no table, and each ring says what it needs" with scenarios {
@@ -88,30 +85,20 @@ test "boards that are too thin give no table, and each ring says what it needs" 
       ring 2 needs one 15.6 mm wide and 20.0 thick
       ring 3 needs one 15.6 mm wide and 20.0 thick
     """
-  with_tool(() => {
-    thin = cup.replace("60 oak", "60x19 oak").replace("board 20", "board 15")
-    expect run_command("- --out plan", input: thin) == refusal(1, message)
-    expect saved_files().all(saved => saved is none)
-  })
+  expect_refusal(cup.replace("60 oak", "60x19 oak").replace("board 20", "board 15"), 1, message)
 }
 
 test "a wood that is too narrow, or isn't listed, gives no table" with scenarios {
-  with_tool(() => {
-    expect run_command("-", input: "{cup}\nboard 20 red elm\nwood red elm") == refusal(
-      1,
-      "no board suits 1 ring:\n  ring 1 needs one 53.2 mm wide and 20.0 thick, of red elm",
-    )
-    expect run_command("-", input: "{cup}\nwood elm")
-      == refusal(2, "line 8: no board is named \"elm\"")
-  })
+  expect_refusal(
+    "{cup}\nboard 20 red elm\nwood red elm",
+    1,
+    "no board suits 1 ring:\n  ring 1 needs one 53.2 mm wide and 20.0 thick, of red elm",
+  )
+  expect_refusal("{cup}\nwood elm", 2, "line 8: no board is named \"elm\"")
 }
 
 test "a ring above the top makes a bad design, with no table and no files" with scenarios {
-  with_tool(() => {
-    expect run_command("- --out plan", input: "{cup}\nring 3-4 wood oak")
-      == refusal(2, "line 8: the bowl has only 3 rings")
-    expect saved_files().all(saved => saved is none)
-  })
+  expect_refusal("{cup}\nring 3-4 wood oak", 2, "line 8: the bowl has only 3 rings")
 }
 
 test "a design that can't be read is refused" with scenarios {
@@ -119,11 +106,11 @@ test "a design that can't be read is refused" with scenarios {
     write_file("binary", [u8(255)])
     expect run_command("binary") == refusal(2, "the design isn't UTF-8 text")
     expect run_command("absent") == refusal(2, "\"absent\": no such file or folder")
-    expect run_command("-", input: "\nblocks 2")
-      == refusal(2, "line 2: blocks takes one whole number, from 3 to 360")
-    expect run_command("-", input: cup.replace("wall", "#"))
-      == refusal(2, "the design needs a wall line, with one length, from 0.1 to 10000 mm")
   })
+
+  expect_refusal("\nblocks 2", 2, "line 2: blocks takes one whole number, from 3 to 360")
+  no_wall = "the design needs a wall line, with one length, from 0.1 to 10000 mm"
+  expect_refusal(cup.replace("wall", "#"), 2, no_wall)
 }
 
 test "a number after a board's width is refused, with no table and no files" with scenarios {
@@ -131,11 +118,7 @@ test "a number after a board's width is refused, with no table and no files" wit
     each(("board 90 30 50", 4), ("board 90 oak\nboard 1 1/2 oak", 5), ("board 90 19.5 maple", 4))
   bowl = "wall 8\nblocks 12\nthickness 19\n{boards}\npoint 40 0\npoint 60 40\n"
   advice = "a board takes one width, and each board needs its own line"
-  with_tool(() => {
-    expect run_command("- --out plan", input: bowl)
-      == refusal(2, "line {line}: a name can't begin with a number: {advice}")
-    expect saved_files().all(saved => saved is none)
-  })
+  expect_refusal(bowl, 2, "line {line}: a name can't begin with a number: {advice}")
 }
 
 test "a lumber grade that would start a comment is refused, with no table and no files"
@@ -143,11 +126,7 @@ test "a lumber grade that would start a comment is refused, with no table and no
   bowl = "wall 8\nblocks 12\nthickness 19\npoint 50 0\npoint 50 30\n"
     + "board 90 pine #2\nboard 100 pine #1\nring 2 wood pine #1\n"
   advice = "write a grade as no. 2, or put a space after the # of a comment"
-  with_tool(() => {
-    expect run_command("- --out plan", input: bowl)
-      == refusal(2, "line 6: # starts a comment, so it can't be part of a name: {advice}")
-    expect saved_files().all(saved => saved is none)
-  })
+  expect_refusal(bowl, 2, "line 6: # starts a comment, so it can't be part of a name: {advice}")
 }
 
 test "a board's name may have digits in it" with scenarios {
@@ -163,8 +142,7 @@ test "a board's name may have digits in it" with scenarios {
        2  16.0  35.0   34.2   56.4   23.6       30.3        17.7    335  30.0 2x4 offcut
        3  35.0  54.0   41.3   58.0   18.2       31.1        21.3    360  30.0 2x4 offcut
 
-    Heights are from the foot, and Inner and Outer are radii. Rip each strip to its Width, cut to
-    the Long edge, and flip the strip after every cut. Add to each Strip what you need to hold it.
+    {instructions}
 
     Board            Length
     30.0 2x4 offcut     695
@@ -173,13 +151,11 @@ test "a board's name may have digits in it" with scenarios {
     That is 908 mm of strip in all. Flipping saves 269 mm.
 
     """
-  with_tool(() => {
-    expect run_command("-", input: bowl) == CommandResult { stdout: table }
-  })
+  expect_table(bowl, table)
 }
 
 test "--out saves the plan in a folder, in place of an earlier one" with scenarios {
-  with_tool(() => {
+  with_cup(() => {
     expect run_command("- --out plans/cup", input: cup.replace("38", "70")).exit_code == 0
     expect run_command("cup --out plans/cup") == CommandResult { stdout: cup_table }
     made = plan.make(design.parse(cup))
@@ -218,7 +194,7 @@ test "the design is never overwritten" with scenarios {
 test "no file that holds the design is overwritten, however the design arrived" with scenarios {
   name = each("table.txt", "section.svg", "circles.svg")
   given = each("-", "cup")  // Like a pipe's name, neither leads to the file that is at risk.
-  with_tool(() => {
+  with_cup(() => {
     write_file(name, cup)
     expect run_command("{given} --out .", input: cup)
       == refusal(2, "saving {name} would overwrite the design")
@@ -231,15 +207,11 @@ test "no file that holds the design is overwritten, however the design arrived" 
 }
 
 test "a plan that can't be saved is reported" with scenarios {
-  with_tool(() => {
+  with_cup(() => {
     outcome = run_command("cup --out cup")
     expect outcome.exit_code == 3 and outcome.stdout == ""
     expect outcome.stderr.starts_with("bowlplan: the plan wasn't saved in full")
   })
-}
-
-fn saved_files() -> List<Text?> {
-  ["table.txt", "section.svg", "circles.svg"].map(name => read_file("plan/{name}"))
 }
 
 test "whatever fails, each file is whole, and a run that succeeds has saved them all"
@@ -247,19 +219,19 @@ test "whatever fails, each file is whole, and a run that succeeds has saved them
   dish = cup.replace("38", "1")
   with_tool(() => {
     expect run_command("- --out plan", input: dish).exit_code == 0
-    later = saved_files()
+    later = saved_files("plan")
     expect run_command("- --out plan", input: dish.replace("50", "40")).exit_code == 0
-    earlier = saved_files()
+    earlier = saved_files("plan")
 
     outcome = simulate(() => run_command("- --out plan", input: dish))
-    if outcome.exit_code == 0 { expect saved_files() == later }
-    for index, saved in saved_files() {
+    if outcome.exit_code == 0 { expect saved_files("plan") == later }
+    for index, saved in saved_files("plan") {
       expect earlier[index] != later[index]
       expect saved == earlier[index] or saved == later[index]
     }
 
     // Running again puts right any mix of the two plans.
     expect run_command("- --out plan", input: dish).exit_code == 0
-    expect saved_files() == later
+    expect saved_files("plan") == later
   })
 }

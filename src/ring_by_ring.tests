@@ -1,20 +1,14 @@
 // Whole runs of designs that choose for each ring.
 import math { pi, tau }
-import server/scenarios { CommandResult, run_command }
+import server/scenarios
 import ./blocks { Count }
 import ./cutting_table
 import ./design
 import ./length { mm }
-import ./main
 import ./plan
 import ./ring_lines { Misfit }
+import ./runs { expect_refusal, expect_table, ring_by_ring_instructions }
 import ./samples { Bowl, SmallThickness, design_from, saw_tangent }
-
-pub fn expect_table(bowl: Str, table: Str) {
-  scenarios.run(main.main, autostart: false, () => {
-    expect run_command("-", input: bowl) == CommandResult { stdout: table }
-  })
-}
 
 test "each ring has its own blocks and thickness, and a board to suit" with scenarios {
   bowl = """
@@ -45,9 +39,7 @@ test "each ring has its own blocks and thickness, and a board to suit" with scen
        3  35.0   41.0    6.0       7  25.7143° (exactly 180°/7)   41.8   60.0   22.4       57.8        36.2    367  24.0x6.0 ash
        4  41.0  60.05  19.05      12                        15°   44.5   61.0   18.1       32.7        23.0    380  30.0x25.0 oak
 
-    Heights are from the foot, and Inner and Outer are radii. Rip each strip to its Width, cut to
-    the Long edge, and flip the strip after every cut. Add to each Strip what you need to hold it.
-    Plane each strip to its ring's thickness. Saw a disc from a square of its Width.
+    {ring_by_ring_instructions}
 
     Board          Length
     24.0x6.0 ash      367
@@ -101,9 +93,7 @@ test "a patterned bowl has a one-piece base, accent rings, a feature ring and a 
        7  85.0   95.0   10.0      12    15°  104.9  121.4   20.2       65.1        54.3    763  30.0 maple
        8  95.0  103.0    8.0      12    15°  107.1  122.0   18.6       65.4        55.4    771  30.0x25.0 walnut
 
-    Heights are from the foot, and Inner and Outer are radii. Rip each strip to its Width, cut to
-    the Long edge, and flip the strip after every cut. Add to each Strip what you need to hold it.
-    Plane each strip to its ring's thickness. Saw a disc from a square of its Width.
+    {ring_by_ring_instructions}
 
     Board             Length
     28.0x6.0 padauk     1441
@@ -146,9 +136,7 @@ test "a disc may be any ring, and a board of just its Width will do" with scenar
        2  11.0  23.0   12.0    disc      -  solid   66.5  133.0          -           -    139  133.0 ash
        3  23.0  35.0   12.0      18    10°   46.9  113.0   67.0       39.9        16.3    576  170.0 red oak
 
-    Heights are from the foot, and Inner and Outer are radii. Rip each strip to its Width, cut to
-    the Long edge, and flip the strip after every cut. Add to each Strip what you need to hold it.
-    Plane each strip to its ring's thickness. Saw a disc from a square of its Width.
+    {ring_by_ring_instructions}
 
     Board          Length
     60.0 maple        233
@@ -159,13 +147,6 @@ test "a disc may be any ring, and a board of just its Width will do" with scenar
 
     """
   expect_table(bowl, table)
-}
-
-pub fn expect_refusal(bowl: Str, exit_code: u8, message: Str) {
-  scenarios.run(main.main, autostart: false, () => {
-    expect run_command("-", input: bowl)
-      == CommandResult { exit_code, stderr: "bowlplan: {message}\n" }
-  })
 }
 
 const cone = "wall 8\nblocks 12\nthickness 19\nboard 90 oak\npoint 40 0\npoint 57 44"

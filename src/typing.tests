@@ -1,6 +1,6 @@
 // Whole runs of designs that an editor has saved in its own way.
 import server/scenarios
-import ./ring_by_ring { expect_table }
+import ./runs { expect_table, instructions, ring_by_ring_instructions }
 
 test "a lone carriage return ends a line, and its comment" with scenarios {
   bowl = "#1 bowl\nwall 8 #8 at least\r\nblocks 12\nthickness 19\npoint 50 0\npoint 50 30\n"
@@ -15,8 +15,7 @@ test "a lone carriage return ends a line, and its comment" with scenarios {
        2  13.0  32.0  solid   56.0   56.2       30.1         0.0    237  90.0 oak
        3  32.0  51.0   36.3   55.7   20.8       29.9        18.8    338  90.0 oak
 
-    Heights are from the foot, and Inner and Outer are radii. Rip each strip to its Width, cut to
-    the Long edge, and flip the strip after every cut. Add to each Strip what you need to hold it.
+    {instructions}
 
     Board     Length
     90.0 oak     812
@@ -55,9 +54,7 @@ test "a board isn't passed over for its kind of space or accent, but is for its 
        2  16.0  35.0   19.0      12    15°   39.0   53.0   15.6       28.5        20.1    337  30.0 red maple
        3  35.0  54.0   19.0      12    15°   39.0   53.0   15.6       28.5        20.1    337  25.0 chêne
 
-    Heights are from the foot, and Inner and Outer are radii. Rip each strip to its Width, cut to
-    the Long edge, and flip the strip after every cut. Add to each Strip what you need to hold it.
-    Plane each strip to its ring's thickness. Saw a disc from a square of its Width.
+    {ring_by_ring_instructions}
 
     Board           Length
     25.0 chêne         337
