@@ -1,5 +1,4 @@
 // Whole runs of designs that choose for each ring.
-import math { pi, tau }
 import server/scenarios
 import ./blocks { Count }
 import ./cutting_table
@@ -9,6 +8,9 @@ import ./plan
 import ./ring_lines { Misfit }
 import ./runs { expect_refusal, expect_table, ring_by_ring_instructions }
 import ./samples { Bowl, SmallThickness, design_from, saw_tangent }
+import ./workshop {
+  GluedRing, expect_curve_in_wood, expect_strip_yields_blocks, glue_blocks, ring_rows, saw_disc,
+}
 
 test "each ring has its own blocks and thickness, and a board to suit" with scenarios {
   bowl = """
@@ -239,11 +241,11 @@ fn Pattern.text(self) -> Text {
 }
 
 // The board for a ring, found the slow way.
-fn Pattern.board_for(self, width: F64, thickness: Int, wood: Wood?) -> Text {
+fn Pattern.board_for(self, width: Int, thickness: Int, wood: Wood?) -> Text {
   var best: (Int, Int, Text)? = none
   for plank in @planks() {
     (wide, thick) = (Int(plank.width), Int(plank.thickness else @bowl.board_thickness))
-    if F64(wide) < width or thick < thickness { continue }
+    if wide < width or thick < thickness { continue }
     if wood is some(asked) and asked != plank.wood { continue }
     if best is some((best_wide, best_thick, _)) and (best_wide, best_thick) <= (wide, thick) {
       continue
@@ -255,67 +257,39 @@ fn Pattern.board_for(self, width: F64, thickness: Int, wood: Wood?) -> Text {
   (best else panic("the last boards suit any ring")).2
 }
 
-fn micrometers(cell: Str) -> F64 {
-  (1000.0 * (cell.to_float() else panic("{cell} isn't a number"))).round()
-}
-
-// The wood that a turner gets by following a row of the table, in micrometers.
-data MadeRing { bottom: F64, top: F64, hole: F64, outer_face: F64 }
-
-fn rows_of(printed: Str) -> List<List<Text>> {
-  printed.split_text("\n\n").list()[1].lines()[1..].map(row => {
-    row.split_text("  ").map(cell => "{cell.trim()}").filter(cell => not cell.is_empty())
-  })
-}
-
 fn expect_made_as_asked(pattern: Pattern, printed: Str) {
   bowl = pattern.bowl
-  rows = rows_of(printed)
+  rows = ring_rows(printed)
   expect rows.size == pattern.rings().size
-  var made = List<MadeRing>(), bottom = -bowl.margin
+  var made = List<GluedRing>(), bottom = -bowl.margin
   for index, wish in pattern.rings() {
-    cells = rows[index]
+    row = rows[index]
     thickness = wish.thickness else bowl.board_thickness
     top = bottom + thickness
-    expect cells[1] == mm(bottom) and cells[2] == mm(top) and cells[3] == mm(thickness)
+    expect row.text("From") == mm(bottom) and row.text("To") == mm(top)
+    expect row.text("Thick") == mm(thickness)
 
-    (width, strip) = (micrometers(cells[8]), micrometers(cells[11]))
-    expect cells[12] == pattern.board_for(width, thickness, wish.wood else pattern.wood)
+    width = row.length("Width")
+    expect row.text("Board") == pattern.board_for(width, thickness, wish.wood else pattern.wood)
 
-    var ring = MadeRing { bottom: F64(bottom), top: F64(top), hole: 0.0, outer_face: width / 2.0 }
     if wish.is_disc {
-      expect cells[4] == "disc" and cells[6] == "solid" and width == 2.0 * micrometers(cells[7])
-      expect 0.0 <= strip - width - 2.0 * F64(bowl.kerf) < 1000.0
+      expect row.text("Blocks") == "disc" and row.text("Inner") == "solid"
+      expect width == 2 * row.length("Outer")
+      expect 0 <= row.length("Strip") - width - 2 * bowl.kerf < 1000
+      made.push(saw_disc(row))
     } else {
       count = wish.count else bowl.count
-      expect cells[4] == "{count}" and cells[5] == cutting_table.angle_text(count)
-
-      (angle, long_edge) = (pi / F64(count), micrometers(cells[9]))
-      ring.outer_face = long_edge / 2.0 / saw_tangent(count)
-      ring.hole = (ring.outer_face - width) / angle.cos()
-      slant = min(width * saw_tangent(count), long_edge / 2.0)
-      cuts = F64((count + 1) * bowl.kerf) / angle.cos()
-      expect 0.0 <= strip - cuts - slant - F64(count) * (long_edge - slant) < 2000.0
+      expect row.text("Blocks") == "{count}"
+        and row.text("Angle") == cutting_table.angle_text(count)
+      expect_strip_yields_blocks(row, count, bowl.kerf)
+      made.push(glue_blocks(row, count))
     }
 
-    made.push(ring)
     bottom = top
   }
 
   expect printed.contains(", {mm(bottom + bowl.margin)} high\nSaw ")
-  for knot in design_from(bowl).knots {
-    for depth in [0, Int(bowl.wall)] {
-      for step in 0..24 {
-        angle = tau * F64(step) / 24.0
-        radius = (F64(max(knot.at.radius - depth, 0)) + F64(bowl.margin) * angle.cos()).abs()
-        height = F64(knot.at.height) + F64(bowl.margin) * angle.sin()
-        expect made.any(ring => {
-          ring.bottom - 0.001 <= height <= ring.top + 0.001
-            and ring.hole <= radius <= ring.outer_face
-        })
-      }
-    }
-  }
+  expect_curve_in_wood(made, design_from(bowl))
 }
 
 test "following the table makes each ring as asked, with the curve and its margin in the wood" (
@@ -350,7 +324,11 @@ test "an edge is kept exactly and changes no other ring, or is refused for being
   printed = cutting_table.text(plan.make(wanted))
   expect_made_as_asked(pattern, printed)
 
-  (rows, old_rows) = (rows_of(printed), rows_of(cutting_table.text(before)))
-  expect micrometers(rows[index][9]) == F64(edge) and rows[index][..8] == old_rows[index][..8]
+  (rows, old_rows) = (ring_rows(printed), ring_rows(cutting_table.text(before)))
+  expect rows[index].length("Long edge") == edge
+  for title in ["Ring", "From", "To", "Thick", "Blocks", "Angle", "Inner", "Outer"] {
+    expect rows[index].text(title) == old_rows[index].text(title)
+  }
+
   expect rows[..index] == old_rows[..index] and rows[index + 1..] == old_rows[index + 1..]
 }
