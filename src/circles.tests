@@ -252,8 +252,8 @@ test "joints miss each other even where the counts make them closest" {
 
 test "the sheet holds every template, however full its last row is" {
   rings = each(1..=10)
-  cone = "wall 8\nblocks 7\nthickness 20\npoint 40 0\npoint 150 {20 * rings - 6}\nboard 200"
-  made = plan.make(design.parse(cone))
+  flared = "wall 8\nblocks 7\nthickness 20\npoint 40 0\npoint 150 {20 * rings - 6}\nboard 200"
+  made = plan.make(design.parse(flared))
   expect made.rings.size == rings
   expect_full_size_templates(made)
 }

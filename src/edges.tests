@@ -170,7 +170,7 @@ test "four blocks fit a board and an edge that are exactly enough" with scenario
 }
 
 // Its rings have Outers of 48.6, 57.3 and 61, which take edges of 26.045, 30.707 and 32.69.
-const cone = "wall 8\nblocks 12\nthickness 19\nboard 130 oak\npoint 38 0\npoint 58 44"
+const bowl_without_edges = "wall 8\nblocks 12\nthickness 19\nboard 130 oak\npoint 38 0\npoint 58 44"
 
 test "an edge that makes a ring too wide for its boards gives no plan" with scenarios {
   bowl = "wall 8\nmargin 3\nblocks 12\nkerf 3\nthickness 19\nboard 90 oak\nboard 28 ash\n"
@@ -184,7 +184,7 @@ test "an edge that makes a ring too wide for its boards gives no plan" with scen
 
 test "the longest edge on the most blocks is only a want of boards" with scenarios {
   message = "no board suits 1 ring:\n  ring 1 needs one 572943.4 mm wide and 19.0 thick"
-  expect_refusal("{cone}\nring 1 blocks 360 edge 10000", 1, message)
+  expect_refusal("{bowl_without_edges}\nring 1 blocks 360 edge 10000", 1, message)
 }
 
 test "a bad edge is refused with its line" with scenarios {
@@ -197,7 +197,7 @@ test "a bad edge is refused with its line" with scenarios {
     ("ring 2 edge 35\nring 3 edge wood oak", "edge takes one length, from 0.1 to 10000 mm"),
     ("ring 1 edge 1\nring 4 edge 35", "the bowl has only 3 rings"),
   )
-  expect_refusal("{cone}\n{lines}", 2, "line 8: {message}")
+  expect_refusal("{bowl_without_edges}\n{lines}", 2, "line 8: {message}")
 }
 
 test "an edge that is too short is refused, with one that would do for its whole line"
@@ -213,10 +213,10 @@ test "an edge that is too short is refused, with one that would do for its whole
   )
   message =
     "line 7: ring {ring} needs an edge of at least {shortest} mm, to hold the wall and its margin"
-  expect_refusal("{cone}\n{lines}", 2, message)
+  expect_refusal("{bowl_without_edges}\n{lines}", 2, message)
 }
 
 test "the edge that a refusal asks for is enough, though it's under the rounded one" {
-  rings = plan.make(design.parse("{cone}\nring 1-3 edge 32.69")).rings
+  rings = plan.make(design.parse("{bowl_without_edges}\nring 1-3 edge 32.69")).rings
   expect rings.map(ring => block_of(ring).long_edge) == [32_690, 32_690, 32_690]
 }

@@ -151,7 +151,7 @@ test "a disc may be any ring, and a board of just its Width will do" with scenar
   expect_table(bowl, table)
 }
 
-const cone = "wall 8\nblocks 12\nthickness 19\nboard 90 oak\npoint 40 0\npoint 57 44"
+const oak_bowl = "wall 8\nblocks 12\nthickness 19\nboard 90 oak\npoint 40 0\npoint 57 44"
 
 test "a wood that is either too narrow or too thin gives no plan" with scenarios {
   message = """
@@ -159,7 +159,11 @@ test "a wood that is either too narrow or too thin gives no plan" with scenarios
       ring 2 needs one 23.8 mm wide and 19.0 thick, of padauk
       ring 3 needs one 19.9 mm wide and 19.0 thick, of padauk
     """
-  expect_refusal("{cone}\nboard 15x25 padauk\nboard 90x6 padauk\nring 2-3 wood padauk", 1, message)
+  expect_refusal(
+    "{oak_bowl}\nboard 15x25 padauk\nboard 90x6 padauk\nring 2-3 wood padauk",
+    1,
+    message,
+  )
 }
 
 test "a bad design is refused with its line" with scenarios {
@@ -175,7 +179,7 @@ test "a bad design is refused with its line" with scenarios {
       "line 7: a name can't begin with the word x: write a size with no spaces, as in 28x6",
     ),
   )
-  expect_refusal("{cone}\n{lines}", 2, message)
+  expect_refusal("{oak_bowl}\n{lines}", 2, message)
 }
 
 // A generated design, with what is wished for its lowest rings, and more boards.

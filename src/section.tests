@@ -103,8 +103,8 @@ fn is_between(first: Place, point: Place, last: Place) -> Bool {
 }
 
 test "on paper, a sloping wall and its margin are as thick as in the design" {
-  cone = "wall 6\nmargin 2\nblocks 12\nthickness 20\npoint 30 0\npoint 60 40\nboard 90"
-  printed = paper.print(svg(plan.make(design.parse(cone))))
+  sloping = "wall 6\nmargin 2\nblocks 12\nthickness 20\npoint 30 0\npoint 60 40\nboard 90"
+  printed = paper.print(svg(plan.make(design.parse(sloping))))
   foot = foot_center(printed, 2000)
   for which, margin in [2000.0, 0.0] {
     points = printed.all(:polygon)[which].points
