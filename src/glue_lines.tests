@@ -145,3 +145,39 @@ test "a step whose margin dips into a ring widens it" with scenarios {
     """
   expect_table(bowl, table)
 }
+
+test "a level fin with no margin is held by the ring below" with scenarios {
+  bowl = """
+    wall 8
+    margin 0
+    blocks 12
+    kerf 3
+    thickness 19
+    board 20 oak
+    board 100 oak
+    point 50 0
+    corner 50 19
+    corner 90 19
+    corner 50 19
+    point 50 38
+    """
+  table = """
+    Bowl   180.0 mm across, 38.0 high, wall 8.0, margin 0.0
+    Blank  2 rings of 12 blocks, 19.0 thick
+    Saw    15° off square at both ends, kerf 3.0
+
+    Ring  From    To  Inner  Outer  Width  Long edge  Short edge  Strip  Board
+       1   0.0  19.0  solid   90.0   90.2       48.3         0.0    355  100.0 oak
+       2  19.0  38.0   42.0   50.0    9.5       26.8        21.7    334  20.0 oak
+
+    {instructions}
+
+    Board      Length
+    20.0 oak      334
+    100.0 oak     355
+
+    That is 689 mm of strip in all. Flipping saves 293 mm.
+
+    """
+  expect_table(bowl, table)
+}

@@ -73,9 +73,51 @@ test "a board with a thickness brings the wider table, even if no ring uses it" 
   expect_table("{cup}\nboard 18x6", table)
 }
 
+test "a ring for just the margin over the rim is narrower than the rest" with scenarios {
+  bowl = """
+    wall 8
+    margin 3
+    blocks 12
+    kerf 3
+    thickness 20
+    board 12
+    board 20
+    board 60
+    point 50 0
+    point 50 34.1
+    """
+  table = """
+    Bowl   100.0 mm across, 34.1 high, wall 8.0, margin 3.0
+    Blank  3 rings of 12 blocks, 20.0 thick
+    Saw    15° off square at both ends, kerf 3.0
+
+    Ring  From    To  Inner  Outer  Width  Long edge  Short edge  Strip  Board
+       1  -3.0  17.0  solid   53.0   53.2       28.5         0.0    226  60.0
+       2  17.0  37.0   39.0   53.0   15.6       28.5        20.1    337  20.0
+       3  37.0  57.0   41.2   50.8   11.2       27.3        21.3    335  12.0
+
+    {instructions}
+
+    Board  Length
+    12.0      335
+    20.0      337
+    60.0      226
+
+    That is 898 mm of strip in all. Flipping saves 236 mm.
+
+    """
+  expect_table(bowl, table)
+}
+
 test "boards that are too narrow give no table" with scenarios {
   message = "no board is wide enough: ring 1 needs one of 53.2 mm"
   expect_refusal(cup.replace("60 oak", "53 oak"), 1, message)
+}
+
+test "of several rings that have no board, a plain design is told of the widest" with scenarios {
+  bowl = "wall 8\nmargin 3\nblocks 12\nkerf 3\nthickness 20\nboard 10\n"
+    + "point 20 0\ncorner 20 25\npoint 120 30\n"
+  expect_refusal(bowl, 1, "no board is wide enough: ring 2 needs one of 114.5 mm")
 }
 
 test "boards that are too thin give no table, and each ring says what it needs" with scenarios {
@@ -165,6 +207,47 @@ test "--out saves the plan in a folder, in place of an earlier one" with scenari
   })
 }
 
+test "a bottle with a solid neck is printed and saved" with scenarios {
+  bowl = """
+    wall 8
+    blocks 7
+    thickness 20
+    board 30 ash
+    board 60 elm
+    point 41 0
+    corner 41 50
+    corner 6 56
+    point 6 90
+    """
+  table = """
+    Bowl   82.0 mm across, 90.0 high, wall 8.0, margin 3.0
+    Blank  5 rings of 7 blocks, 20.0 thick
+    Saw    25.7143° (exactly 180°/7) off square at both ends, kerf 3.0
+
+    Ring  From    To  Inner  Outer  Width  Long edge  Short edge  Strip  Board
+       1  -3.0  17.0  solid   44.0   44.1       42.4         0.0    197  60.0 elm
+       2  17.0  37.0   30.0   44.0   17.0       42.4        26.0    275  30.0 ash
+       3  37.0  57.0  solid   44.0   44.1       42.4         0.0    197  60.0 elm
+       4  57.0  77.0  solid   18.0   18.1       17.4         0.0     97  30.0 ash
+       5  77.0  97.0  solid    9.0    9.1        8.7         0.0     62  30.0 ash
+
+    {instructions}
+
+    Board     Length
+    30.0 ash     434
+    60.0 elm     394
+
+    That is 828 mm of strip in all. Flipping saves 381 mm.
+
+    """
+  with_tool(() => {
+    write_file("bottle.bowl", bowl)
+    expect run_command("bottle.bowl --out plans/bottle") == CommandResult { stdout: table }
+    made = plan.make(design.parse(bowl))
+    expect saved_files("plans/bottle") == [table, section.svg(made), circles.svg(made)]
+  })
+}
+
 test "the warning of a thin brim is both printed and saved" with scenarios {
   note = "Note   The rim is cut off level, which leaves the brim thinner than the wall."
   with_tool(() => {
@@ -187,7 +270,8 @@ test "the design is never overwritten" with scenarios {
     write_file("table.txt", cup)
     expect run_command("table.txt --out .")
       == refusal(2, "saving table.txt would overwrite the design")
-    expect read_file("table.txt") == cup and read_file("section.svg") is none
+    expect read_file("table.txt") == cup
+    expect read_file("section.svg") is none and read_file("circles.svg") is none
   })
 }
 

@@ -1,6 +1,6 @@
 // Whole runs of designs that an editor has saved in its own way.
 import server/scenarios
-import ./runs { expect_table, instructions, ring_by_ring_instructions }
+import ./runs { expect_refusal, expect_table, instructions, ring_by_ring_instructions }
 
 test "a lone carriage return ends a line, and its comment" with scenarios {
   bowl = "#1 bowl\nwall 8 #8 at least\r\nblocks 12\nthickness 19\npoint 50 0\npoint 50 30\n"
@@ -24,6 +24,12 @@ test "a lone carriage return ends a line, and its comment" with scenarios {
 
     """
   expect_table(bowl, table)
+}
+
+test "a refusal counts each kind of line ending once" with scenarios {
+  bowl = "wall 8\rblocks 12\rthickness 19\rboard 60 oak\rpoint 50 0\rpoint 50 30\r\r\n"
+    + "point 60 29.999\n"
+  expect_refusal(bowl, 2, "line 8: the curve runs from foot to rim, so it can't go down")
 }
 
 test "a board isn't passed over for its kind of space or accent, but is for its capitals"
