@@ -2,6 +2,7 @@
 import ./curve { Knot, Point }
 import ./cutting_table
 import ./design { Board, Design }
+import ./design_file
 import ./length { Thickness }
 import ./plan
 import ./runs { instructions }
@@ -10,7 +11,7 @@ import ./slices { Wall }
 
 fn table_for(points: Str) -> Text {
   settings = "wall 8\nmargin 3\nblocks 12\nkerf 3\nthickness 19\nboard 60 maple\nboard 130 walnut"
-  cutting_table.text(plan.make(design.parse("{settings}\n{points}")))
+  cutting_table.text(plan.make(design_file.parse("{settings}\n{points}")))
 }
 
 test "a level brim gets its plan, with a warning" {

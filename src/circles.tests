@@ -1,4 +1,4 @@
-import ./design
+import ./design_file
 import ./paper { Place, Shape }
 import ./samples { Bowl, Name, cup_from, design_from }
 import ./slices { Radius }
@@ -6,7 +6,7 @@ import ./slices { Radius }
 test "each ring has a circle through the corners of its blocks" {
   // With six blocks, the circle's radius is the long edge: 2 * 53 * tan 30 = 61.2, rounded up.
   cup = "wall 8\nblocks 6\nthickness 20\npoint 50 0\npoint 50 38\nboard 60"
-  drawn = svg(plan.make(design.parse(cup)))
+  drawn = svg(plan.make(design_file.parse(cup)))
   expect drawn.count(`<circle class="gluing" r="61.2"`) == 3
   expect drawn.contains("Ring 3, circle 122.4 across")
   expect drawn.contains("6 blocks, 61.2 × 19.3, at 30°, board 60.0")
@@ -15,7 +15,7 @@ test "each ring has a circle through the corners of its blocks" {
 
 test "the captions of a ring-by-ring design give the thickness" {
   cup = "wall 8\nblocks 6\nthickness 20\npoint 50 0\npoint 50 38\nboard 60x25"
-  expect svg(plan.make(design.parse(cup)))
+  expect svg(plan.make(design_file.parse(cup)))
     .contains("6 blocks, 61.2 × 19.3, 20.0 thick, at 30°, board 60.0x25.0")
 }
 
@@ -165,7 +165,7 @@ fn drum(counts: [Count]) -> Plan {
   var text =
     "wall 8\nblocks 12\nthickness 20\npoint 500 0\npoint 500 {20 * counts.size - 6}\nboard 999"
   for index, count in counts { text.add("\nring {index + 1} blocks {count}") }
-  plan.make(design.parse(text))
+  plan.make(design_file.parse(text))
 }
 
 // The angle of each joint on each template, in degrees.
@@ -191,7 +191,7 @@ test "each template is turned from the one below, and the turns add up" {
 
 test "a disc's template is a circle, and the ring above it isn't turned" {
   cup = "wall 8\nblocks 12\nthickness 10\npoint 50 0\npoint 50 44\nboard 106 oak"
-  made = plan.make(design.parse("{cup}\nring 3 disc"))
+  made = plan.make(design_file.parse("{cup}\nring 3 disc"))
   expect_full_size_templates(made)
   expect svg(made).contains("Ring 3, circle 106.0 across")
   expect svg(made).contains("one solid disc, 10.0 thick, board 106.0 oak")
@@ -215,7 +215,7 @@ test "a template has the edge that its ring was given, and the others stay as th
 ) {
   cup = "wall 8\nblocks 7\nthickness 20\npoint 50 0\npoint 50 38\nboard 60x20\nboard 10000"
   given = each(0..3)
-  made = plan.make(design.parse("{cup}\nring {given + 1} edge {mm(edge)}"))
+  made = plan.make(design_file.parse("{cup}\nring {given + 1} edge {mm(edge)}"))
   expect_full_size_templates(made)
 
   drawn = svg(made)
@@ -223,7 +223,7 @@ test "a template has the edge that its ring was given, and the others stay as th
     expect (outline.points[1].distance(outline.points[2]) - F64(edge)).abs() < 2.0
   }
 
-  before = templates_in(svg(plan.make(design.parse(cup))))
+  before = templates_in(svg(plan.make(design_file.parse(cup))))
   after = templates_in(drawn)
   expect after[given].contains(">7 blocks, {mm(edge)} × ")
   expect after[..given] == before[..given] and after[given + 1..] == before[given + 1..]
@@ -253,7 +253,7 @@ test "joints miss each other even where the counts make them closest" {
 test "the sheet holds every template, however full its last row is" {
   rings = each(1..=10)
   flared = "wall 8\nblocks 7\nthickness 20\npoint 40 0\npoint 150 {20 * rings - 6}\nboard 200"
-  made = plan.make(design.parse(flared))
+  made = plan.make(design_file.parse(flared))
   expect made.rings.size == rings
   expect_full_size_templates(made)
 }

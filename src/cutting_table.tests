@@ -1,4 +1,5 @@
 import ./design { Design }
+import ./design_file
 import ./samples {
   Bowl, Moves, SmallFoot, SmallMargin, SmallThickness, block_of, design_from, knots_from,
 }
@@ -88,5 +89,5 @@ test "for every count, the printed angle closes the circle, or the exact one is 
 
 test "a bowl that closes in is measured across its widest place" {
   pot = "wall 8\nblocks 12\nthickness 20\nboard 90\npoint 30 0\npoint 60.25 25\npoint 40 45.5"
-  expect text(plan.make(design.parse(pot))).starts_with("Bowl   120.5 mm across, 45.5 high,")
+  expect text(plan.make(design_file.parse(pot))).starts_with("Bowl   120.5 mm across, 45.5 high,")
 }

@@ -1,6 +1,6 @@
 // Whole runs of designs that choose a ring's long edge.
 import server/scenarios
-import ./design
+import ./design_file
 import ./plan
 import ./runs { expect_refusal, expect_table, ring_by_ring_instructions }
 import ./samples { block_of }
@@ -217,6 +217,6 @@ test "an edge that is too short is refused, with one that would do for its whole
 }
 
 test "the edge that a refusal asks for is enough, though it's under the rounded one" {
-  rings = plan.make(design.parse("{bowl_without_edges}\nring 1-3 edge 32.69")).rings
+  rings = plan.make(design_file.parse("{bowl_without_edges}\nring 1-3 edge 32.69")).rings
   expect rings.map(ring => block_of(ring).long_edge) == [32_690, 32_690, 32_690]
 }

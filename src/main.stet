@@ -6,6 +6,7 @@ import ./boards
 import ./circles
 import ./cutting_table
 import ./design
+import ./design_file
 import ./plan
 import ./ring_lines
 import ./section
@@ -37,7 +38,7 @@ fn read_source(path: Path?) -> Source {
 
 fn Source.parse(self) -> design.Design {
   text = @bytes.utf8() else fail Failure.bad_input("the design isn't UTF-8 text")
-  design.parse(text) catch e { fail Failure.bad_input(e.message()) }
+  design_file.parse(text) catch e { fail Failure.bad_input(e.message()) }
 }
 
 // A pipe doesn't say which file fed it, even if it has a path, such as /dev/stdin. So the design is

@@ -200,7 +200,7 @@ test "--out saves the plan in a folder, in place of an earlier one" with scenari
   with_cup(() => {
     expect run_command("- --out plans/cup", input: cup.replace("38", "70")).exit_code == 0
     expect run_command("cup --out plans/cup") == CommandResult { stdout: cup_table }
-    made = plan.make(design.parse(cup))
+    made = plan.make(design_file.parse(cup))
     expect read_file("plans/cup/table.txt") == cup_table
     expect read_file("plans/cup/section.svg") == section.svg(made)
     expect read_file("plans/cup/circles.svg") == circles.svg(made)
@@ -243,7 +243,7 @@ test "a bottle with a solid neck is printed and saved" with scenarios {
   with_tool(() => {
     write_file("bottle.bowl", bowl)
     expect run_command("bottle.bowl --out plans/bottle") == CommandResult { stdout: table }
-    made = plan.make(design.parse(bowl))
+    made = plan.make(design_file.parse(bowl))
     expect saved_files("plans/bottle") == [table, section.svg(made), circles.svg(made)]
   })
 }

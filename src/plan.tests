@@ -1,10 +1,11 @@
 import ./blocks { Block }
 import ./boards { Need }
+import ./design_file
 import ./samples { block_of }
 
 // The rings of this cylinder need strips 53.2, 15.6 and 15.6 mm wide.
 fn cylinder(boards: Str) -> Plan {
-  make(design.parse("wall 8\nblocks 12\nthickness 20\npoint 50 0\npoint 50 38\n{boards}"))
+  make(design_file.parse("wall 8\nblocks 12\nthickness 20\npoint 50 0\npoint 50 38\n{boards}"))
 }
 
 test "each ring takes the narrowest board that is wide enough, in whatever order they're listed" {
@@ -63,12 +64,12 @@ test "there's no plan if a ring has no board" {
 
 test "the refusal names the widest ring, even if a lower one has no board either" {
   flared = "wall 8\nblocks 12\nthickness 20\npoint 20 0\ncorner 20 25\npoint 120 30\nboard 10"
-  expect make(design.parse(flared)) fails :for_widest(Need { ring: 2, width: 114_500, .. })
+  expect make(design_file.parse(flared)) fails :for_widest(Need { ring: 2, width: 114_500, .. })
 }
 
 test "a ring-by-ring refusal lists each ring that has no board, and no other" {
   flared = "wall 8\nblocks 12\nthickness 20\npoint 50 0\ncorner 50 50\npoint 120 52\nboard 20x25"
-  expect make(design.parse(flared)) fails :for_rings(needs)
+  expect make(design_file.parse(flared)) fails :for_rings(needs)
     and needs.map(need => need.ring) == [1, 3]
 }
 
@@ -88,7 +89,7 @@ test "a board of the width that a refusal asks for is enough, and a narrower one
 
 test "a curve that hugs the axis still gets blocks that can be measured" {
   needle = "wall 3\nmargin 0\nblocks 12\nthickness 2\nboard 90\npoint 0 0\npoint 5 60\npoint 80 70"
-  lowest = make(design.parse(needle)).rings[0]
+  lowest = make(design_file.parse(needle)).rings[0]
   expect lowest.limits.outer == 100
   expect block_of(lowest) == Block { long_edge: 100, short_edge: 0, width: 200 }
 }
@@ -96,7 +97,7 @@ test "a curve that hugs the axis still gets blocks that can be measured" {
 test "a ring that holds only the margin over the rim takes the narrowest board that will do" {
   // The rim runs from 42 to 50. At 2.9 above it, the margin adds sqrt(9 - 8.41) = 0.77 to each end.
   cup = "wall 8\nblocks 12\nthickness 20\nboard 12\nboard 60\npoint 50 0\npoint 50 34.1"
-  highest = make(design.parse(cup)).rings[2]
+  highest = make(design_file.parse(cup)).rings[2]
   expect highest.limits == Slice { bottom: 37_000, top: 57_000, inner: 41_200, outer: 50_800 }
   expect highest.board.width == 12_000
 }
@@ -104,6 +105,6 @@ test "a ring that holds only the margin over the rim takes the narrowest board t
 test "a neck whose radius is no more than the wall comes out solid" {
   body = "wall 8\nmargin 0\nblocks 12\nthickness 20\nboard 90\npoint 40 0\ncorner 40 50"
   (neck, inner) = each((6, 0), (8, 0), (9, 1000))
-  rings = make(design.parse("{body}\ncorner {neck} 60\npoint {neck} 100")).rings
+  rings = make(design_file.parse("{body}\ncorner {neck} 60\npoint {neck} 100")).rings
   expect rings[1].limits.inner == 32_000 and rings[4].limits.inner == inner
 }

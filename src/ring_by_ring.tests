@@ -2,7 +2,7 @@
 import server/scenarios
 import ./blocks { Count }
 import ./cutting_table
-import ./design
+import ./design_file
 import ./length { mm }
 import ./plan
 import ./ring_lines { Misfit }
@@ -299,7 +299,7 @@ fn expect_made_as_asked(pattern: Pattern, printed: Str) {
 test "following the table makes each ring as asked, with the curve and its margin in the wood" (
   pattern: Pattern,
 ) {
-  expect_made_as_asked(pattern, cutting_table.text(plan.make(design.parse(pattern.text()))))
+  expect_made_as_asked(pattern, cutting_table.text(plan.make(design_file.parse(pattern.text()))))
 }
 
 // How far past its Outer a ring's blocks are to reach. The last boards are still wide enough.
@@ -310,14 +310,14 @@ test "an edge is kept exactly and changes no other ring, or is refused for being
   which: u8,
   overhang: Overhang,
 ) {
-  before = plan.make(design.parse(pattern.text()))
+  before = plan.make(design_file.parse(pattern.text()))
   index = Int(which) % before.rings.size
   :blocks(count, _) = before.rings[index].cut else return
 
   outer = before.rings[index].limits.outer
   slope = 2.0 * saw_tangent(count)
   edge = max((slope * F64(outer + overhang)).round().to_int() else panic("it's finite"), 100)
-  wanted = design.parse("ring {index + 1} edge {mm(edge)}\n{pattern.text()}")
+  wanted = design_file.parse("ring {index + 1} edge {mm(edge)}\n{pattern.text()}")
 
   if F64(edge) < slope * F64(outer) {
     expect plan.make(wanted) fails Misfit { line: 1, reason: :edge_too_short(ring, _) }

@@ -3,6 +3,7 @@ import math { pi }
 import ./blocks { Block, Count }
 import ./curve { Knot, Point }
 import ./design { Board, Design }
+import ./design_file
 import ./plan { Ring }
 import ./slices { Wall }
 
@@ -84,5 +85,5 @@ pub fn cup_from(name: Name) -> Design? {
   var letters = ""
   for letter in name.letters { letters.push_char(letter) }
   cup = "wall 2\nblocks 7\nthickness 5\npoint 9 0\npoint 9 3"
-  design.parse("{cup}\nboard 60 {letters.repeat(name.repeats)}") catch _ { return none }
+  design_file.parse("{cup}\nboard 60 {letters.repeat(name.repeats)}") catch _ { return none }
 }

@@ -1,10 +1,10 @@
-import ./design
+import ./design_file
 import ./paper { Paper, Place }
 import ./samples { Bowl, Name, cup_from, design_from }
 
 fn cup_section(board_name: Str) -> Text {
   cup = "wall 8\nblocks 12\nthickness 20\npoint 50 0\npoint 50 38\nboard 60 {board_name}"
-  svg(plan.make(design.parse(cup)))
+  svg(plan.make(design_file.parse(cup)))
 }
 
 // The value of the first attribute that follows `start`, which ends with its opening quote.
@@ -29,7 +29,7 @@ test "each ring is drawn at its limits" {
 
 test "each ring is drawn at its own height, and a disc from the axis out" {
   cup = "wall 8\nblocks 12\nthickness 20\npoint 50 0\npoint 50 38\nboard 106"
-  drawn = svg(plan.make(design.parse("{cup}\nring 2 disc thickness 6")))
+  drawn = svg(plan.make(design_file.parse("{cup}\nring 2 disc thickness 6")))
   expect drawn.contains(`<rect x="0.0" y="-23.0" width="53.0" height="6.0"`)
   expect drawn.contains(`<rect x="39.0" y="-43.0" width="14.0" height="20.0"`)
 }
@@ -104,7 +104,7 @@ fn is_between(first: Place, point: Place, last: Place) -> Bool {
 
 test "on paper, a sloping wall and its margin are as thick as in the design" {
   sloping = "wall 6\nmargin 2\nblocks 12\nthickness 20\npoint 30 0\npoint 60 40\nboard 90"
-  printed = paper.print(svg(plan.make(design.parse(sloping))))
+  printed = paper.print(svg(plan.make(design_file.parse(sloping))))
   foot = foot_center(printed, 2000)
   for which, margin in [2000.0, 0.0] {
     points = printed.all(:polygon)[which].points

@@ -1,4 +1,6 @@
 import sim
+import ./length { mm }
+import ./recipes { Recipe }
 import ./samples { corner, knot }
 
 const shortest = "wall 8\nblocks 12\nthickness 19\nboard 60\npoint 40 0\npoint 60 50\n"
