@@ -55,9 +55,7 @@ pub fn Invalid.message(self) -> Text {
     :bad_setting =>
       "a ring takes one or more of these settings: thickness, blocks, disc, wood, edge"
     :bad_edge => "edge takes one length, from 0.1 to 10000 mm"
-    :clash(clash) if clash.aspect != clash.earlier_aspect => "ring {clash.ring} can't have both edge and disc, and was given one on line {clash.earlier_line}"
-    :clash(clash) =>
-      "ring {clash.ring} was already given {clash.aspect.wording}, on line {clash.earlier_line}"
+    :clash(clash) => clash_message(clash)
     :foot_off_the_ground => "the curve starts at the edge of the foot, at height 0"
     :curve_goes_down => "the curve runs from foot to rim, so it can't go down"
     :point_repeated => "this point is the same as the one before"
@@ -66,4 +64,13 @@ pub fn Invalid.message(self) -> Text {
   }
 
   if @line is some(line) { "line {line}: {reason}" } else { reason }
+}
+
+fn clash_message(clash: Clash) -> Text {
+  Clash { ring, conflict, earlier_line } = clash
+  match conflict {
+    :given_twice(aspect) => "ring {ring} was already given {aspect.wording}, on line {earlier_line}"
+    :edge_on_disc =>
+      "ring {ring} can't have both edge and disc, and was given one on line {earlier_line}"
+  }
 }

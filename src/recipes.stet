@@ -25,11 +25,14 @@ pub table Setting.aspect(self) -> Aspect {
   :edge(_)      => :edge
 }
 
-// Whether one ring can't have both. A disc has no edge to choose.
-fn Setting.clashes_with(self, other: Setting) -> Bool {
-  @aspect() == other.aspect()
-    or (self is :edge(_) and other is :form(:disc))
-    or (self is :form(:disc) and other is :edge(_))
+// Why one ring can't have both of two settings. A disc has no edge to choose.
+pub type Conflict = given_twice(Aspect) | edge_on_disc
+
+fn Setting.conflict_with(self, other: Setting) -> Conflict? {
+  if @aspect() == other.aspect() { return :given_twice(@aspect()) }
+  if self is :edge(_) and other is :form(:disc) { return :edge_on_disc }
+  if self is :form(:disc) and other is :edge(_) { return :edge_on_disc }
+  none
 }
 
 spec fn is_edge_on_disc(a: Setting, b: Setting) -> Bool { a is :edge(_) and b == :form(:disc) }
@@ -51,20 +54,23 @@ pub fn Range.has(self, ring: Int) -> Bool { @first <= ring <= @last }
 // One setting from a `ring` line.
 pub data Choice { line: Int, rings: Range, setting: Setting }
 
-fn Choice.clashes_with(self, other: Choice) -> Bool {
-  @rings.first <= other.rings.last
-    and other.rings.first <= @rings.last
-    and @setting.clashes_with(other.setting)
-}
+// Names the lowest ring for which a choice conflicts with an earlier one.
+pub data Clash { ring: Int, conflict: Conflict, earlier_line: Int }
 
-// Names a ring that would have an aspect decided twice, or else both an edge and the form of a
-// disc.
-pub data Clash { ring: Int, aspect: Aspect, earlier_aspect: Aspect, earlier_line: Int }
+fn Choice.clash_with(self, earlier: Choice) -> Clash? {
+  if @rings.first > earlier.rings.last or earlier.rings.first > @rings.last { return none }
+
+  Clash {
+    ring: max(@rings.first, earlier.rings.first),
+    conflict: try @setting.conflict_with(earlier.setting),
+    earlier_line: earlier.line,
+  }
+}
 
 // Ranges are kept whole, since it isn't yet known how many rings there are.
 pub type Choices { pub readonly all: List<Choice> = [] }
   claim every later, choice in @all {
-    every earlier in 0..later { not choice.clashes_with(@all[earlier]) }
+    every earlier in 0..later { choice.clash_with(@all[earlier]) is none }
   }
 
 pub fn Choices.new() -> Choices { Choices {} }
@@ -79,14 +85,8 @@ pub fn Choices.add(edit self, take choice: Choice) {
 
   claim @all == if succeeds { old @all + [choice] } else { old @all }
 
-  if @all.first_where(earlier => choice.clashes_with(earlier)) is some(earlier) {
-    ring = max(earlier.rings.first, choice.rings.first)
-    fail Clash {
-      ring,
-      aspect: choice.setting.aspect(),
-      earlier_aspect: earlier.setting.aspect(),
-      earlier_line: earlier.line,
-    }
+  for earlier in @all {
+    if choice.clash_with(earlier) is some(clash) { fail clash }
   }
 
   @all.push(choice)
