@@ -6,7 +6,7 @@
 part proofs/blocks
 
 import math { pi }
-import ./length { Length, Thickness, shop_step }
+import ./length { Length, Dimension, shop_step }
 import ./slices { Radius }
 
 // With 360 blocks, the saw is only half a degree off square.
@@ -62,7 +62,7 @@ pub spec fn Miter.is_smallest(
   block: Block,
   inner: Int,
   outer: Int,
-  edge: Thickness?,
+  edge: Dimension?,
 ) -> Bool {
   (edge is not none or not @reaches_out(block.long_edge - shop_step, outer))
     and not @reaches_in(block.long_edge, block.width - shop_step - 1, inner)
@@ -106,7 +106,7 @@ pub fn Miter.shortest_edge(self, outer: Radius) -> Int {
 
 // The smallest block whose ring holds all the wood from `inner` to `outer`, or the narrowest whose
 // long edge is `edge`.
-pub fn Miter.block(self, inner: Radius, outer: Radius, edge: Thickness? = none) -> Block {
+pub fn Miter.block(self, inner: Radius, outer: Radius, edge: Dimension? = none) -> Block {
   require inner <= outer
   proved require if edge is some(chosen) { @reaches_out(chosen, outer) }
   claim @covers(result, inner, outer)

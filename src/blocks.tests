@@ -43,7 +43,7 @@ test "the shortest edge reaches the outer limit, with about a micrometer to spar
 
 test "four blocks make a square that is exactly twice the outer limit" (
   outer: Radius,
-  edge: Thickness,
+  edge: Dimension,
 ) {
   expect Miter(4).shortest_edge(outer) == 2 * outer
 

@@ -1,11 +1,11 @@
 // The rim is cut off level, so a curve that ends almost flat leaves a brim thinner than the wall.
 import ./curve { Knot }
-import ./length { Thickness }
+import ./length { Dimension }
 
 // How far the outside may flare within a wall's thickness of the rim, in walls' thicknesses.
 const max_flare = 3
 
-pub fn is_thin(knots: [Knot], wall: Thickness) -> Bool {
+pub fn is_thin(knots: [Knot], wall: Dimension) -> Bool {
   require knots.first() is some(foot) and foot.at.height == 0
 
   // A brim is thin if one of the turner's points shows that it is, or the middle of the underside.

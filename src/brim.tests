@@ -3,7 +3,7 @@ import ./curve { Knot, Point }
 import ./cutting_table
 import ./design { Board, Design }
 import ./design_file
-import ./length { Thickness }
+import ./length { Dimension }
 import ./plan
 import ./runs { instructions }
 import ./samples { Bowl, SmallRadius, SmallRise, SmallThickness, design_from }
@@ -106,7 +106,7 @@ test "a slightly steeper cone gets no warning" {
 // Within this many micrometers of the three walls, either answer will do.
 const leeway = 200
 
-fn is_warned_of(knots: [Knot], wall: Thickness) -> Bool {
+fn is_warned_of(knots: [Knot], wall: Dimension) -> Bool {
   made = plan.make(Design {
     knots,
     wall: Wall { thickness: wall, margin: 3000 },
@@ -155,7 +155,7 @@ test "a straight-sided bowl is warned of when its brim is thin, and only then" (
     walls.extend([depth, depth + 1])
   }
 
-  for wall in walls.filter_map(wall => Thickness.of(wall)) {
+  for wall in walls.filter_map(wall => Dimension.of(wall)) {
     excess = straight_overhang(knots, wall) - 3 * wall
     if excess.abs() > leeway { expect is_warned_of(knots, wall) == (excess > 0) }
   }

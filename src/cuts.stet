@@ -1,6 +1,6 @@
 // What is sawn from a strip to make one ring: its blocks, or a single disc.
 import ./blocks { Block, Count, Miter, whole_millimeters }
-import ./length { Length, Thickness }
+import ./length { Length, Dimension }
 import ./recipes { Form, Recipe }
 import ./slices { Radius, Slice }
 
@@ -83,7 +83,7 @@ pub spec fn Cut.covers(self, limits: Slice) -> Bool {
   }
 }
 
-pub spec fn Cut.is_smallest(self, limits: Slice, edge: Thickness?) -> Bool {
+pub spec fn Cut.is_smallest(self, limits: Slice, edge: Dimension?) -> Bool {
   match self {
     :blocks(count, block) => Miter(count).is_smallest(block, limits.inner, limits.outer, edge)
     :disc(radius) => radius <= limits.outer

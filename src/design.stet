@@ -1,19 +1,19 @@
 // What the turner asks for. design_file.stet reads it from the file that he writes.
 import ./blocks { Count }
 import ./curve { Knot }
-import ./length { Length, Thickness }
+import ./length { Length, Dimension }
 import ./recipes { Choices, Recipe, decides }
 import ./slices { Wall }
 
 // A board with no thickness of its own has the design's. The name may be empty.
-pub data Board { width: Thickness, thickness: Thickness? = none, name: Text = "" }
+pub data Board { width: Dimension, thickness: Dimension? = none, name: Text = "" }
 
 // A curve with no height could get no rings at all.
 pub data Design {
   knots: List<Knot>,
   wall: Wall,
   blocks_per_ring: Count,
-  board_thickness: Thickness,
+  board_thickness: Dimension,
   boards: List<Board>,
   kerf: Length,
   wood: Text? = none,
@@ -35,7 +35,7 @@ pub fn Design.recipe(self, ring: Int) -> Recipe {
   })
 }
 
-pub fn Design.thickness_of(self, board: Board) -> Thickness {
+pub fn Design.thickness_of(self, board: Board) -> Dimension {
   board.thickness else @board_thickness
 }
 

@@ -2,7 +2,7 @@
 import ./blocks { Count }
 import ./curve { Knot, Point }
 import ./design { Board, Design }
-import ./length { Length, Thickness }
+import ./length { Length, Dimension }
 import ./names
 import ./problems { Invalid, Keyword, Problem }
 import ./recipes { Choice, Choices, Range, Setting }
@@ -18,10 +18,10 @@ type WoodAsked { line: Int, name: Text }
 type Draft {
   knots: List<Knot> = [],
   boards: List<Board> = [],
-  wall: Thickness? = none,
+  wall: Dimension? = none,
   margin: Length? = none,
   blocks: Count? = none,
-  thickness: Thickness? = none,
+  thickness: Dimension? = none,
   kerf: Length? = none,
   wood: Text? = none,
   woods_asked: List<WoodAsked> = [],
@@ -59,10 +59,10 @@ fn Draft.add(edit self, line: Int, first_word: Str, values: [Str], comment: Str?
   }
 
   match keyword {
-    :wall => set_once(edit @wall, keyword, read_thickness(values))
+    :wall => set_once(edit @wall, keyword, read_dimension(values))
     :margin => set_once(edit @margin, keyword, read_length(values))
     :blocks => set_once(edit @blocks, keyword, read_count(values))
-    :thickness => set_once(edit @thickness, keyword, read_thickness(values))
+    :thickness => set_once(edit @thickness, keyword, read_dimension(values))
     :kerf => set_once(edit @kerf, keyword, read_length(values))
     :wood => {
       name = @read_wood(line, values)
@@ -101,7 +101,7 @@ fn Draft.read_setting(edit self, line: Int, words: [Str]) -> (Setting, Int) {
   values = words[1..]
   match name {
     "thickness" => {
-      thickness = read_thickness(values.first_items(1)) else fail Problem.bad_values(:thickness)
+      thickness = read_dimension(values.first_items(1)) else fail Problem.bad_values(:thickness)
       (:thickness(thickness), 2)
     }
     "blocks" => {
@@ -110,7 +110,7 @@ fn Draft.read_setting(edit self, line: Int, words: [Str]) -> (Setting, Int) {
     }
     "disc" => (:form(:disc), 1)
     "wood" => (:wood(@read_wood(line, values) else fail Problem.bad_values(:wood)), words.size)
-    "edge" => (:edge(read_thickness(values.first_items(1)) else fail Problem.bad_edge), 2)
+    "edge" => (:edge(read_dimension(values.first_items(1)) else fail Problem.bad_edge), 2)
     else => fail Problem.bad_setting
   }
 }
@@ -158,7 +158,7 @@ fn read_length(values: [Str]) -> Length? {
   length.read(value)
 }
 
-fn read_thickness(values: [Str]) -> Thickness? { Thickness.of(try read_length(values)) }
+fn read_dimension(values: [Str]) -> Dimension? { Dimension.of(try read_length(values)) }
 
 fn read_count(values: [Str]) -> Count? {
   [value] = values else return none
@@ -181,10 +181,10 @@ fn read_range(text: Str) -> Range? {
 fn read_board(values: [Str]) -> Board {
   size = values.first() else fail Problem.bad_values(:board)
   (before_x, after_x) = size.cut('x')
-  width = read_thickness([before_x]) else fail Problem.bad_values(:board)
+  width = read_dimension([before_x]) else fail Problem.bad_values(:board)
   var board = Board { width, name: names.read(values[1..]) }
   if after_x is some(text) {
-    thickness = read_thickness([text]) else fail Problem.bad_board_thickness
+    thickness = read_dimension([text]) else fail Problem.bad_board_thickness
     board.thickness = thickness
   }
 

@@ -160,7 +160,7 @@ table Gap  | text: Str {
 }
 
 test "a number straight after a board's width is never taken for its name" (
-  width: Thickness,
+  width: Dimension,
   number: Numeral,
   before: Gap,
   after: Gap,
@@ -205,7 +205,7 @@ test "a comment that could be a grade is refused, and any other changes nothing"
 }
 
 test "a name that doesn't begin with a number is kept as it was written" (
-  width: Thickness,
+  width: Dimension,
   number: Numeral,
 ) {
   digits = number.text()
@@ -215,7 +215,7 @@ test "a name that doesn't begin with a number is kept as it was written" (
   }
 }
 
-test "a board may have a thickness of its own" (width: Thickness, thickness: Thickness) {
+test "a board may have a thickness of its own" (width: Dimension, thickness: Dimension) {
   name = each("", "padauk", "xylia", "box x")
   expect parse("{shortest}board {length.mm(width)}x{length.mm(thickness)} {name}").boards[1]
     == Board { width, thickness, name }
@@ -362,7 +362,7 @@ test "a ring can't have both an edge and a disc, whichever comes first" {
     == "line {later}: ring 2 can't have both edge and disc, and was given one on line 1"
 }
 
-test "an edge is read exactly, in any order with the other settings" (edge: Thickness) {
+test "an edge is read exactly, in any order with the other settings" (edge: Dimension) {
   given = "edge {mm(edge)}"
   settings = each(
     "{given} blocks 7 thickness 6",

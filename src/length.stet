@@ -9,8 +9,8 @@ pub const shop_step = 100
 
 pub type Length = Int where 0 <= it <= max_length
 
-// The size of something that has to be there, such as a wall or a board.
-pub type Thickness = Int where shop_step <= it <= max_length
+// A length that can't be nothing, such as a wall's thickness, a board's width or a long edge.
+pub type Dimension = Int where shop_step <= it <= max_length
 
 type Millimeters = Decimal(3)
 

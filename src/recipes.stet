@@ -1,14 +1,14 @@
 // How each ring is to be made: as the design says of all rings, but for what was chosen for it.
 import ./blocks { Count }
-import ./length { Thickness }
+import ./length { Dimension }
 
 // A disc is one solid piece.
 pub type Form = blocks(Count) | disc
 
 // With no wood, a board of any name will do. With no edge, the blocks are as short as can be.
-pub data Recipe { thickness: Thickness, form: Form, wood: Text?, edge: Thickness? = none }
+pub data Recipe { thickness: Dimension, form: Form, wood: Text?, edge: Dimension? = none }
 
-pub type Setting = thickness(Thickness) | form(Form) | wood(Text) | edge(Thickness)
+pub type Setting = thickness(Dimension) | form(Form) | wood(Text) | edge(Dimension)
 
 // The part of a recipe that a setting decides.
 pub table Aspect | wording: Str {

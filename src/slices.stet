@@ -2,7 +2,7 @@
 part proofs/slices
 
 import ./curve { Piece, runs_from_axis }
-import ./length { Length, Thickness, max_length, shop_step }
+import ./length { Length, Dimension, max_length, shop_step }
 import ./safety {
   Spot, beyond, fits, holds_wall, is_behind, is_between_limits, is_in_wall, is_left_above, is_level,
   is_near, is_snug, is_snug_inside, is_within, margin_reaches_in, margin_reaches_out, reaches_in,
@@ -11,7 +11,7 @@ import ./safety {
 
 // The finished wall is all of the bowl that lies within `thickness` of its outer surface, so it's
 // measured square to the surface. The margin surrounds it in every direction.
-pub data Wall { thickness: Thickness, margin: Length }
+pub data Wall { thickness: Dimension, margin: Length }
 
 const max_radius = 2 * max_length
 
@@ -32,7 +32,7 @@ pub spec fn Slice.level(self) -> Level { Level { bottom: @bottom, top: @top } }
 
 // Stacks slices from a margin below the foot until they are at least a margin above the rim.
 // `thickness` is given each one's number, from 1.
-pub fn stack(surface: [Piece], wall: Wall, thickness: fn(Int) -> Thickness) -> List<Slice> {
+pub fn stack(surface: [Piece], wall: Wall, thickness: fn(Int) -> Dimension) -> List<Slice> {
   proved require runs_from_axis(surface)
   claim every index, each in result { is_fitted(surface, wall, each, result.get(index + 1)) }
   claim every index, each in result {

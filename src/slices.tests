@@ -25,7 +25,7 @@ test "a floor that is thicker than a board takes two solid rings" {
 }
 
 test "each slice has its own thickness, and the last is the first to reach the rim's margin" {
-  thicknesses: List<Thickness> = [1000, 30_000, 12_999, 100]
+  thicknesses: List<Dimension> = [1000, 30_000, 12_999, 100]
   slices =
     stack(curve.surface([knot(50, 0), knot(50, 38)]), usual_wall, ring => thicknesses[ring - 1])
   expect slices.map(each => (each.bottom, each.top))
