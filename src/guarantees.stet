@@ -1,5 +1,7 @@
-// What a turner can count on, said of the whole blank and not of one ring at a time. These follow
-// from the claims of `plan.make`, and show that those leave no height out.
+// What a turner can count on, said of the whole blank and not of one ring at a time. Each promise
+// is a `pub proof fn`, and follows from the claims of `plan.make`.
+part proofs/guarantees
+
 import ./blocks { Miter }
 import ./curve { Knot, Piece }
 import ./cuts { Cut, falls_short }
@@ -10,13 +12,6 @@ import ./recipes { Choice, Recipe }
 import ./safety { Spot, holds_wall, is_behind, is_in_wall, is_level, is_near, is_within }
 import ./slices { Slice, Wall }
 
-pub spec fn is_in_wood(rings: [Ring], spot: Spot) -> Bool {
-  any ring in rings {
-    ring.limits.bottom <= spot.height <= ring.limits.top
-      and ring.limits.inner <= spot.radius <= ring.limits.outer
-  }
-}
-
 // Wherever the tool strays from the wall by no more than the margin, it's still in some ring.
 pub proof fn never_turns_through(design: Design, wood: Spot, spot: Spot) {
   require is_within(wood, spot, design.wall.margin), spot.radius >= 0
@@ -24,229 +19,11 @@ pub proof fn never_turns_through(design: Design, wood: Spot, spot: Spot) {
     if is_in_wall(made.surface, design.wall.thickness, wood) { is_in_wood(made.rings, spot) }
   }
 
-  if plan.make(design) returns made and is_in_wall(made.surface, design.wall.thickness, wood) {
-    spec margin = design.wall.margin
-    if design.knots.first_where(knot => knot.at.height > 0) is some(raised) {
-      each_knot_has_a_piece(made.surface, design.knots, raised)
-    }
-
-    prove -margin <= spot.height - wood.height <= margin
-    some_ring_is_level(made.rings, design, made.rings.size, spot)
-    if made.rings.find_where(ring => is_level(spot, ring.limits.bottom, ring.limits.top))
+  margin_is_level_with_some_ring(design, wood, spot)
+  if plan.make(design) returns made
+      and made.rings.find_where(ring => is_level(spot, ring.limits.bottom, ring.limits.top))
         is some(index) {
-      neighbors_overlap(design, index)
-    }
-  }
-}
-
-// Each ring has some wood straight under the next one's, so their faces leave no gap between them.
-proof fn neighbors_overlap(design: Design, index: Size) {
-  claim if plan.make(design) returns made and index + 1 < made.rings.size {
-    made.rings[index].limits.inner <= made.rings[index + 1].limits.outer
-      and made.rings[index + 1].limits.inner <= made.rings[index].limits.outer
-  }
-
-  if plan.make(design) returns made and index + 1 < made.rings.size {
-    spec (lower, upper) = (made.rings[index].limits, made.rings[index + 1].limits)
-    starts_over_underside(made.rings, design, index)
-    wall_crosses_glue_line(
-      made.surface,
-      design.wall,
-      lower,
-      upper,
-      made.rings.get(index + 2)?.limits,
-    )
-  }
-}
-
-proof fn starts_over_underside(rings: [Ring], design: Design, index: Int) {
-  require 0 <= index < rings.size,
-    every at, ring in rings {
-      ring.limits.bottom == plan.height_after(rings, at, design)
-        and ring.limits.bottom <= ring.limits.top
-    }
-
-  claim -design.wall.margin <= rings[index].limits.bottom
-
-  if index > 0 { starts_over_underside(rings, design, index - 1) }
-}
-
-// At some radius, there is wall or margin both just under a glue line and just over it.
-proof fn wall_crosses_glue_line(
-  surface: [Piece],
-  wall: Wall,
-  lower: Slice,
-  upper: Slice,
-  above: Slice?,
-) {
-  require curve.runs_from_axis(surface)
-  require holds_wall(surface, wall, lower, upper), holds_wall(surface, wall, upper, above)
-  require lower.bottom + 1 < lower.top, lower.top == upper.bottom, upper.bottom + 1 < upper.top
-  require -wall.margin < lower.top, any piece in surface { lower.top < piece.high + wall.margin }
-  claim lower.inner <= upper.outer and upper.inner <= lower.outer
-
-  if surface.first_where(piece => lower.top < piece.high + wall.margin) is some(tall) {
-    spec (under, over) =
-      (min(max(lower.top - 1, 0), tall.high), min(max(lower.top + 1, 0), tall.high))
-    curve.no_height_is_skipped(surface, under)
-    curve.no_height_is_skipped(surface, over)
-    if surface.first_where(piece => piece.low <= under <= piece.high) is some(a)
-        and surface.first_where(piece => piece.low <= over <= piece.high) is some(b) {
-      spec radius = min(a.outer, b.outer)
-      spec nearer = if a.outer <= b.outer { a } else { b }
-      spec (low, high) = (Spot { radius, height: under }, Spot { radius, height: over })
-      prove is_near(nearer, low, wall.thickness) and is_behind(a, low)
-      prove is_near(nearer, high, wall.thickness) and is_behind(b, high)
-      prove is_within(low, Spot { radius, height: lower.top - 1 }, wall.margin)
-      prove is_within(high, Spot { radius, height: lower.top + 1 }, wall.margin)
-
-      // Neither of those spots is on a face, so each slice has to hold its own.
-      prove lower.inner <= radius <= lower.outer and upper.inner <= radius <= upper.outer
-    }
-  }
-}
-
-// Rings that are stacked with no gaps leave no height out.
-proof fn some_ring_is_level(rings: [Ring], design: Design, count: Int, spot: Spot) {
-  require every index, ring in rings {
-    ring.limits.bottom == plan.height_after(rings, index, design)
-  }
-
-  require 1 <= count <= rings.size,
-    -design.wall.margin <= spot.height <= rings[count - 1].limits.top
-  claim any ring in rings { is_level(spot, ring.limits.bottom, ring.limits.top) }
-
-  if count > 1 and spot.height <= rings[count - 1].limits.bottom {
-    some_ring_is_level(rings, design, count - 1, spot)
-  }
-}
-
-// Each ring that a `ring` line speaks of is in the plan, and is made as that line says.
-pub proof fn choice_is_kept(design: Design, choice: Choice, number: Int) {
-  require design.choices.all.has(choice), choice.rings.first <= number <= choice.rings.last
-  claim if plan.make(design) returns made {
-    made.rings.get(number - 1) is some(ring) and match choice.setting {
-      :thickness(thickness) => ring.limits.top - ring.limits.bottom == thickness
-      :form(form) => ring.cut.has_form(form)
-      :wood(name) => ring.board.name == name
-      :edge(edge) => ring.cut is :blocks(_, block) and block.long_edge == edge
-    }
-  }
-}
-
-// All that `design` chooses, `other` does too, on whatever line, but for other rings' edges.
-pub spec fn adds_only_other_edges(design: Design, other: Design, ring: Int) -> Bool {
-  every choice in design.choices.all {
-    (choice.setting is :edge(_) and not (choice.rings.first <= ring <= choice.rings.last))
-      or any same in other.choices.all {
-        same.rings == choice.rings and same.setting == choice.setting
-      }
-  }
-}
-
-// A ring is the same, whatever edges the other rings are given.
-pub proof fn other_edges_change_nothing(a: Design, b: Design, index: Size) {
-  require a == Design { ..b, choices: a.choices }
-  require adds_only_other_edges(a, b, index + 1), adds_only_other_edges(b, a, index + 1)
-  claim if plan.make(a) returns first and plan.make(b) returns second {
-    first.rings.size == second.rings.size
-      and if first.rings.get(index) is some(ring) and second.rings.get(index) is some(same) {
-        ring.limits == same.limits
-          and ring.cut == same.cut
-          and ring.strip_length == same.strip_length
-          and ring.board.width == same.board.width
-          and a.thickness_of(ring.board) == b.thickness_of(same.board)
-      }
-  }
-
-  if plan.make(a) returns first and plan.make(b) returns second {
-    prove a.recipe(index + 1) == b.recipe(index + 1)
-    prove every below: Size {
-      a.recipe(below + 1).thickness == b.recipe(below + 1).thickness
-    }
-
-    spec (ours, theirs) = (plan.stack_for(a, first.surface), plan.stack_for(b, second.surface))
-    heights_agree(ours, theirs, a.wall, min(ours.size, theirs.size))
-    is_no_taller(first.surface, a.wall, ours, theirs)
-    is_no_taller(first.surface, a.wall, theirs, ours)
-    prove ours.map(each => each.level()) == theirs.map(each => each.level())
-    prove ours == theirs
-  }
-}
-
-// Two stacks of equally thick slices have them at the same heights.
-proof fn heights_agree(a: [Slice], b: [Slice], wall: Wall, count: Int) {
-  require 0 <= count <= min(a.size, b.size)
-  require every index in 0..count {
-    a[index].bottom == slices.height_after(a, index, wall)
-      and b[index].bottom == slices.height_after(b, index, wall)
-      and a[index].top - a[index].bottom == b[index].top - b[index].bottom
-  }
-
-  claim every index in 0..count {
-    a[index].bottom == b[index].bottom and a[index].top == b[index].top
-  }
-
-  if count > 0 { heights_agree(a, b, wall, count - 1) }
-}
-
-// A stack that is at the same heights as one that clears the rim has no slice on top of those.
-proof fn is_no_taller(surface: [Piece], wall: Wall, a: [Slice], b: [Slice]) {
-  require every piece in surface {
-    piece.high + wall.margin <= slices.height_after(b, b.size, wall)
-  }
-
-  require if a.size > b.size {
-    a[b.size].bottom == slices.height_after(b, b.size, wall)
-      and any piece in surface { a[b.size].bottom < piece.high + wall.margin }
-  }
-
-  claim a.size <= b.size
-}
-
-// Four blocks make a square, so their sizes follow from the Outer with nothing to allow for.
-pub proof fn four_blocks_are_exact(design: Design, index: Size) {
-  claim if plan.make(design) returns made
-      and made.rings.get(index) is some(ring)
-      and ring.cut is :blocks(4, block) {
-    block.long_edge == (design.recipe(index + 1).edge else (2 * ring.limits.outer))
-      and if ring.limits.inner == 0 {
-        block.width % shop_step == 0 and 0 <= 2 * block.width - block.long_edge < 2 * shop_step
-      }
-  }
-
-  if plan.make(design) returns made and index < made.rings.size {
-    spec (ring, slice) = (made.rings[index], plan.stack_for(design, made.surface)[index])
-    prove ring.cut is :disc(_) or ring.limits == slice
-    prove ring.has_right_cut(design.recipe(index + 1), slice, design.kerf)
-    four_blocks_make_a_square(design.recipe(index + 1), slice)
-  }
-}
-
-proof fn four_blocks_make_a_square(recipe: Recipe, limits: Slice) {
-  require limits.outer > 0, limits.outer % shop_step == 0, not falls_short(recipe, limits)
-  claim if Cut(recipe, limits) returns cut and cut is :blocks(4, block) {
-    block.long_edge == (recipe.edge else (2 * limits.outer))
-      and if limits.inner == 0 {
-        block.width % shop_step == 0 and 0 <= 2 * block.width - block.long_edge < 2 * shop_step
-      }
-  }
-}
-
-// An edge for four blocks is too short just if it's under the side of that square.
-pub proof fn four_blocks_take_twice_the_outer(recipe: Recipe, limits: Slice) {
-  require recipe.form == :blocks(4)
-  claim if Miter(4) returns _ {
-    falls_short(recipe, limits) == (recipe.edge is some(edge) and edge < 2 * limits.outer)
-  }
-}
-
-// No ring is to be sawn from a board that isn't listed, or is too small for it.
-pub proof fn board_is_large_enough(design: Design, index: Int) {
-  claim if plan.make(design) returns made and made.rings.get(index) is some(ring) {
-    design.boards.has(ring.board)
-      and ring.board.width >= ring.cut.width()
-      and (ring.board.thickness else design.board_thickness) >= ring.limits.top - ring.limits.bottom
+    neighbors_overlap(design, index)
   }
 }
 
@@ -276,13 +53,88 @@ pub proof fn surface_is_at_every_height(design: Design, height: Int) {
   if plan.make(design) returns made { curve.no_height_is_skipped(made.surface, height) }
 }
 
-proof fn each_knot_has_a_piece(pieces: [Piece], knots: [Knot], knot: Knot) {
-  claim if curve.visits(pieces, knots) and knots.has(knot) {
-    any piece in pieces { piece.has(knot.at.radius, knot.at.height) }
+// Each ring that a `ring` line speaks of is in the plan, and is made as that line says.
+pub proof fn choice_is_kept(design: Design, choice: Choice, number: Int) {
+  require design.choices.all.has(choice), choice.rings.first <= number <= choice.rings.last
+  claim if plan.make(design) returns made {
+    made.rings.get(number - 1) is some(ring) and match choice.setting {
+      :thickness(thickness) => ring.limits.top - ring.limits.bottom == thickness
+      :form(form) => ring.cut.has_form(form)
+      :wood(name) => ring.board.name == name
+      :edge(edge) => ring.cut is :blocks(_, block) and block.long_edge == edge
+    }
+  }
+}
+
+// A ring is the same, whatever edges the other rings are given.
+pub proof fn other_edges_change_nothing(a: Design, b: Design, index: Size) {
+  require a == Design { ..b, choices: a.choices }
+  require adds_only_other_edges(a, b, index + 1), adds_only_other_edges(b, a, index + 1)
+  claim if plan.make(a) returns first and plan.make(b) returns second {
+    first.rings.size == second.rings.size
+      and if first.rings.get(index) is some(ring) and second.rings.get(index) is some(same) {
+        ring.limits == same.limits
+          and ring.cut == same.cut
+          and ring.strip_length == same.strip_length
+          and ring.board.width == same.board.width
+          and a.thickness_of(ring.board) == b.thickness_of(same.board)
+      }
   }
 
-  if pieces.size > 0 and knots.size > 0 {
-    each_knot_has_a_piece(pieces[..pieces.size - 1], knots, knot)
-    each_knot_has_a_piece(pieces[..pieces.size - 1], knots[..knots.size - 1], knot)
+  recipes_and_stacks_agree(a, b, index)
+}
+
+// No ring is to be sawn from a board that isn't listed, or is too small for it.
+pub proof fn board_is_large_enough(design: Design, index: Int) {
+  claim if plan.make(design) returns made and made.rings.get(index) is some(ring) {
+    design.boards.has(ring.board)
+      and ring.board.width >= ring.cut.width()
+      and (ring.board.thickness else design.board_thickness) >= ring.limits.top - ring.limits.bottom
+  }
+}
+
+// Four blocks make a square, so their sizes follow from the Outer with nothing to allow for.
+pub proof fn four_blocks_are_exact(design: Design, index: Size) {
+  claim if plan.make(design) returns made
+      and made.rings.get(index) is some(ring)
+      and ring.cut is :blocks(4, block) {
+    block.long_edge == (design.recipe(index + 1).edge else (2 * ring.limits.outer))
+      and if ring.limits.inner == 0 {
+        block.width % shop_step == 0 and 0 <= 2 * block.width - block.long_edge < 2 * shop_step
+      }
+  }
+
+  if plan.make(design) returns made and index < made.rings.size {
+    spec (ring, slice) = (made.rings[index], plan.stack_for(design, made.surface)[index])
+    prove ring.cut is :disc(_) or ring.limits == slice
+    prove ring.has_right_cut(design.recipe(index + 1), slice, design.kerf)
+    four_blocks_make_a_square(design.recipe(index + 1), slice)
+  }
+}
+
+// An edge for four blocks is too short just if it's under the side of that square.
+pub proof fn four_blocks_take_twice_the_outer(recipe: Recipe, limits: Slice) {
+  require recipe.form == :blocks(4)
+  claim if Miter(4) returns _ {
+    falls_short(recipe, limits) == (recipe.edge is some(edge) and edge < 2 * limits.outer)
+  }
+}
+
+// The rest are terms that the promises use.
+
+pub spec fn is_in_wood(rings: [Ring], spot: Spot) -> Bool {
+  any ring in rings {
+    ring.limits.bottom <= spot.height <= ring.limits.top
+      and ring.limits.inner <= spot.radius <= ring.limits.outer
+  }
+}
+
+// All that `design` chooses, `other` does too, on whatever line, but for other rings' edges.
+pub spec fn adds_only_other_edges(design: Design, other: Design, ring: Int) -> Bool {
+  every choice in design.choices.all {
+    (choice.setting is :edge(_) and not (choice.rings.first <= ring <= choice.rings.last))
+      or any same in other.choices.all {
+        same.rings == choice.rings and same.setting == choice.setting
+      }
   }
 }

@@ -1,4 +1,6 @@
 // What it means for the wall to lie inside the wood. Only claims use this module.
+part proofs/safety
+
 import ./curve { Piece }
 import ./slices { Slice, Wall }
 
@@ -113,21 +115,6 @@ pub spec fn margin_reaches_in(wood: Spot, margin: Int, bottom: Int, top: Int, ra
   fits(max(wood.radius - radius, 0), beyond(bottom, top, wood.height), margin + 2)
 }
 
-// Some spot from `bottom` to `top` is within `reach` of the piece, and is at `radius` or outside
-// it.
-pub spec fn reaches_out(piece: Piece, reach: Int, bottom: Int, top: Int, radius: Int) -> Bool {
-  fits(max(radius - piece.outer, 0), height_apart(piece, bottom, top), reach)
-}
-
-// The same, at `radius` or inside it.
-pub spec fn reaches_in(piece: Piece, reach: Int, bottom: Int, top: Int, radius: Int) -> Bool {
-  fits(max(piece.inner - radius, 0), height_apart(piece, bottom, top), reach)
-}
-
-spec fn height_apart(piece: Piece, bottom: Int, top: Int) -> Int {
-  max(max(bottom - piece.high, piece.low - top), 0)
-}
-
 // The spot is level with the piece, and no farther from the axis.
 pub spec fn is_behind(piece: Piece, spot: Spot) -> Bool {
   piece.low <= spot.height <= piece.high and spot.radius <= piece.outer
@@ -153,54 +140,4 @@ pub spec fn beyond(low: Int, high: Int, value: Int) -> Int {
 // A move this far across and this far up is no longer than `distance`.
 pub spec fn fits(across: Int, up: Int, distance: Int) -> Bool {
   across * across + up * up <= distance * distance
-}
-
-// Moving exact limits by less than `step` leaves at most that much to spare.
-pub proof fn stays_snug(
-  surface: [Piece],
-  wall: Wall,
-  exact: Slice,
-  rounded: Slice,
-  above: Slice?,
-  step: Int,
-) {
-  require is_snug(surface, wall, exact, above, 1)
-  require rounded.bottom == exact.bottom, rounded.top == exact.top
-  require exact.inner - rounded.inner < step, rounded.outer < max(exact.outer, 1) + step
-  claim is_snug(surface, wall, rounded, above, step)
-}
-
-// The triangle inequality: the margin of a wall is within thickness + margin of the surface.
-pub proof fn distances_add(piece: Piece, wood: Spot, spot: Spot, thickness: Int, margin: Int) {
-  require thickness >= 0, margin >= 0
-  require is_near(piece, wood, thickness), is_within(wood, spot, margin)
-  claim is_near(piece, spot, thickness + margin)
-
-  spec a = beyond(piece.inner, piece.outer, wood.radius)
-  spec b = beyond(piece.low, piece.high, wood.height)
-  spec c = max(wood.radius - spot.radius, spot.radius - wood.radius)
-  spec d = max(wood.height - spot.height, spot.height - wood.height)
-  moves_add(a, b, thickness, c, d, margin)
-}
-
-pub proof fn moves_add(a: Int, b: Int, first: Int, c: Int, d: Int, second: Int) {
-  require first >= 0, second >= 0, fits(a, b, first), fits(c, d, second)
-  claim fits(a + c, b + d, first + second)
-
-  spec (dot, cross) = (a * c + b * d, a * d - b * c)
-
-  // Lagrange's identity, which shows that the dot product is at most first * second.
-  prove dot * dot + cross * cross == (a * a + b * b) * (c * c + d * d)
-  products_grow(a * a + b * b, c * c + d * d, first * first, second * second)
-  side_is_shorter(dot, cross, first * second)
-}
-
-pub proof fn products_grow(a: Int, b: Int, larger_a: Int, larger_b: Int) {
-  require 0 <= a <= larger_a, 0 <= b <= larger_b
-  claim a * b <= larger_a * larger_b
-}
-
-pub proof fn side_is_shorter(across: Int, up: Int, distance: Int) {
-  require distance >= 0, fits(across, up, distance)
-  claim across <= distance
 }

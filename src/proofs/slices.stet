@@ -6,6 +6,21 @@ spec fn is_in_margin(piece: Piece, wall: Wall, rim: Int, wood: Spot, spot: Spot)
   is_near(piece, wood, wall.thickness) and wood.height <= rim and is_within(wood, spot, wall.margin)
 }
 
+// Some spot from `bottom` to `top` is within `reach` of the piece, and is at `radius` or outside
+// it.
+spec fn reaches_out(piece: Piece, reach: Int, bottom: Int, top: Int, radius: Int) -> Bool {
+  fits(max(radius - piece.outer, 0), height_apart(piece, bottom, top), reach)
+}
+
+// The same, at `radius` or inside it.
+spec fn reaches_in(piece: Piece, reach: Int, bottom: Int, top: Int, radius: Int) -> Bool {
+  fits(max(piece.inner - radius, 0), height_apart(piece, bottom, top), reach)
+}
+
+spec fn height_apart(piece: Piece, bottom: Int, top: Int) -> Int {
+  max(max(bottom - piece.high, piece.low - top), 0)
+}
+
 // From `bottom` to `top`, the margin of this piece's part of the wall comes in as far as `radius`.
 spec fn wall_reaches_in(
   piece: Piece,
