@@ -26,6 +26,12 @@ const float_error = 1e-7
 // A rate of change of radius and of height, for each micrometer along the curve.
 data Direction { radius: F64, height: F64 }
 
+// Runs from `from` to `to` as t goes from 0 to 1, with the given slope at each end.
+data Cubic { from: Length, to: Length, leaving: F64, arriving: F64 }
+
+// The curve from one knot to the next. Its `chord` is the straight distance between them.
+data Span { chord: F64, radius: Cubic, height: Cubic }
+
 pub spec fn Piece.has(self, radius: Int, height: Int) -> Bool {
   @inner <= radius <= @outer and @low <= height <= @high
 }
@@ -78,7 +84,7 @@ pub fn surface(knots: [Knot]) -> List<Piece> {
       previous == samples[done - 1] and pieces[0].has(0, 0)
     }
 
-    pieces.push(Piece { ..piece_between(previous.at, sample.at), dips: previous.dips })
+    pieces.push(piece_between(previous, sample))
     previous = sample
   }
 
@@ -86,12 +92,15 @@ pub fn surface(knots: [Knot]) -> List<Piece> {
   pieces
 }
 
-fn piece_between(a: Point, b: Point) -> Piece {
+// The curve never goes down, so a piece is lowest where it starts.
+fn piece_between(start: Sample, end: Sample) -> Piece {
+  (a, b) = (start.at, end.at)
   Piece {
     inner: min(a.radius, b.radius),
     outer: max(a.radius, b.radius),
     low: min(a.height, b.height),
     high: max(a.height, b.height),
+    dips: start.dips,
   }
 }
 
@@ -107,26 +116,15 @@ fn trace(knots: [Knot]) -> List<Sample> {
     // Each span starts on the knot where the last one ended.
     invariant has_in_order(samples, knots[..index]) and samples.last()?.at == knots[index - 1].at
 
-    from = knots[index - 1].at
-    to = knots[index].at
-    span = distance(from, to)
-    (leaving, arriving) = end_directions(knots, index)
-    steps = (span / piece_length).ceil().to_int() else panic("a span has a finite length")
+    span = Span(knots, index)
+    steps = (span.chord / piece_length).ceil().to_int() else panic("a span has a finite length")
     for step in 1..steps {
       invariant has_in_order(samples, knots[..index])
 
-      t = F64(step) / F64(steps)
-      at = Point {
-        radius: cubic(from.radius, to.radius, leaving.radius * span, arriving.radius * span, t),
-        height: cubic(from.height, to.height, leaving.height * span, arriving.height * span, t),
-      }
-
-      risen =
-        cubic_change(to.height - from.height, leaving.height * span, arriving.height * span, t)
-      samples.push(Sample { at, dips: risen + float_error < F64(at.height - from.height) })
+      samples.push(span.sample(F64(step) / F64(steps)))
     }
 
-    samples.push(Sample { at: to })
+    samples.push(Sample { at: knots[index].at })
   }
 
   samples
@@ -145,26 +143,49 @@ pub fn least_radius_above(knots: [Knot], height: Int) -> Length {
     if knot.at.height <= height { continue }
     least = min(least, knot.at.radius)
     if index > 0 and knots[index - 1].at.height <= height {
-      least = min(least, radius_at(knots, index, height))
+      least = min(least, Span(knots, index).radius_at(height))
     }
   }
 
   least
 }
 
-// Where the span that ends at knot `index` rises past a height.
-fn radius_at(knots: [Knot], index: Int, height: Int) -> Length {
+// The span that ends at knot `index`.
+fn Span.new(knots: [Knot], index: Int) -> Span {
   (from, to) = (knots[index - 1].at, knots[index].at)
-  span = distance(from, to)
+  chord = distance(from, to)
   (leaving, arriving) = end_directions(knots, index)
+  Span {
+    chord,
+    radius: Cubic {
+      from: from.radius,
+      to: to.radius,
+      leaving: leaving.radius * chord,
+      arriving: arriving.radius * chord,
+    },
+    height: Cubic {
+      from: from.height,
+      to: to.height,
+      leaving: leaving.height * chord,
+      arriving: arriving.height * chord,
+    },
+  }
+}
+
+fn Span.sample(self, t: F64) -> Sample {
+  at = Point { radius: @radius.at(t), height: @height.at(t) }
+  Sample { at, dips: @height.change(t) + float_error < F64(at.height - @height.from) }
+}
+
+// Where the span rises past a height.
+fn Span.radius_at(self, height: Int) -> Length {
   var below = 0.0, above = 1.0
   while above - below > F64.epsilon() {
     t = (below + above) / 2.0
-    risen = cubic_change(to.height - from.height, leaving.height * span, arriving.height * span, t)
-    if risen > F64(height - from.height) { above = t } else { below = t }
+    if @height.change(t) > F64(height - @height.from) { above = t } else { below = t }
   }
 
-  cubic(from.radius, to.radius, leaving.radius * span, arriving.radius * span, above)
+  @radius.at(above)
 }
 
 fn distance(from: Point, to: Point) -> F64 {
@@ -224,14 +245,13 @@ fn limited(slope: F64, chord: F64) -> F64 {
   slope.clamp(min(3.0 * chord, 0.0), max(3.0 * chord, 0.0))
 }
 
-// The cubic that runs from `from` to `to` as t goes from 0 to 1, with the given slope at each end.
-fn cubic(from: Length, to: Length, leaving: F64, arriving: F64, t: F64) -> Length {
-  reached = F64(from) + cubic_change(to - from, leaving, arriving, t)
-  reached.round().to_int(min(from, to), max(from, to)) else panic("the curve never overshoots")
+fn Cubic.at(self, t: F64) -> Length {
+  reached = F64(@from) + @change(t)
+  reached.round().to_int(min(@from, @to), max(@from, @to)) else panic("the curve never overshoots")
 }
 
-// How much of its whole change that cubic has made by t, with no rounding.
-fn cubic_change(whole: Int, leaving: F64, arriving: F64, t: F64) -> F64 {
+// How much it has changed by t, with no rounding.
+fn Cubic.change(self, t: F64) -> F64 {
   rest = 1.0 - t
-  F64(whole) * t * t * (3.0 - 2.0 * t) + t * rest * (leaving * rest - arriving * t)
+  F64(@to - @from) * t * t * (3.0 - 2.0 * t) + t * rest * (@leaving * rest - @arriving * t)
 }

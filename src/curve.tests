@@ -35,7 +35,7 @@ test "the curve meets every knot, and never turns back between two" (
     (previous, point) = (points[index - 1], points[index])
     if point == previous { continue }
     target = knots[reached + 1].at
-    allowed = piece_between(previous, target)
+    allowed = piece_between(Sample { at: previous }, Sample { at: target })
     expect allowed.inner <= point.radius <= allowed.outer
     expect previous.height <= point.height <= target.height
     if point == target { reached += 1 }
