@@ -18,21 +18,21 @@ data Joint { inner: Int, outer: Int }
 pub fn svg(plan: Plan) -> Text {
   diameter = 2 * (plan.rings.map(ring => gluing_radius(ring)).max() else panic("a plan has a ring"))
   shows_thickness = plan.design.is_ring_by_ring()
-  widest_caption = plan.rings
-      .map(ring => drawing.text_width(sizes_text(ring, shows_thickness)))
-      .max()
-    else panic("a plan has a ring")
+  captions = plan.rings.map(ring => sizes_text(ring, shows_thickness))
+  widest_caption =
+    captions.map(text => drawing.text_width(text)).max() else panic("a plan has a ring")
   cell_width = max(diameter, widest_caption) + gap
   cell_height = diameter + caption_height + gap
   columns = (plan.rings.size - 1).isqrt() + 1
 
   var templates = List<Html>()
   for index, turn in stagger.turns(plan.rings) {
+    ring = plan.rings[index]
     x = index % columns * cell_width + cell_width / 2
     y = index / columns * cell_height + (diameter + gap) / 2
     templates.push("""
       <g transform="translate({mm(x)} {mm(y)})">
-      {template(plan, index, turn, shows_thickness)}
+      {template(index + 1, ring, turn, drawing.board_color(plan, ring), captions[index])}
       </g>
 
       """)
@@ -44,10 +44,8 @@ pub fn svg(plan: Plan) -> Text {
 }
 
 // Draws a ring around the origin. It's turned by `turn` half blocks, as it is in the stack.
-fn template(plan: Plan, index: Int, turn: F64, shows_thickness: Bool) -> Html {
-  ring = plan.rings[index]
+fn template(number: Int, ring: Ring, turn: F64, color: Str, caption: Str) -> Html {
   radius = gluing_radius(ring)
-  color = drawing.wood_color(plan, ring)
   wood: Html = match ring.cut {
     :blocks(count, block) => """
       <path d="{block_outlines(joint(block, count), count, turn)}" fill="{color}" stroke="#4a2c17" stroke-linejoin="round"/>
@@ -62,8 +60,8 @@ fn template(plan: Plan, index: Int, turn: F64, shows_thickness: Bool) -> Html {
     {wood}
     <circle class="gluing" r="{mm(radius)}" fill="none" stroke="#1f5fa8" stroke-width="0.4"/>
     <path d="M-4 0H4M0 -4V4" stroke="black"/>
-    <text y="{mm(radius + 6000)}" text-anchor="middle" font-weight="bold">Ring {index + 1}, circle {rounded_mm(2 * radius)} across</text>
-    <text y="{mm(radius + 11_000)}" text-anchor="middle">{sizes_text(ring, shows_thickness)}</text>
+    <text y="{mm(radius + 6000)}" text-anchor="middle" font-weight="bold">Ring {number}, circle {rounded_mm(2 * radius)} across</text>
+    <text y="{mm(radius + 11_000)}" text-anchor="middle">{caption}</text>
     """
 }
 

@@ -52,10 +52,10 @@ fn is_narrow(c: Char) -> Bool {
   c is ' ' | ',' | '.' | ':' | '0'..='9' | 'a'..='z' and c is not 'm' | 'w'
 }
 
-const wood_colors: List<Text> = ["#e9b98f", "#f3dfb4", "#c9a27e", "#dcc58a", "#d99f86", "#cdbfa3"]
+const board_colors: List<Text> = ["#e9b98f", "#f3dfb4", "#c9a27e", "#dcc58a", "#d99f86", "#cdbfa3"]
 
 // Rings from one board have one color.
-pub fn wood_color(plan: Plan, ring: Ring) -> Text {
+pub fn board_color(plan: Plan, ring: Ring) -> Text {
   listed = plan.design.boards.find(ring.board) else panic("a ring's board is one of those listed")
-  wood_colors[listed % wood_colors.size]
+  board_colors[listed % board_colors.size]
 }

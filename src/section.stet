@@ -21,7 +21,7 @@ pub fn svg(plan: Plan) -> Text {
   var boxes = List<Html>(), labels = List<Html>(), label_width = 0
   for index, ring in plan.rings {
     text = label_text(index + 1, ring)
-    boxes.push(box(ring, drawing.wood_color(plan, ring)))
+    boxes.push(box(ring, drawing.board_color(plan, ring)))
     labels.push(label(ring, text, widest + label_gap))
     label_width = max(label_width, drawing.text_width(text))
   }
