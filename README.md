@@ -1,28 +1,85 @@
 # bowlplan
 
-Makes a cutting plan for a segmented bowl. Give it the curve, the wall thickness, your boards and
-the number of blocks per ring, and it finds each ring's limits, blocks, board and strip length.
+bowlplan makes a cutting plan for a segmented bowl, which is glued up from stacked rings of angled
+blocks and then turned on a lathe. You give it the bowl's curve, the thickness of its wall, your
+boards and the number of blocks in a ring. It tells you what to cut for each ring, and from which
+board, so that the finished wall lies safely inside the wood.
+
+## A first bowl
+
+A design is a small text file, with all its lengths in millimeters. This one is examples/cup.bowl:
+
+    wall 8
+    blocks 12
+    thickness 19
+    board 30 maple
+    board 60 walnut
+    point 40 0
+    point 55 20
+    point 60 50
+
+It asks for a wall 8 mm thick, and 12 blocks in each ring. The boards are 19 mm thick, and there is
+one of maple, 30 mm wide, and one of walnut, 60 mm wide. Each `point` is a radius and a height on
+the outside of the bowl, from the edge of the foot up to the rim.
+
+From this folder, build the program and give it the design:
 
     stet build -o tmp/bowlplan
-    tmp/bowlplan examples/salad.bowl                 # prints the cutting table
-    tmp/bowlplan examples/vase.bowl --out tmp/vase   # also saves it, with the drawings
+    tmp/bowlplan examples/cup.bowl
 
-`--out` writes table.txt, section.svg and circles.svg, in place of any that are there. The drawings
-are full size, so print them at 100%, tiled if need be, and measure the 100 mm line on each.
+It prints the cutting table:
 
-The three files are saved one at a time. So a killed or failed run, or two runs at once into one
-folder, can leave a mix of two plans. Running again puts it right. A refused design leaves any
-earlier plan in the folder, so check that the run succeeded before you cut.
+    Bowl   120.0 mm across, 50.0 high, wall 8.0, margin 3.0
+    Blank  3 rings of 12 blocks, 19.0 thick
+    Saw    15° off square at both ends, kerf 3.0
 
-A design that is a link out of the `--out` folder is refused, so give the real file.
+    Ring  From    To  Inner  Outer  Width  Long edge  Short edge  Strip  Board
+       1  -3.0  16.0  solid   56.5   56.6       30.3         0.0    238  60.0 walnut
+       2  16.0  35.0   39.8   62.2   23.9       33.4        20.6    371  30.0 maple
+       3  35.0  54.0   48.0   63.0   16.8       33.8        24.8    397  30.0 maple
 
-It exits with 1 if no board suits some ring, 2 for a bad design or command line, and 3
-if it couldn't write the plan.
+    Heights are from the foot, and Inner and Outer are radii. Rip each strip to its Width, cut to
+    the Long edge, and flip the strip after every cut. Add to each Strip what you need to hold it.
+
+    Board        Length
+    30.0 maple      768
+    60.0 walnut     238
+
+    That is 1006 mm of strip in all. Flipping saves 286 mm.
+
+The first lines describe the bowl, the glued blank and the saw's setting. The *margin* is spare wood
+on every side of the wall, and the *kerf* is the width of a saw cut. Each ring then has a row:
+
+- **Ring** is its number, counted from the bottom.
+- **From** and **To** are the heights of its two faces, measured from the underside of the foot.
+  Ring 1 starts below 0, since there is a margin under the foot too.
+- **Inner** and **Outer** are its limits, the two radii between which it must have wood. A ring that
+  holds the floor is `solid`, and its blocks are wedges that meet in the center.
+- **Width** is how wide to rip the strip from which you cut its blocks.
+- **Long edge** is the length of each block on the outside of the ring. Set the saw's stop to this.
+- **Short edge** is the block's length on the inside. It follows from the angle, so use it as a
+  check.
+- **Strip** is the length of strip that the blocks take, if you flip it after every cut. It counts a
+  saw cut at each end and between blocks, but nothing to hold it by.
+- **Board** is the narrowest of your boards that is wide enough.
+
+The last lines add up the strips from each board, and say how much wood the flipping saves.
+
+To get drawings too, name a folder:
+
+    tmp/bowlplan examples/cup.bowl --out tmp/cup
+
+That saves three files there, in place of any with the same names. table.txt is the table,
+section.svg shows the bowl cut in half inside its rings, and circles.svg has a template on which to
+glue each ring. The drawings are full size, so print them at 100%, tiled if need be, and measure the
+100 mm line on each.
+
+If it can't make a plan, it tells you why. It exits with 1 if no board suits some ring, with 2 for a
+bad design or command line, and with 3 if it couldn't write the plan.
 
 ## The design file
 
-Lengths are in millimeters, up to 10,000, with up to three decimals. A file name of `-` reads
-standard input. A line ends with a line feed, a carriage return, or the two as a pair.
+These are the lines of a plain design. examples/salad.bowl and examples/vase.bowl show them in use.
 
     wall 8            # measured square to the surface, and the floor is as thick
     margin 3          # spare wood on every side of the wall, 3 if left out
@@ -36,32 +93,19 @@ standard input. A line ends with a line feed, a carriage return, or the two as a
     point 90 35
     point 110 80      # the last one is the rim
 
-A line lists one board, so a name can't begin with a number: a word that starts with a digit, and
-has only digits, `.`, `,` and `/`. `board 90 30 50` and `board 1 1/2 oak` are refused, while
-`2x4 offcut` and `oak 2` are good names. Nor can its first word be `x`, since `board 40 x 6` would
-lose its thickness. Whatever follows a board's size, unless refused, is its name, and never a
-thickness: `board 90 oak thickness 6` has the design's thickness, so write `board 90x6 oak`.
+A length may be up to 10,000 mm, with up to three decimals. A wall, a board's width and any
+thickness are at least 0.1 mm. `#` starts a comment. A file name of `-` reads standard input.
 
-In a board's or a wood's name, every kind of space counts as a plain one, and an accent is the same
-whether it's saved with its letter or after it. Names are shown with plain spaces and joined accents
-(Unicode's NFC). Capitals and all other differences still count, so `Maple` isn't `maple`, and a
-zero-width character makes another name. A character that can't be printed is refused.
-
-`#` starts a comment, so write a lumber grade as `pine no. 2`. On a `board`, `wood` or `ring` line,
-a comment whose `#` is directly followed by a digit is refused. Put a space after the `#` if you
-do mean a comment.
-
-The curve may flare out or close in, but never goes down. The time taken grows with the curve's
-length times the number of rings: an instant for a real bowl, and a few seconds for one 10 m high in
-19 mm boards.
+The underside is flat. The first point is at height 0, and only it may have a radius of 0. From
+there, the curve may flare out or close in, but it never goes down.
 
 A neck or stem whose radius is no more than the wall comes out solid, as for a goblet, or a vase
 whose neck you drill. A stem whose radius is more than the wall is hollow, unless you ask for discs.
 
 ## Ring by ring
 
-examples/patterned.bowl is a maple bowl on a one-piece base, with a feature ring between two thin
-accents, and a walnut rim:
+Each ring can have its own thickness, blocks and wood. examples/patterned.bowl is a maple bowl on a
+one-piece base, with a feature ring between two thin accents, and a walnut rim:
 
     wall 8
     blocks 12
@@ -87,7 +131,8 @@ accents, and a walnut rim:
     ring 8 thickness 8 wood walnut
 
 A design with a `ring` line, a `wood` line or a board's thickness is *ring by ring*, and its table
-has three more columns:
+has three more columns. **Thick** is the ring's thickness, **Blocks** is how many it has, and
+**Angle** is how far off square to set the saw for them:
 
     Ring  From     To  Thick  Blocks  Angle  Inner  Outer  Width  Long edge  Short edge  Strip  Board
        1  -3.0   16.0   19.0    disc      -  solid   81.0  162.0          -           -    168  170.0 walnut
@@ -106,8 +151,7 @@ the design's `thickness`, `blocks` and `wood` lines, whose limits also apply. Th
 optional.
 
 Several lines may speak of one ring, but can't give it a setting twice, or `disc` with `blocks` or
-`edge`. A ring above the top one is refused, and so is a wood that is no board's name. Each setting
-is compared with every other, so tens of thousands of `ring` lines can take a minute.
+`edge`. A ring above the top one is refused, and so is a wood that is no board's name.
 
 **Edges.** To cut several rings with one setting of the saw's stop, give them a Long edge, from 0.1
 to 10000 mm. Adding this line to the bowl above:
@@ -132,7 +176,8 @@ narrowest that suits, then the thinnest, then the first listed. If any rings hav
 list of what each of them needs, and no plan.
 
 **Discs.** A disc is one solid piece, sawn from a square of its Width, which is twice its Outer. Its
-Strip is that plus two kerfs.
+Strip is that plus two kerfs. The table and the section show it solid, even where the bowl is
+hollow.
 
 **Joints.** Each template is turned from the one below, by 180° divided by the least common multiple
 of their block counts, so that no joints line up. Keep the templates the same way up as you stack
@@ -160,17 +205,52 @@ To give a brim its thickness, draw its edge. With `wall 8`:
     point 110 32        corner 110 32
                         point 110 40
 
+## Rarer cases
+
+**Names.** A line lists one board, so a name can't begin with a number, which is a word that starts
+with a digit and has only digits, `.`, `,` and `/`. `board 90 30 50` and `board 1 1/2 oak` are
+refused, while `2x4 offcut` and `oak 2` are good names. Nor can its first word be `x`, since
+`board 40 x 6` would lose its thickness. Whatever follows a board's size, unless refused, is its
+name, and never a thickness. `board 90 oak thickness 6` has the design's thickness, so write
+`board 90x6 oak`.
+
+**Lumber grades.** Since `#` starts a comment, write a grade as `pine no. 2`. On a `board`, `wood`
+or `ring` line, a comment whose `#` is directly followed by a digit is refused. Put a space after
+the `#` if you do mean a comment.
+
+**How the file was saved.** A line ends with a line feed, a carriage return, or the two as a pair.
+In a board's or a wood's name, every kind of space counts as a plain one, and an accent is the same
+whether it's saved with its letter or after it. Names are shown with plain spaces and joined accents
+(Unicode's NFC). Capitals and all other differences still count, so `Maple` isn't `maple`, and a
+zero-width character makes another name. A character that can't be printed is refused.
+
+**Runs that don't finish.** The three files are saved one at a time. So a killed or failed run, or
+two runs at once into one folder, can leave a mix of two plans. Running again puts it right. A
+refused design leaves any earlier plan in the folder, so check that the run succeeded before you
+cut.
+
+**Linked files.** A design that is a link out of the `--out` folder is refused, so give the real
+file.
+
+**Very large designs.** The time taken grows with the curve's length times the number of rings. A
+real bowl takes an instant, and one 10 m high in 19 mm boards takes a few seconds. Each setting of a
+`ring` line is compared with every other, so tens of thousands of such lines can take a minute.
+
 ## What's proved, and what's only tested
 
-The proofs start from the design once it has been read, and stop at the plan's numbers. They speak
-of the curve as the program traces it, in short steps between your points. Reading the file, printing
-the table and drawing are only tested, and so is that a run ends without crashing.
+What is proved holds for every design, while what is only tested has been tried on many. The
+promises about the whole blank are in src/guarantees.stet. `stet prove` checks the proofs, and
+`stet test --scripts` runs the tests.
 
-Proved, for every plan that is made:
+The proofs start from the design once it has been read, and stop at the plan's numbers. They speak
+of the curve as the program traces it, in short steps between your points. Reading the file,
+printing the table and drawing are only tested, and so is that a run ends without crashing.
+
+These are proved for every plan that is made:
 - The outside runs unbroken from the axis, through each of your points in turn, to the rim. Its
   shape between two points is only tested: that it's smooth, finely traced and never turns back.
-- The rings are stacked with no gaps, from a margin under the foot to at least a margin over the rim.
-  There is no spare ring on top.
+- The rings are stacked with no gaps, from a margin under the foot to at least a margin over the
+  rim. There is no spare ring on top.
 - Every ring that a `ring` line speaks of is there, and has the thickness, the blocks or disc, the
   wood and the exact long edge that the line gives. What it isn't given comes from the design's own
   lines.
@@ -195,7 +275,7 @@ Proved, for every plan that is made:
 What's proved of blocks and strips relies on bounds for the angle's tangent and cosine, which are
 tested for every number of blocks.
 
-Also proved:
+These are proved too:
 - Once a design has been read, it gets a plan unless it speaks of a ring above the top one, gives a
   ring an edge too short to be sure of reaching its Outer, or has a ring that no board suits. Those
   designs are always refused, with no table printed and no file saved. The line, ring and length
@@ -209,12 +289,12 @@ Also proved:
 - A brim is found to be thin whenever one of your points, or the underside, makes it so. Places
   between your points, and printing the warning, are only tested.
 
-Checked on every run: that the design's values are in range, that its curve rises and never goes
+Every run checks that the design's values are in range, that its curve rises and never goes
 down, that the traced curve stays between the points on either side, that no board's name begins
 with a number or a lone `x`, that no comment could be a grade, that each wood is some board's name,
 and that no output would overwrite the design.
 
-Only tested:
+These are only tested:
 - A design reads the same whichever line endings, spaces in names and forms of accents it has. Tests
   save generated lines and names in each of those ways.
 - The table has the plan's numbers. Tests read them back for generated bowls, saw up the strips,
