@@ -336,8 +336,6 @@ proof fn reached_limits_are_snug(
       and not is_left_above(piece, wall.margin, top, above)
   }) is some(widest) {
     spec edge = Spot { radius: widest.outer, height: min(max(bottom, widest.low), widest.high) }
-    prove widest.has(edge.radius, edge.height)
-    prove margin_reaches_out(edge, wall.margin, bottom, top, outer - 1)
     safety.side_is_shorter(
       beyond(bottom, top, edge.height),
       max(outer - 1 - edge.radius, 0),
