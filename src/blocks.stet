@@ -6,7 +6,7 @@
 part proofs/blocks
 
 import math { pi }
-import ./length { Length, Dimension, shop_step }
+import ./length { Dimension, Length, shop_step }
 import ./slices { Radius }
 
 // With 360 blocks, the saw is only half a degree off square.

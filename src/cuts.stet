@@ -1,6 +1,6 @@
 // What is sawn from a strip to make one ring: its blocks, or a single disc.
 import ./blocks { Block, Count, Miter, whole_millimeters }
-import ./length { Length, Dimension }
+import ./length { Dimension, Length }
 import ./recipes { Form, Recipe }
 import ./slices { Radius, Slice }
 

@@ -1,7 +1,7 @@
 // What the turner asks for. design_file.stet reads it from the file that he writes.
 import ./blocks { Count }
 import ./curve { Knot }
-import ./length { Length, Dimension }
+import ./length { Dimension, Length }
 import ./recipes { Choices, Recipe, decides }
 import ./slices { Wall }
 

@@ -2,7 +2,7 @@
 import ./blocks { Count }
 import ./curve { Knot, Point }
 import ./design { Board, Design }
-import ./length { Length, Dimension }
+import ./length { Dimension, Length }
 import ./names
 import ./problems { Invalid, Keyword, Problem }
 import ./recipes { Choice, Choices, Range, Setting }

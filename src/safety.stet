@@ -68,8 +68,8 @@ pub spec fn is_snug_inside(
 // The rule for glue lines. A glue line is the top face of one slice and the bottom face of the
 // next, so either could hold the wall or margin that lies on it.
 // - The slice below answers for it, and the slice above ignores its bottom face (`is_level`).
-// - The slice below is let off where the slice above has wood anyway (`is_between_limits`).
-// - It has to take that offer for a piece that only touches the line (`is_left_above`).
+// - The slice below needn't hold it where the slice above has wood anyway (`is_between_limits`).
+// - Nor is it widened for a piece that only touches the line there (`is_left_above`).
 // In slices.stet, `is_left_to_slice_below` and `is_left_to_slice_above` carry this out.
 
 // The slice answers for the spot. The blank's underside is no glue line, so from the foot down, a

@@ -2,7 +2,7 @@
 part proofs/slices
 
 import ./curve { Piece, runs_from_axis }
-import ./length { Length, Dimension, max_length, shop_step }
+import ./length { Dimension, Length, max_length, shop_step }
 import ./safety {
   Spot, beyond, fits, holds_wall, is_behind, is_between_limits, is_in_wall, is_left_above, is_level,
   is_near, is_snug, is_snug_inside, is_within, margin_reaches_in, margin_reaches_out,
